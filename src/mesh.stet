@@ -19,7 +19,7 @@ pub type BadOutline = no_area | touches_itself(near: Point)
 // These lengths are in radii.
 const usual_spacing = 0.14
 const outline_tolerance = 0.002
-const touching_distance = 0.0001
+pub const touching_distance = 0.0001
 
 const least_radius = 0.01           // Below this, rounding would swamp the physics.
 const most_spacings_around = 400.0  // A long, thin character gets larger triangles.

@@ -1,0 +1,162 @@
+// Reads the illustrator's JSON file, and refuses a scene that can't be animated.
+import format
+import json { Json }
+import ./geometry { Point, Segment, point }
+import ./mesh { Mesh }
+import ./path_data { Line, max_number }
+import ./pins { Pin, PinnedLine }
+
+pub data Scene {
+  width: F64,
+  height: F64,
+  background: Color,
+  scenery: List<Shape>,
+  walls: List<Shape>,
+  body: Mesh,
+  body_paint: Paint,
+  features: List<Feature>,
+  mouth: Pin,
+  route: List<Point>,
+  rope: Color,
+}
+
+pub data Shape { lines: List<Line>, paint: Paint }
+pub data Feature { lines: List<PinnedLine>, paint: Paint, moods: List<Mood> }
+
+pub data Paint {
+  fill: Color = "none",
+  stroke: Color = "none",
+  stroke_width: Length = 2.0,
+  opacity: Opacity = 1.0,
+}
+
+pub type Mood = happy | straining | exhaling | stuck
+
+pub type Color = Text where is_color(it), "must be a color's name, or # and hex digits"
+pub type Opacity = F64 where 0.0 <= it <= 1.0, "must be from 0 to 1"
+pub type Length = F64 where 0.0 < it <= max_number, "must be above 0 and at most 1000000"
+type Number = F64 where it.abs() <= max_number, "must be from -1000000 to 1000000"
+
+fn is_color(text: Str) -> Bool {
+  match text.bytes {
+    ['#', ..] =>
+      text.size is 4 | 5 | 7 | 9 and text.bytes[1..].all(digit => digit.to_digit(16) is not none)
+    else => not text.is_empty() and text.bytes.all(letter => letter.is_letter())
+  }
+}
+
+data SceneFile is Json {
+  width: Length,
+  height: Length,
+  background: Color = "white",
+  scenery: List<ShapeFile> = [],
+  walls: List<ShapeFile>,
+  body: ShapeFile,
+  features: List<FeatureFile> = [],
+  mouth: [Number; 2],
+  route: Text,
+  rope: Color = "tan",
+}
+
+data ShapeFile { path: Text?, ellipse: [Number; 4]?, paint: format.Flat<Paint> }
+data FeatureFile { shape: format.Flat<ShapeFile>, when: List<Mood> = Mood.all }
+
+// The message names the part of the file that's wrong.
+pub data BadScene { message: Text }
+
+fn mistake(part: Str, problem: Str) -> BadScene { BadScene { message: "{part}: {problem}" } }
+
+fn describe(spot: Point) -> Text { "({spot.x.to_fixed(1)}, {spot.y.to_fixed(1)})" }
+
+pub fn read(source: [u8]) -> Scene {
+  file = json.decode_strict<SceneFile>(source) catch e { fail BadScene { message: "{e}" } }
+  body = read_body(file.body)
+
+  var walls = List<Shape>()
+  for index, wall in file.walls { walls.push(read_wall(wall, body, "walls[{index}]")) }
+
+  var scenery = List<Shape>()
+  for index, shape in file.scenery { scenery.push(read_shape(shape, "scenery[{index}]")) }
+
+  var features = List<Feature>()
+  for index, feature in file.features {
+    features.push(read_feature(feature, body, "features[{index}]"))
+  }
+
+  mouth = pins.pin(body, point(file.mouth[0], file.mouth[1])) catch e { fail off_body("mouth", e) }
+  [route] = read_path(file.route, "route") else fail mistake("route", "must be one unbroken line")
+  Scene {
+    width: file.width,
+    height: file.height,
+    background: file.background,
+    scenery,
+    walls,
+    body,
+    body_paint: file.body.paint.value,
+    features,
+    mouth,
+    route: route.points,
+    rope: file.rope,
+  }
+}
+
+// The sides of the solid that a shape fills. As in SVG, an open line is filled as if it were
+// closed.
+pub fn Shape.border(self) -> List<Segment> { @lines.flat_map(line => geometry.sides(line.points)) }
+
+fn read_path(text: Str, part: Str) -> List<Line> {
+  path_data.parse(text) catch e {
+    fail mistake(part, "expected {e.expected} at character {e.offset + 1} of the path")
+  }
+}
+
+fn read_shape(file: ShapeFile, part: Str) -> Shape {
+  lines: List<Line> = match (file.path, file.ellipse) {
+    (some(path), none) => read_path(path, part)
+    (none, some([x, y, x_radius, y_radius])) => {
+      if min(x_radius, y_radius) <= 0.0 { fail mistake(part, "an ellipse's radii must be above 0") }
+      [path_data.ellipse(point(x, y), point(x_radius, y_radius))]
+    }
+    else => fail mistake(part, "needs either a path or an ellipse")
+  }
+
+  Shape { lines, paint: file.paint.value }
+}
+
+fn read_body(file: ShapeFile) -> Mesh {
+  [Line { points, is_closed: true }] =
+    read_shape(file, "body").lines else fail mistake("body", "must be one outline, closed with Z")
+
+  mesh.fill(points) catch e {
+    fail mistake("body", match e {
+      :no_area => "the outline encloses next to no area"
+      :touches_itself(near) => "the outline crosses or touches itself near {describe(near)}"
+    })
+  }
+}
+
+fn read_wall(file: ShapeFile, body: Mesh, part: Str) -> Shape {
+  wall = read_shape(file, part)
+  border = wall.border()
+  outline = geometry.sides(body.outline(body.nodes))
+  is_overlapping = geometry.encloses(border, body.nodes[0]) or border.any(rock => {
+    geometry.encloses(outline, rock.from)
+      or outline.any(skin => skin.gap_to(rock) <= mesh.touching_distance * body.radius())
+  })
+
+  if is_overlapping {
+    fail mistake(part, "overlaps or touches the body, which must start clear")
+  }
+
+  wall
+}
+
+fn read_feature(file: FeatureFile, body: Mesh, part: Str) -> Feature {
+  shape = read_shape(file.shape.value, part)
+  lines = shape.lines.map(line => pins.pin_line(body, line)) catch e { fail off_body(part, e) }
+  Feature { lines, paint: shape.paint, moods: file.when }
+}
+
+fn off_body(part: Str, stray: pins.OffTheBody) -> BadScene {
+  mistake(part, "the point {describe(stray.spot)} isn't on the body")
+}

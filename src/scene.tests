@@ -1,0 +1,54 @@
+const sample = """
+  \{
+    "width": 400, "height": 200,
+    "body": \{"path": "M50 50h99v99h-99z", "fill": "#fa0"},
+    "features": [\{"ellipse": [90, 90, 5, 5], "fill": "black", "when": ["happy"]}],
+    "mouth": [100, 120],
+    "walls": [\{"path": "M200 0h50v60z", "fill": "gray"}],
+    "route": "M100 100H300"
+  }
+  """
+
+fn complaint(original: Str, replacement: Str) -> Text {
+  expect sample.contains(original)
+  _ = read(sample.replace(original, replacement)) catch e { return e.message }
+  "accepted"
+}
+
+test "a scene is read, with defaults for what it leaves out" {
+  scene = read(sample)
+  expect scene.body.area == 99.0 * 99.0
+  expect scene.body_paint == Paint { fill: "#fa0" }
+  expect scene.features.map(feature => feature.moods) == [[:happy]]
+  expect geometry.distance(scene.mouth.position(scene.body.nodes), point(100.0, 120.0)) < 1e-9
+  expect scene.route == [point(100.0, 100.0), point(300.0, 100.0)]
+  expect scene.background == "white"
+}
+
+test complaint {
+  "h-99z", "h-99"                  => "body: must be one outline, closed with Z"
+  "v99h-99z", "z"                  => "body: the outline encloses next to no area"
+  "v99h-99z", "l-99 99h20z"        => "body: the outline crosses or touches itself near (149.0, 50.0)"
+  "[90, 90,", "[390, 90,"          => "features[0]: the point (395.0, 90.0) isn't on the body"
+  "5, 5]", "5, 0]"                 => "features[0]: an ellipse's radii must be above 0"
+  `"ellipse": [90, 90, 5, 5],`, "" => "features[0]: needs either a path or an ellipse"
+  "[100, 120]", "[0, 0]"           => "mouth: the point (0.0, 0.0) isn't on the body"
+  "H300", "H300m1 1h1"             => "route: must be one unbroken line"
+  "H300", "H"                      => "route: expected a number from -1000000 to 1000000 at character 10 of the path"
+}
+
+test "a wall may surround the body, but not cut it, hold it or lie inside it" {
+  wall = "M200 0h50v60z"
+  expect complaint(wall, "M0 0H400V200H0zM9 9H390V190H9z") == "accepted"
+  expect complaint(
+    wall,
+    each("M0 99H400v1H0z", "M0 0H400V200H0z", "M90 90h5v5z", "M0 149H400v9H0z"),
+  ) == "walls[0]: overlaps or touches the body, which must start clear"
+}
+
+test "bad colors, numbers and names are refused" {
+  expect complaint("gray", each("url(x)", "#12", "#ggg", "")).contains("must be a color's name")
+  expect complaint("400", each("0", "1e7")).contains("must be above 0")
+  expect complaint("happy", "sad").contains("when")
+  expect complaint(`"fill": "gray"`, `"fil": "gray"`).contains("fil")
+}
