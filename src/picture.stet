@@ -1,0 +1,72 @@
+// Draws the cave and the character as SVG.
+import markup
+import ./geometry { Point }
+import ./scene { Mood, Paint, Scene, Shape }
+
+pub type Painter { scene: read Scene, shows_mesh: Bool, decimals: Size }
+
+pub fn Painter.new(scene: Scene, shows_mesh: Bool) -> Painter {
+  // Coordinates are written to a ten-thousandth of the character's radius, whatever the scale.
+  decimals = (4.0 - scene.body.radius().log10()).ceil().to_int_clamped(0, 9)
+  Painter { scene, shows_mesh, decimals }
+}
+
+pub fn Painter.still(self, pose: [Point], mood: Mood) -> Text { @document(@character(pose, mood)) }
+
+// The walls are drawn over the character, to hide a hat or a thick stroke that pokes into them.
+fn Painter.document(self, behind_walls: Html) -> Text {
+  (width, height) = (@scene.width, @scene.height)
+  scenery = @scene.scenery.map(shape => @shape(shape))
+  walls = @scene.walls.map(shape => @shape(shape))
+  page: Html = """
+    <svg xmlns="http://www.w3.org/2000/svg" width="{width}" height="{height}" viewBox="0 0 {width} {height}" fill-rule="evenodd" stroke-linecap="round" stroke-linejoin="round">
+    <rect width="{width}" height="{height}" fill="{@scene.background}"/>
+    <g class="scenery">{scenery}</g>
+    {behind_walls}
+    <g class="walls">{walls}</g>
+    </svg>
+
+    """
+
+  page.xml()
+}
+
+fn Painter.character(self, pose: [Point], mood: Mood) -> Html {
+  body = path(@trace(@scene.body.outline(pose), is_closed: true), @scene.body_paint)
+  face = @scene.features.filter(feature => feature.moods.has(mood)).map(feature => {
+    traces =
+      feature.lines.map(line => @trace(line.pins.map(pin => pin.position(pose)), line.is_closed))
+    path(traces.join(""), feature.paint)
+  })
+
+  mesh: Html = if @shows_mesh { @mesh(pose) } else { "" }
+  "<g class=\"body\">{body}</g><g class=\"face\">{face}</g>{mesh}"
+}
+
+fn Painter.mesh(self, pose: [Point]) -> Html {
+  traces =
+    @scene.body.triangles.map(([a, b, c]) => @trace([pose[a], pose[b], pose[c]], is_closed: true))
+  lines = path(traces.join(""), Paint { ..@pen("black", 0.008), opacity: 0.5 })
+  "<g class=\"mesh\">{lines}</g>"
+}
+
+fn Painter.pen(self, color: scene.Color, width_in_radii: F64) -> Paint {
+  Paint { stroke: color, stroke_width: width_in_radii * @scene.body.radius() }
+}
+
+fn Painter.shape(self, shape: Shape) -> Html {
+  path(shape.lines.map(line => @trace(line.points, line.is_closed)).join(""), shape.paint)
+}
+
+// Writes a line as SVG path data.
+fn Painter.trace(self, points: [Point], is_closed: Bool) -> Text {
+  pairs = points.map(spot => "{spot.x.to_fixed(@decimals)},{spot.y.to_fixed(@decimals)}")
+  "M" + pairs.join(" ") + if is_closed { "Z" } else { "" }
+}
+
+fn path(outline: Str, paint: Paint) -> Html {
+  """
+    <path d="{outline}" fill="{paint.fill}" stroke="{paint.stroke}" stroke-width="{paint.stroke_width}" opacity="{paint.opacity}"/>
+
+    """
+}
