@@ -1,0 +1,49 @@
+// Plays a route of 30 steps with a gap at step 10, which the character passes once its bulk is at
+// most `fits`. It's pinched from there to step 15.
+fn play_gap(limit: Percent, fits: Int) -> List<Beat> {
+  var story = Story(limit, 30), progress = 0
+  while not story.is_over() {
+    if progress < 30 and (progress != 10 or story.now().bulk <= fits) { progress += 1 }
+    story.advance(progress, has_room: not (10 <= progress <= 15))
+  }
+
+  story.beats
+}
+
+fn breaths_in(beats: [Beat]) -> Int {
+  beats.count(beat => beat.action == :exhaling and beat.age == 0)
+}
+
+test "an easy gap takes no breath" {
+  beats = play_gap(50, 100)
+  expect beats.all(beat => beat.bulk == 100)
+  expect beats.last()?.action == :arrived
+}
+
+test "the first breath comes after three quarters of a second without progress" {
+  expect play_gap(50, 90).find_where(beat => beat.bulk < 100) == 10 + 18
+}
+
+test "it takes just the breaths that the gap needs, and is stuck if they're too many" (
+  limit: Percent,
+  fits: Percent,
+) {
+  beats = play_gap(limit, fits)
+  last = beats[beats.size - 1]
+  expect breaths_in(beats) == (100 - max(limit, fits)).ceil_div(10)
+  expect (last.action, last.bulk) == if fits >= limit { (:arrived, 100) } else { (:stuck, limit) }
+}
+
+test "it doesn't breathe in while it's pinched" {
+  beats = play_gap(50, 80)
+  expect beats.filter(beat => 11 <= beat.progress <= 15).all(beat => beat.bulk <= 80)
+}
+
+test "slow progress isn't a stall" {
+  var story = Story(50, 9)
+  while not story.is_over() {
+    story.advance(min(story.beats.size / patience, 9), has_room: false)
+  }
+
+  expect breaths_in(story.beats) == 0
+}
