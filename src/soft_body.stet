@@ -1,0 +1,120 @@
+// The character in motion.
+import ./geometry { Point, point }
+import ./mesh { Mesh }
+import ./springs { Flesh, step_seconds }
+import ./story { Percent }
+
+pub const steps_per_frame = 40
+
+// These rates are for each second.
+const drift_drag = 5.0   // slows the body as a whole
+const wobble_drag = 2.6  // calms its jiggling
+const spin_drag = 6.0
+const righting = 25.0  // turns it upright again, for each radian that it leans
+
+// How much harder a node is pulled for each radius that it's ahead of the center.
+const lead = 1.5
+
+// The body aims a little over its bulk, so that a wall's last nudge in a step can't take it under.
+const spare_bulk = 0.002
+
+pub type SoftBody {
+  pub readonly pose: List<Point>,
+  pub readonly outline_size: Size,
+  pub readonly least_area: F64,
+  velocities: List<Point>,
+  drawn: List<Point>,
+  flesh: Flesh,
+  radius: F64,
+  fullness: F64 = 1.0,
+}
+  claim holds_area(@pose, @outline_size, @least_area)
+
+pub fn holds_area(pose: [Point], outline_size: Size, least_area: F64) -> Bool {
+  outline_size <= pose.size and geometry.area(pose[..outline_size]) >= least_area
+}
+
+pub fn SoftBody.new(body: Mesh, limit: Percent) -> SoftBody {
+  least_area = body.area * (F64(limit) / 100.0)
+  if not holds_area(body.nodes, body.outline_size, least_area) { panic("a mesh has its own area") }
+  SoftBody {
+    pose: body.nodes,
+    outline_size: body.outline_size,
+    least_area,
+    velocities: List.filled(body.nodes.size, point(0.0, 0.0)),
+    drawn: body.nodes,
+    flesh: Flesh(body),
+    radius: body.radius(),
+  }
+}
+
+pub fn SoftBody.center(self) -> Point { @mean(@pose) }
+
+// The mean of a vector at each node, weighted by mass.
+fn SoftBody.mean(self, vectors: [Point]) -> Point {
+  var sum = point(0.0, 0.0), total_mass = 0.0
+  for node, mass in @flesh.masses {
+    sum += vectors[node] * mass
+    total_mass += mass
+  }
+
+  sum / total_mass
+}
+
+// Moves on by one frame, during which the body's bulk changes smoothly to `bulk`. The pull is an
+// acceleration, in radii and seconds.
+pub fn SoftBody.advance(edit self, pull: Point, bulk: Percent) {
+  change = (F64(bulk) / 100.0 + spare_bulk - @fullness) / F64(steps_per_frame)
+  for _ in 0..steps_per_frame {
+    @fullness += change
+    var next = @coast(pull)
+    @flesh.spring_back(edit next, @fullness)
+    @move_to(next)
+  }
+}
+
+// Where each node would be after one step, if nothing held it to the others.
+fn SoftBody.coast(self, pull: Point) -> List<Point> {
+  center = @center()
+  drift = @mean(@velocities)
+  turning = @turning(center)
+
+  // A smaller body is pulled more gently, or a nearly empty one would be torn apart.
+  size = @fullness.sqrt()
+  tug = pull * (@radius * size)
+  ahead = pull.normalize_or_zero() * (lead / (@radius * size))
+  List.filled_by(@pose.size, node => {
+    offset = @pose[node] - center
+    velocity = @velocities[node]
+    acceleration = tug * (1.0 + offset.dot(ahead))
+      + offset.perpendicular() * turning
+      - drift * drift_drag
+      - (velocity - drift) * wobble_drag
+    @pose[node] + (velocity + acceleration * step_seconds) * step_seconds
+  })
+}
+
+// The angular acceleration that keeps the face upright.
+fn SoftBody.turning(self, center: Point) -> F64 {
+  var lean = point(0.0, 0.0), momentum = 0.0, inertia = 0.0
+  for node, mass in @flesh.masses {
+    offset = @pose[node] - center
+    drawn = @drawn[node] - @drawn[0]
+    lean += point(drawn.dot(offset), drawn.cross(offset)) * mass
+    momentum += offset.cross(@velocities[node]) * mass
+    inertia += offset.length_squared() * mass
+  }
+
+  -righting * lean.y.atan2(lean.x) - spin_drag * momentum / inertia
+}
+
+// Every change of pose comes through here. One that would break the limit isn't made, and the body
+// comes to rest where it was.
+fn SoftBody.move_to(edit self, take next: List<Point>) {
+  if holds_area(next, @outline_size, @least_area) {
+    for node, edit velocity in @velocities { velocity = (next[node] - @pose[node]) / step_seconds }
+    @pose = next
+  } else {
+    for edit velocity in @velocities { velocity = point(0.0, 0.0) }
+  }
+}

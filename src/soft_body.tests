@@ -1,0 +1,55 @@
+import ./geometry { distance }
+import ./path_data
+
+const still = point(0.0, 0.0)
+
+fn ball() -> Mesh {
+  mesh.fill(path_data.ellipse(point(0.0, 0.0), point(10.0, 10.0)).points, 0.6)
+}
+
+fn SoftBody.area(self) -> F64 { geometry.area(@pose[..@outline_size]) }
+
+// How far the node that's most out of place is from where it was drawn, apart from the body's
+// travel.
+fn SoftBody.distortion(self) -> F64 {
+  travel = @center() - @mean(@drawn)
+  List.filled_by(@pose.size, node => distance(@pose[node] - travel, @drawn[node])).max() else 0.0
+}
+
+test "a body that's left alone stays as it was drawn" {
+  var body = SoftBody(ball(), 50)
+  for _ in 0..12 { body.advance(still, 100) }
+  expect body.distortion() < 0.05 and body.center().length() < 0.1
+}
+
+test "a pulled body stretches and keeps its bulk, and then wobbles back into shape" {
+  drawn = ball()
+  var body = SoftBody(drawn, 50)
+  for _ in 0..12 {
+    body.advance(point(20.0, 0.0), 100)
+    expect (body.area() / drawn.area - 1.0).abs() < 0.005
+  }
+
+  expect body.center().x > 10.0 and body.distortion() > 0.5
+
+  var swings = 0, was_wide = true
+  for _ in 0..72 {
+    body.advance(still, 100)
+    bounds = geometry.Bounds.of(body.pose)
+    is_wide = bounds.high.x - bounds.low.x > bounds.high.y - bounds.low.y
+    if is_wide != was_wide { swings += 1 }
+    was_wide = is_wide
+  }
+
+  expect swings >= 4 and body.distortion() < 0.15
+}
+
+test "a body shrinks to the bulk that it's given, but not past its limit" {
+  drawn = ball()
+  var body = SoftBody(drawn, 80)
+  for bulk in reverse 70..100 {
+    body.advance(still, bulk)
+    expect body.area() >= drawn.area * 0.8
+    expect body.area() / drawn.area < F64(max(bulk, 80)) / 100.0 + 0.005
+  }
+}

@@ -1,0 +1,125 @@
+// What the character is made of: triangles that spring back to their shape and size, inside a skin
+// that holds their total area. Each rule nudges the nodes directly, once in each small step of
+// time, which is extended position-based dynamics (XPBD).
+import ./geometry { Point, point, turn }
+import ./mesh { Mesh, Triangle }
+
+pub const step_seconds = 0.001
+
+// radii a second. A higher speed makes the flesh firmer and its wobble faster.
+const wave_speed = 4.5
+const size_stiffness = 4.0  // how much more a triangle resists a change of size than one of shape
+const least_size = 0.3  // of its resting area. A triangle is never left flatter, or it could flip.
+
+type Spring {
+  corners: Triangle,
+  area: F64,
+  // How the shear depends on each corner. Both are complex numbers, which `rotate` multiplies.
+  slopes: [Point; 3],
+}
+
+pub type Flesh {
+  pub readonly masses: List<F64>,
+  lightness: List<F64>,  // 1 / mass
+  springs: List<Spring>,
+  outline_size: Size,
+  area: F64,
+  stiffness: F64,  // the shear modulus, times the square of a step
+}
+
+pub fn Flesh.new(body: Mesh) -> Flesh {
+  // Part of the mass is shared evenly, so that a node between tiny triangles isn't flung about.
+  var masses = List.filled(body.nodes.size, 0.3 * body.area / F64(body.nodes.size))
+  var springs = List<Spring>()
+  for corners in body.triangles {
+    (a, b, c) = (body.nodes[corners[0]], body.nodes[corners[1]], body.nodes[corners[2]])
+    twice = turn(a, b, c)
+    slopes = [
+      (c - b).perpendicular() / twice,
+      (a - c).perpendicular() / twice,
+      (b - a).perpendicular() / twice,
+    ]
+    springs.push(Spring { corners, area: twice / 2.0, slopes })
+    for node in corners { masses[node] += 0.7 * twice / 6.0 }
+  }
+
+  Flesh {
+    masses,
+    lightness: masses.map(mass => 1.0 / mass),
+    springs,
+    outline_size: body.outline_size,
+    area: body.area,
+    stiffness: (wave_speed * body.radius() * step_seconds).powi(2),
+  }
+}
+
+// Applies one step's worth of spring to a body that should have this fraction of its drawn area.
+pub fn Flesh.spring_back(self, edit pose: [Point], fullness: F64) {
+  // Like a balloon, it goes floppy as it empties, which is much of why breathing out helps.
+  stiffness = @stiffness * (0.25 + 0.75 * fullness.powi(3))
+  for spring in @springs {
+    [i, j, k] = spring.corners
+    lightness = [@lightness[i], @lightness[j], @lightness[k]]
+    var corners = [pose[i], pose[j], pose[k]]
+    spring.restore_shape(edit corners, lightness, stiffness)
+    restore_size(edit corners, lightness, spring.area * fullness, stiffness * size_stiffness)
+    (pose[i], pose[j], pose[k]) = (corners[0], corners[1], corners[2])
+  }
+
+  @restore_total_area(edit pose[..@outline_size], @area * fullness)
+}
+
+// The shear is 0 just when the triangle has its drawn shape, at any size and angle.
+inline fn Spring.restore_shape(
+  self,
+  edit corners: [Point; 3],
+  lightness: [F64; 3],
+  stiffness: F64,
+) {
+  var shear = point(0.0, 0.0), give = 1.0 / (stiffness * @area)
+  for at in 0..3 {
+    shear += corners[at].rotate(@slopes[at])
+    give += lightness[at] * @slopes[at].length_squared()
+  }
+
+  for at in 0..3 {
+    corners[at] -= shear.rotate(point(@slopes[at].x, -@slopes[at].y)) * (lightness[at] / give)
+  }
+}
+
+inline fn restore_size(
+  edit corners: [Point; 3],
+  lightness: [F64; 3],
+  resting: F64,
+  stiffness: F64,
+) {
+  [a, b, c] = copy corners
+  outward = [
+    (c - b).perpendicular() / 2.0,
+    (a - c).perpendicular() / 2.0,
+    (b - a).perpendicular() / 2.0,
+  ]
+
+  // This keeps a triangle that's collapsed to a point from dividing by 0.
+  var give = 1e-9 * resting
+  for at in 0..3 { give += lightness[at] * outward[at].length_squared() }
+
+  area = turn(a, b, c) / 2.0
+  soft_push = (resting - area) / (give + resting / stiffness)
+  push = max(soft_push, (least_size * resting - area) / give)
+  for at in 0..3 { corners[at] += outward[at] * (lightness[at] * push) }
+}
+
+// Presses evenly on the whole outline, so that what's squeezed in one place bulges in another.
+fn Flesh.restore_total_area(self, edit outline: [Point], target: F64) {
+  size = outline.size
+  outward = List.filled_by(size, node => {
+    (outline[(node + size - 1) % size] - outline[(node + 1) % size]).perpendicular() / 2.0
+  })
+
+  var give = 0.0
+  for node, direction in outward { give += @lightness[node] * direction.length_squared() }
+
+  pressure = (target - geometry.area(outline)) / give
+  for node, direction in outward { outline[node] += direction * (@lightness[node] * pressure) }
+}
