@@ -1,10 +1,12 @@
 // The character in motion.
 import ./geometry { Point, point }
 import ./mesh { Mesh }
+import ./rock { Pushes, Rock, steps_per_survey }
 import ./springs { Flesh, step_seconds }
 import ./story { Percent }
 
-pub const steps_per_frame = 40
+const surveys_per_frame = 5
+const steps_per_frame = surveys_per_frame * steps_per_survey
 
 // These rates are for each second.
 const drift_drag = 5.0   // slows the body as a whole
@@ -12,8 +14,13 @@ const wobble_drag = 2.6  // calms its jiggling
 const spin_drag = 6.0
 const righting = 25.0  // turns it upright again, for each radian that it leans
 
-// How much harder a node is pulled for each radius that it's ahead of the center.
+// How much harder a node is pulled for each radius that it's ahead of the center. Without a cap, a
+// stretched body would be pulled ever harder apart.
 const lead = 1.5
+const most_lead = 1.0
+
+// In the units of a pull. A lighter pinch than this is only a brush against the walls.
+const least_pinch = 0.3
 
 // The body aims a little over its bulk, so that a wall's last nudge in a step can't take it under.
 const spare_bulk = 0.002
@@ -27,6 +34,7 @@ pub type SoftBody {
   flesh: Flesh,
   radius: F64,
   fullness: F64 = 1.0,
+  pinch: F64 = 0.0,
 }
   claim holds_area(@pose, @outline_size, @least_area)
 
@@ -61,16 +69,27 @@ fn SoftBody.mean(self, vectors: [Point]) -> Point {
   sum / total_mass
 }
 
+// Whether walls pressed on it from opposite sides during the last frame.
+pub fn SoftBody.is_pinched(self) -> Bool { @pinch > least_pinch }
+
 // Moves on by one frame, during which the body's bulk changes smoothly to `bulk`. The pull is an
 // acceleration, in radii and seconds.
-pub fn SoftBody.advance(edit self, pull: Point, bulk: Percent) {
+pub fn SoftBody.advance(edit self, pull: Point, bulk: Percent, walls: Rock) {
   change = (F64(bulk) / 100.0 + spare_bulk - @fullness) / F64(steps_per_frame)
-  for _ in 0..steps_per_frame {
-    @fullness += change
-    var next = @coast(pull)
-    @flesh.spring_back(edit next, @fullness)
-    @move_to(next)
+  var pushes = Pushes {}
+  for _ in 0..surveys_per_frame {
+    survey = walls.survey(@pose[..@outline_size])
+    for _ in 0..steps_per_survey {
+      @fullness += change
+      var next = @coast(pull)
+      @flesh.spring_back(edit next, @fullness)
+      survey.deflect(@pose[..@outline_size], edit next[..@outline_size], @flesh.masses, edit pushes)
+      @move_to(next)
+    }
   }
+
+  force = pushes.pinch() / (F64(steps_per_frame) * step_seconds * step_seconds)
+  @pinch = force / (@flesh.masses.sum() * @radius)
 }
 
 // Where each node would be after one step, if nothing held it to the others.
@@ -83,10 +102,13 @@ fn SoftBody.coast(self, pull: Point) -> List<Point> {
   size = @fullness.sqrt()
   tug = pull * (@radius * size)
   ahead = pull.normalize_or_zero() * (lead / (@radius * size))
+  stretches = @pose.map(place => tug * (place - center).dot(ahead).clamp(-most_lead, most_lead))
+  even_tug = tug - @mean(stretches)
   List.filled_by(@pose.size, node => {
     offset = @pose[node] - center
     velocity = @velocities[node]
-    acceleration = tug * (1.0 + offset.dot(ahead))
+    acceleration = even_tug
+      + stretches[node]
       + offset.perpendicular() * turning
       - drift * drift_drag
       - (velocity - drift) * wobble_drag
