@@ -4,17 +4,22 @@
 import cli
 import io
 import system
+import ./film { Film }
 import ./picture { Painter }
 import ./scene
+import ./story { Percent }
 
 // Animates a soft character that's pulled through a cave, and saves the frames in FOLDER as SVG.
 data Options {
   scene: cli.File,
   folder: cli.File,
-  mesh: Bool,  // draw the character's triangles too
+  min_bulk: Percent = 60,  // never shrink below this percentage of the drawn area
+  mesh: Bool,              // draw the character's triangles too
 }
 
-Options is cli.Cli { scene as "SCENE", folder as "FOLDER" }
+Options is cli.Cli {
+  scene as "SCENE", folder as "FOLDER", min_bulk as "--min-bulk PERCENT"
+}
 
 // The ways that a run can fail. Each one holds the message for the user.
 type Failure = bad_input(Text) | write_failed(Text)
@@ -22,15 +27,20 @@ type Failure = bad_input(Text) | write_failed(Text)
 fn run(options: Options) {
   source = io.read(options.scene.path()) catch e { fail Failure.bad_input("{e}") }
   cave = scene.read(source) catch e { fail Failure.bad_input(e.message) }
-  save_frames(options.folder.path(), Painter(cave, options.mesh), cave) catch e {
+  reel = film.shoot(cave, options.min_bulk)
+  save_frames(options.folder.path(), Painter(cave, options.mesh), reel) catch e {
     fail Failure.write_failed("{e}")
   }
 }
 
-fn save_frames(folder: Path, painter: Painter, cave: scene.Scene) {
+fn save_frames(folder: Path, painter: Painter, reel: Film) {
   io.make_folders(folder)
-  io.save("{folder}/frame-00000.svg", painter.still(cave.body.nodes, :happy), durable: false)
+  for number, frame in reel.frames {
+    io.save("{folder}/{frame_name(number)}", painter.still(frame.pose, frame.mood), durable: false)
+  }
 }
+
+fn frame_name(number: Int) -> Text { "frame-{number.zero_pad(5)}.svg" }
 
 // Prints the message on standard error, with any control characters escaped, and returns the code.
 fn report_error(exit_code: u8, message: Str) -> u8 {

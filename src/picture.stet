@@ -19,11 +19,11 @@ fn Painter.document(self, behind_walls: Html) -> Text {
   scenery = @scene.scenery.map(shape => @shape(shape))
   walls = @scene.walls.map(shape => @shape(shape))
   page: Html = """
-    <svg xmlns="http://www.w3.org/2000/svg" width="{width}" height="{height}" viewBox="0 0 {width} {height}" fill-rule="evenodd" stroke-linecap="round" stroke-linejoin="round">
+    <svg xmlns="http://www.w3.org/2000/svg" width="{width}" height="{height}" viewBox="0 0 {width} {height}" stroke-linecap="round" stroke-linejoin="round">
     <rect width="{width}" height="{height}" fill="{@scene.background}"/>
     <g class="scenery">{scenery}</g>
     {behind_walls}
-    <g class="walls">{walls}</g>
+    <g class="walls" fill-rule="evenodd">{walls}</g>
     </svg>
 
     """

@@ -9,7 +9,7 @@ const surveys_per_frame = 5
 const steps_per_frame = surveys_per_frame * steps_per_survey
 
 // These rates are for each second.
-const drift_drag = 5.0   // slows the body as a whole
+const drift_drag = 2.5   // slows the body as a whole
 const wobble_drag = 2.6  // calms its jiggling
 const spin_drag = 6.0
 const righting = 25.0  // turns it upright again, for each radian that it leans

@@ -82,3 +82,5 @@ test "a funnel pinches the body, and one wall doesn't" {
 
   expect body.is_pinched() == is_pinched
 }
+
+expect (F64(steps_per_frame * story.frames_per_second) * step_seconds - 1.0).abs() < 1e-9

@@ -4,7 +4,7 @@
 import ./geometry { Point, point, turn }
 import ./mesh { Mesh, Triangle }
 
-pub const step_seconds = 0.001
+pub const step_seconds = 1.0 / 960.0
 
 // radii a second. A higher speed makes the flesh firmer and its wobble faster.
 const wave_speed = 4.5

@@ -1,0 +1,48 @@
+// Plays a scene: the rope pulls, the body squeezes and the story decides when it breathes.
+import ./geometry { Point }
+import ./rock { Rock }
+import ./rope { Rope }
+import ./scene { Mood, Scene }
+import ./soft_body { SoftBody }
+import ./story { Beat, Percent, Story }
+
+// A short hesitation shows on the face, well before it counts as a stall.
+const frames_before_straining = 5
+
+pub data Frame { pose: List<Point>, center: Point, beat: Beat, mood: Mood }
+
+pub data Film { frames: List<Frame> } where frames.size > 0
+
+pub fn shoot(cave: Scene, limit: Percent) -> Film {
+  radius = cave.body.radius()
+  walls = Rock(cave.walls.flat_map(wall => wall.border()), radius)
+  var body = SoftBody(cave.body, limit)
+  var rope = Rope(body.center(), cave.route, radius)
+  var story = Story(limit, rope.goal)
+  var frames: List<Frame> = [snapshot(body, story.now())]
+  while not story.is_over() {
+    if story.now().action != :stuck { rope.walk(body.center()) }
+    story.advance(rope.paces, has_room: not body.is_pinched())
+    beat = story.now()
+    body.advance(rope.pull(body.center()) * effort(beat), beat.bulk, walls)
+    frames.push(snapshot(body, beat))
+  }
+
+  Film { frames }
+}
+
+// A stuck character is given a few last heaves, none harder than the pull that already failed.
+fn effort(beat: Beat) -> F64 {
+  if beat.action == :stuck { 0.8 + 0.15 * (F64(beat.age) * 0.42).cos() } else { 1.0 }
+}
+
+fn snapshot(body: SoftBody, beat: Beat) -> Frame {
+  mood: Mood = match beat.action {
+    :pulling if body.is_pinched() or beat.age >= frames_before_straining => :straining
+    :pulling | :arrived => :happy
+    :exhaling => :exhaling
+    :stuck => :stuck
+  }
+
+  Frame { pose: body.pose, center: body.center(), beat, mood }
+}

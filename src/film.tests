@@ -1,0 +1,108 @@
+import ./geometry { distance, point }
+import ./mesh
+import ./path_data
+
+// A ball 100 across, made of few triangles so that the tests are quick.
+fn ball_in(walls: Str, route: Str) -> Scene {
+  cave = scene.read("""
+    \{
+      "width": 400, "height": 200, "body": \{"ellipse": [0, 0, 50, 50]}, "mouth": [0, 0],
+      "walls": [\{"path": "{walls}"}], "route": "{route}"
+    }
+    """)
+
+  body = mesh.fill(path_data.ellipse(point(0.0, 0.0), point(50.0, 50.0)).points, 0.6)
+  Scene { ..cave, body }
+}
+
+// A funnel that's this wide at x = 100.
+fn ball_at_gap(width: Int) -> Scene {
+  ball_in("M40-90L100-{width / 2}L140-90ZM40 90L100 {width / 2}L140 90Z", "M0 0H200")
+}
+
+fn Film.last(self) -> Frame { @frames[@frames.size - 1] }
+
+// Plays the scene, and holds its frames to the rules. These look at where the body really is, and
+// not at what the story believes.
+fn play(cave: Scene, limit: Percent) -> Film {
+  reel = shoot(cave, limit)
+  faces = cave.walls.flat_map(wall => wall.border())
+  var has_exhaled = false
+  for number, frame in reel.frames {
+    outline = cave.body.outline(frame.pose)
+    percent = 100.0 * geometry.area(outline) / cave.body.area
+    expect percent >= F64(limit) - 1e-9
+    expect (percent - F64(frame.beat.bulk)).abs() < 0.5
+    expect geometry.sides(outline).all(edge => faces.all(face => edge.gap_to(face) > 0.0))
+
+    if frame.beat.action == :exhaling and frame.beat.age == 0 {
+      has_exhaled = true
+      expect distance(frame.center, reel.frames[number - story.patience].center) < 10.0
+    }
+
+    expect has_exhaled or percent > 99.5
+  }
+
+  reel
+}
+
+fn expect_drawn_shape(cave: Scene, frame: Frame) {
+  travel = frame.center - SoftBody(cave.body, 100).center()
+  for node, drawn in cave.body.nodes { expect distance(frame.pose[node] - travel, drawn) < 2.0 }
+}
+
+test "it squeezes through an easy gap without a breath, and gets its shape back" {
+  set_time_limit(120s)
+  cave = ball_at_gap(82)
+  reel = play(cave, 60)
+  expect reel.frames.all(frame => frame.beat.bulk == 100)
+  expect reel.frames.any(frame => frame.mood == :straining)
+  expect reel.last().beat.action == :arrived
+    and distance(reel.last().center, point(200.0, 0.0)) < 3.0
+  expect_drawn_shape(cave, reel.last())
+}
+
+test "it breathes out to pass a tight gap, and fills out again" {
+  set_time_limit(120s)
+  cave = ball_at_gap(56)
+  reel = play(cave, 50)
+  expect reel.frames.any(frame => frame.mood == :exhaling)
+  expect reel.last().beat.action == :arrived and reel.last().beat.bulk == 100
+  expect_drawn_shape(cave, reel.last())
+}
+
+test "with too little breath for that gap, it ends wedged in it" {
+  set_time_limit(120s)
+  limit = each(100, 93)
+  last = play(ball_at_gap(56), limit).last()
+  expect last.mood == :stuck and last.beat.bulk == limit
+  expect last.center.x < 100.0 and last.pose.any(node => node.x > 100.0)
+}
+
+test "a dead end stops it, however small it may get" {
+  set_time_limit(120s)
+  last = play(ball_in("M70-900h1V900h-1Z", "M0 0H200"), 1).last()
+  expect last.mood == :stuck and last.beat.bulk == 1 and last.center.x < 70.0
+}
+
+test "it follows a route that turns back, loops or goes nowhere" {
+  set_time_limit(120s)
+  reel = play(ball_in("M900 0h1v1Z", each("M0 0H90H0", "M0 0h60v60h-60Z", "M0 0H0")), 60)
+  expect reel.frames.all(frame => frame.beat.bulk == 100)
+  expect reel.last().beat.action == :arrived and reel.last().center.length() < 3.0
+}
+
+test "a route that runs too near a wall doesn't cost a breath" {
+  set_time_limit(120s)
+  reel = play(ball_in("M-99 51H300V99H-99Z", "M0 0L30 30H150"), 60)
+  expect reel.last().beat.action == :arrived and reel.frames.all(frame => frame.beat.bulk == 100)
+}
+
+test "a narrower gap takes more breath" {
+  set_time_limit(120s)
+  least_bulks = [82, 64, 48].map(width => {
+    play(ball_at_gap(width), 30).frames.map(frame => frame.beat.bulk).min() else 100
+  })
+
+  expect least_bulks[0] > least_bulks[1] > least_bulks[2]
+}

@@ -1,0 +1,71 @@
+// Tugs the character along its route. A hand walks the route in small paces, with the character on
+// a short elastic rope, and waits whenever the rope is taut. The paces are the scene's progress.
+import ./geometry { Point, Segment, distance }
+
+// These lengths are in the character's radii.
+const pace = 0.025
+const taut = 0.35          // The rope pulls its hardest from this length on.
+const longest_reach = 1.2  // Walls may hold the character this far to one side of the route.
+
+const paces_per_frame = 2
+const strength = 4.5  // the hardest pull, in radii a second squared
+
+// A straight piece of the route, which ends `end` along it.
+data Leg { segment: Segment, end: F64 }
+
+pub type Rope {
+  legs: List<Leg>,
+  start: Point,
+  radius: F64,
+  pub readonly goal: Size,  // the paces in the whole route
+  pub readonly paces: Size = 0,
+}
+  claim @paces <= @goal
+
+// The character goes from `start` to the route's first point, if that's somewhere else.
+pub fn Rope.new(start: Point, route: [Point], radius: F64) -> Rope {
+  claim result.paces == 0
+
+  var legs = List<Leg>(), from = start, end = 0.0
+  for to in route {
+    if distance(from, to) > 1e-6 * radius {
+      end += distance(from, to)
+      legs.push(Leg { segment: Segment { from, to }, end })
+      from = to
+    }
+  }
+
+  goal = (end / (pace * radius)).ceil().to_int() else panic("a route has a finite length")
+  Rope { legs, start, radius, goal }
+}
+
+// How far along the route the hand is.
+fn Rope.walked(self) -> F64 { F64(@paces) * pace * @radius }
+
+fn Rope.legs_ahead(self) -> [Leg] { @legs[@legs.partition_point(leg => leg.end <= @walked())..] }
+
+fn Rope.hand(self) -> Point {
+  leg = @legs_ahead().first() else return (@legs.last()?.segment.to else @start)
+  leg.segment.at(1.0 - (leg.end - @walked()) / leg.segment.length())
+}
+
+fn Rope.is_taut(self, center: Point) -> Bool {
+  leg = @legs_ahead().first() else return false
+  rope = @hand() - center
+  forward = (leg.segment.to - leg.segment.from) / leg.segment.length()
+  rope.dot(forward) >= taut * @radius or rope.length() >= longest_reach * @radius
+}
+
+// Walks on for one frame, as far as a character whose center is here allows.
+pub fn Rope.walk(edit self, center: Point) {
+  claim @goal == old @goal and @paces >= old @paces
+
+  for _ in 0..paces_per_frame {
+    if @paces < @goal and not @is_taut(center) { @paces += 1 }
+  }
+}
+
+pub fn Rope.pull(self, center: Point) -> Point {
+  rope = @hand() - center
+  rope * (strength / max(rope.length(), taut * @radius))
+}
