@@ -9,7 +9,14 @@ import ./story { Beat, Percent, Story }
 // A short hesitation shows on the face, well before it counts as a stall.
 const frames_before_straining = 5
 
-pub data Frame { pose: List<Point>, center: Point, beat: Beat, mood: Mood }
+pub data Frame {
+  pose: List<Point>,
+  center: Point,
+  forward: Point,  // the direction of the pull
+  rope: List<Point>,
+  beat: Beat,
+  mood: Mood,
+}
 
 pub data Film { frames: List<Frame> } where frames.size > 0
 
@@ -19,13 +26,13 @@ pub fn shoot(cave: Scene, limit: Percent) -> Film {
   var body = SoftBody(cave.body, limit)
   var rope = Rope(body.center(), cave.route, radius)
   var story = Story(limit, rope.goal)
-  var frames: List<Frame> = [snapshot(body, story.now())]
+  var frames: List<Frame> = [snapshot(body, rope, story.now())]
   while not story.is_over() {
     if story.now().action != :stuck { rope.walk(body.center()) }
     story.advance(rope.paces, has_room: not body.is_pinched())
     beat = story.now()
     body.advance(rope.pull(body.center()) * effort(beat), beat.bulk, walls)
-    frames.push(snapshot(body, beat))
+    frames.push(snapshot(body, rope, beat))
   }
 
   Film { frames }
@@ -36,7 +43,7 @@ fn effort(beat: Beat) -> F64 {
   if beat.action == :stuck { 0.8 + 0.15 * (F64(beat.age) * 0.42).cos() } else { 1.0 }
 }
 
-fn snapshot(body: SoftBody, beat: Beat) -> Frame {
+fn snapshot(body: SoftBody, rope: Rope, beat: Beat) -> Frame {
   mood: Mood = match beat.action {
     :pulling if body.is_pinched() or beat.age >= frames_before_straining => :straining
     :pulling | :arrived => :happy
@@ -44,5 +51,7 @@ fn snapshot(body: SoftBody, beat: Beat) -> Frame {
     :stuck => :stuck
   }
 
-  Frame { pose: body.pose, center: body.center(), beat, mood }
+  center = body.center()
+  forward = rope.pull(center).normalize_or_zero()
+  Frame { pose: body.pose, center, forward, rope: rope.path_ahead(), beat, mood }
 }

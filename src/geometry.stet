@@ -5,6 +5,9 @@ pub type Point = Vec2<F64>
 
 pub fn point(x: F64, y: F64) -> Point { Point { x, y } }
 
+// The vector of length 1 at this angle from the x axis.
+pub fn heading(angle: F64) -> Point { point(angle.cos(), angle.sin()) }
+
 pub fn distance(a: Point, b: Point) -> F64 { (b - a).length() }
 
 // Twice the triangle's area, which is negative if its corners turn the other way.

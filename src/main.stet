@@ -36,7 +36,7 @@ fn run(options: Options) {
 fn save_frames(folder: Path, painter: Painter, reel: Film) {
   io.make_folders(folder)
   for number, frame in reel.frames {
-    io.save("{folder}/{frame_name(number)}", painter.still(frame.pose, frame.mood), durable: false)
+    io.save("{folder}/{frame_name(number)}", painter.still(frame), durable: false)
   }
 }
 

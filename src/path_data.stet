@@ -1,6 +1,6 @@
 // Reads SVG path data, the `d` attribute of a <path>, into lines made of straight pieces.
 import math { tau }
-import ./geometry { Point, point }
+import ./geometry { Point, heading, point }
 
 // Rounding would swamp the physics in a picture that's much larger than this.
 pub const max_number = 1_000_000.0
@@ -55,8 +55,6 @@ fn arc_between(radii: Point, start: F64, sweep: F64) -> List<Point> {
 
   points
 }
-
-fn heading(angle: F64) -> Point { point(angle.cos(), angle.sin()) }
 
 type Reader { text: [u8], at: Size = 0 }
 

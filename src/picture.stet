@@ -1,7 +1,9 @@
 // Draws the cave and the character as SVG.
 import markup
+import ./effects
+import ./film { Frame }
 import ./geometry { Point }
-import ./scene { Mood, Paint, Scene, Shape }
+import ./scene { Paint, Scene, Shape }
 
 pub type Painter { scene: read Scene, shows_mesh: Bool, decimals: Size }
 
@@ -11,10 +13,10 @@ pub fn Painter.new(scene: Scene, shows_mesh: Bool) -> Painter {
   Painter { scene, shows_mesh, decimals }
 }
 
-pub fn Painter.still(self, pose: [Point], mood: Mood) -> Text { @document(@character(pose, mood)) }
+pub fn Painter.still(self, frame: Frame) -> Text { @document(@character(frame), @marks(frame)) }
 
 // The walls are drawn over the character, to hide a hat or a thick stroke that pokes into them.
-fn Painter.document(self, behind_walls: Html) -> Text {
+fn Painter.document(self, behind_walls: Html, in_front: Html) -> Text {
   (width, height) = (@scene.width, @scene.height)
   scenery = @scene.scenery.map(shape => @shape(shape))
   walls = @scene.walls.map(shape => @shape(shape))
@@ -24,6 +26,7 @@ fn Painter.document(self, behind_walls: Html) -> Text {
     <g class="scenery">{scenery}</g>
     {behind_walls}
     <g class="walls" fill-rule="evenodd">{walls}</g>
+    {in_front}
     </svg>
 
     """
@@ -31,27 +34,29 @@ fn Painter.document(self, behind_walls: Html) -> Text {
   page.xml()
 }
 
-fn Painter.character(self, pose: [Point], mood: Mood) -> Html {
+fn Painter.marks(self, frame: Frame) -> Html {
+  "<g class=\"{frame.mood}\">{effects.marks(@scene, frame).map(shape => @shape(shape))}</g>"
+}
+
+fn Painter.character(self, frame: Frame) -> Html {
+  pose = frame.pose
+  rope = @shape(effects.rope(@scene, frame))
   body = path(@trace(@scene.body.outline(pose), is_closed: true), @scene.body_paint)
-  face = @scene.features.filter(feature => feature.moods.has(mood)).map(feature => {
+  face = @scene.features.filter(feature => feature.moods.has(frame.mood)).map(feature => {
     traces =
       feature.lines.map(line => @trace(line.pins.map(pin => pin.position(pose)), line.is_closed))
     path(traces.join(""), feature.paint)
   })
 
   mesh: Html = if @shows_mesh { @mesh(pose) } else { "" }
-  "<g class=\"body\">{body}</g><g class=\"face\">{face}</g>{mesh}"
+  "{rope}<g class=\"body\">{body}</g><g class=\"face\">{face}</g>{mesh}"
 }
 
 fn Painter.mesh(self, pose: [Point]) -> Html {
   traces =
     @scene.body.triangles.map(([a, b, c]) => @trace([pose[a], pose[b], pose[c]], is_closed: true))
-  lines = path(traces.join(""), Paint { ..@pen("black", 0.008), opacity: 0.5 })
+  lines = path(traces.join(""), Paint { ..effects.pen(@scene, "black", 0.008), opacity: 0.5 })
   "<g class=\"mesh\">{lines}</g>"
-}
-
-fn Painter.pen(self, color: scene.Color, width_in_radii: F64) -> Paint {
-  Paint { stroke: color, stroke_width: width_in_radii * @scene.body.radius() }
 }
 
 fn Painter.shape(self, shape: Shape) -> Html {
@@ -66,7 +71,7 @@ fn Painter.trace(self, points: [Point], is_closed: Bool) -> Text {
 
 fn path(outline: Str, paint: Paint) -> Html {
   """
-    <path d="{outline}" fill="{paint.fill}" stroke="{paint.stroke}" stroke-width="{paint.stroke_width}" opacity="{paint.opacity}"/>
+    <path d="{outline}" fill="{paint.fill}" stroke="{paint.stroke}" stroke-width="{paint.stroke_width}" opacity="{paint.opacity.to_fixed(2)}"/>
 
     """
 }

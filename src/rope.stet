@@ -49,6 +49,9 @@ fn Rope.hand(self) -> Point {
   leg.segment.at(1.0 - (leg.end - @walked()) / leg.segment.length())
 }
 
+// The hand, and the corners of the route that it has yet to reach.
+pub fn Rope.path_ahead(self) -> List<Point> { [@hand()] + @legs_ahead().map(leg => leg.segment.to) }
+
 fn Rope.is_taut(self, center: Point) -> Bool {
   leg = @legs_ahead().first() else return false
   rope = @hand() - center
