@@ -18,7 +18,7 @@ pub data Frame {
   mood: Mood,
 }
 
-pub data Film { frames: List<Frame> } where frames.size > 0
+pub data Film { frames: List<Frame>, story: Story }
 
 pub fn shoot(cave: Scene, limit: Percent) -> Film {
   radius = cave.body.radius()
@@ -35,7 +35,7 @@ pub fn shoot(cave: Scene, limit: Percent) -> Film {
     frames.push(snapshot(body, rope, beat))
   }
 
-  Film { frames }
+  Film { frames, story }
 }
 
 // A stuck character is given a few last heaves, none harder than the pull that already failed.

@@ -6,6 +6,7 @@ import io
 import system
 import ./film { Film }
 import ./picture { Painter }
+import ./report { Report }
 import ./scene
 import ./story { Percent }
 
@@ -28,16 +29,20 @@ fn run(options: Options) {
   source = io.read(options.scene.path()) catch e { fail Failure.bad_input("{e}") }
   cave = scene.read(source) catch e { fail Failure.bad_input(e.message) }
   reel = film.shoot(cave, options.min_bulk)
-  save_frames(options.folder.path(), Painter(cave, options.mesh), reel) catch e {
+  publish(options.folder.path(), Painter(cave, options.mesh), reel) catch e {
     fail Failure.write_failed("{e}")
   }
 }
 
-fn save_frames(folder: Path, painter: Painter, reel: Film) {
+fn publish(folder: Path, painter: Painter, reel: Film) {
   io.make_folders(folder)
   for number, frame in reel.frames {
     io.save("{folder}/{frame_name(number)}", painter.still(frame), durable: false)
   }
+
+  notes = Report.of(reel)
+  io.save("{folder}/breaths.json", notes.to_json(), durable: false)
+  io.write_stdout(notes.summary())
 }
 
 fn frame_name(number: Int) -> Text { "frame-{number.zero_pad(5)}.svg" }

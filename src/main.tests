@@ -1,4 +1,5 @@
 // These tests run the real main on a simulated machine.
+import json
 import server/scenarios { CommandResult, read_file, run_command }
 
 // A character with one eye, which has a short way to go.
@@ -39,6 +40,17 @@ test "the first frame shows the scene as it was drawn" with scenarios {
   })
 }
 
+test "the notes are printed and saved, and count the frames" with scenarios {
+  with_tool(() => {
+    printed = run_command("stroll.json out --min-bulk 75").stdout
+    notes = json.decode<Report>(read_file("out/breaths.json") else "")
+    expect printed == notes.summary() and printed.starts_with("arrived at (")
+    expect notes.min_bulk == 75 and notes.breaths == [] and (notes.last.x - 130.0).abs() < 1.0
+    expect read_file("out/{frame_name(notes.frames - 1)}") is not none
+    expect read_file("out/{frame_name(notes.frames)}") is none
+  })
+}
+
 test "each kind of failure has its exit code" with scenarios {
   with_tool(() => {
     expect run_command("x out")
@@ -46,6 +58,10 @@ test "each kind of failure has its exit code" with scenarios {
     expect run_command("bad.json out")
       == CommandResult { exit_code: 2, stderr: "squeeze: \"width\": is needed\n" }
     expect run_command("stroll.json bad.json").exit_code == 3
+    for limit in [0, 101] {
+      expect run_command("stroll.json out --min-bulk {limit}").exit_code == 2
+    }
+
     expect run_command("--help").stdout.contains("usage")
   })
 }

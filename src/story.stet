@@ -37,7 +37,10 @@ pub type Story {
   }
   claim every at, beat in @beats {
     if beat.action == :exhaling {
-      beat.age < breath_frames and follows_stall(@beats, at - beat.age, patience)
+      beat.age < breath_frames
+        and follows_stall(@beats, at - beat.age, patience)
+        and @beats[at - beat.age].action == :exhaling
+        and @beats[at - beat.age].age == 0
     }
   }
 
@@ -75,6 +78,29 @@ pub fn Story.now(self) -> Beat { @beats[@beats.size - 1] }
 pub fn Story.is_over(self) -> Bool {
   now = @now()
   now.action is :arrived | :stuck and now.age >= ending_frames
+}
+
+// The frames in which a breath begins.
+pub fn Story.breath_starts(self) -> List<Size> {
+  // No bulk is lost outside a listed breath, and each listed breath came after a stall.
+  claim every at in 1..@beats.size {
+    if @beats[at].bulk < @beats[at - 1].bulk { result.has(at - @beats[at].age) }
+  }
+
+  claim every start in result { follows_stall(@beats, start, patience) }
+
+  var starts = List<Size>()
+  for at, beat in @beats {
+    invariant every earlier in 0..at {
+      if @beats[earlier].action == :exhaling { starts.has(earlier - @beats[earlier].age) }
+    }
+
+    invariant every start in starts { follows_stall(@beats, start, patience) }
+
+    if beat.action == :exhaling and beat.age == 0 { starts.push(at) }
+  }
+
+  starts
 }
 
 // A bound on the frames to come, which shows that every story ends.

@@ -1,0 +1,68 @@
+// Notes where each breath was needed, and how the scene ended.
+import json { Json }
+import ./film { Film }
+import ./story { Percent, breath_frames, frames_per_second }
+
+pub data Report is Json {
+  ending: Ending,
+  frames: Int,
+  frames_per_second: Int,
+  min_bulk: Percent,
+  breaths: List<Breath>,
+  last: Place,
+}
+
+pub type Ending = arrived | stuck
+
+pub data Breath { at: Place, bulk_before: Percent, bulk_after: Percent }
+
+// Where the character's center is in one frame.
+pub data Place { frame: Size, x: F64, y: F64, route_percent: Int }
+
+pub fn Report.of(reel: Film) -> Report {
+  beats = reel.story.beats
+  breaths = reel.story.breath_starts().map(start => Breath {
+    at: place(reel, start),
+    bulk_before: beats[start - 1].bulk,
+    bulk_after: beats[start + breath_frames - 1].bulk,
+  })
+
+  Report {
+    ending: if reel.story.now().action == :stuck { :stuck } else { :arrived },
+    frames: reel.frames.size,
+    frames_per_second,
+    min_bulk: reel.story.limit,
+    breaths,
+    last: place(reel, reel.frames.size - 1),
+  }
+}
+
+fn place(reel: Film, number: Size) -> Place {
+  frame = reel.frames[number]
+  goal = reel.story.goal
+  Place {
+    frame: number,
+    x: to_hundredths(frame.center.x),
+    y: to_hundredths(frame.center.y),
+    route_percent: if goal == 0 { 100 } else { 100 * frame.beat.progress / goal },
+  }
+}
+
+// Adding 0 turns -0 into 0.
+fn to_hundredths(value: F64) -> F64 { (value * 100.0).round() / 100.0 + 0.0 }
+
+fn Place.describe(self) -> Text { "at ({@x}, {@y}), {@route_percent}% of the way" }
+
+// One line for each breath, and one for the ending.
+pub fn Report.summary(self) -> Text {
+  var text = ""
+  for index, breath in @breaths {
+    text.add("breath {index + 1} in frame {breath.at.frame} {breath.at.describe()}: ")
+    text.add("bulk {breath.bulk_before}% to {breath.bulk_after}%\n")
+  }
+
+  breaths = @breaths.size.with_noun("breath", "breaths")
+  text + "{@ending} {@last.describe()}, after {breaths} and {@frames} frames\n"
+}
+
+pub fn Report.to_json(self) -> Text { json.pretty(json.encode(self)) + "\n" }
