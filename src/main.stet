@@ -40,6 +40,8 @@ fn publish(folder: Path, painter: Painter, reel: Film) {
     io.save("{folder}/{frame_name(number)}", painter.still(frame), durable: false)
   }
 
+  io.save("{folder}/preview.svg", painter.flipbook(reel.frames), durable: false)
+
   notes = Report.of(reel)
   io.save("{folder}/breaths.json", notes.to_json(), durable: false)
   io.write_stdout(notes.summary())

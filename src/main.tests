@@ -51,6 +51,19 @@ test "the notes are printed and saved, and count the frames" with scenarios {
   })
 }
 
+test "the preview shows each frame's body in its turn" with scenarios {
+  with_tool(() => {
+    _ = run_command("stroll.json out")
+    count = json.decode<Report>(read_file("out/breaths.json") else "").frames
+    preview = read_file("out/preview.svg") else panic("the preview is saved")
+    expect preview.count(`class="body"`) == count and preview.count(`class="walls"`) == 1
+    expect preview.contains(`keyTimes="0;0.0000000;` + (1.0 / F64(count)).to_fixed(7))
+    expect preview.contains(
+      `;1.0000000" calcMode="discrete" dur="` + (F64(count) / 24.0).to_fixed(3)
+    )
+  })
+}
+
 test "each kind of failure has its exit code" with scenarios {
   with_tool(() => {
     expect run_command("x out")

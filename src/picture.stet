@@ -4,6 +4,7 @@ import ./effects
 import ./film { Frame }
 import ./geometry { Point }
 import ./scene { Paint, Scene, Shape }
+import ./story
 
 pub type Painter { scene: read Scene, shows_mesh: Bool, decimals: Size }
 
@@ -14,6 +15,31 @@ pub fn Painter.new(scene: Scene, shows_mesh: Bool) -> Painter {
 }
 
 pub fn Painter.still(self, frame: Frame) -> Text { @document(@character(frame), @marks(frame)) }
+
+// One SVG that plays all the frames in a loop. A viewer that can't animate shows the first.
+pub fn Painter.flipbook(self, frames: [Frame]) -> Text {
+  var behind_walls = List<Html>(), in_front = List<Html>()
+  for number, frame in frames {
+    behind_walls.push(shown_in_turn(@character(frame), number, frames.size))
+    in_front.push(shown_in_turn(@marks(frame), number, frames.size))
+  }
+
+  @document(Html.join(behind_walls), Html.join(in_front))
+}
+
+fn shown_in_turn(drawing: Html, number: Int, count: Int) -> Html {
+  start = (F64(number) / F64(count)).to_fixed(7)
+  end = (F64(number + 1) / F64(count)).to_fixed(7)
+  seconds = (F64(count) / F64(story.frames_per_second)).to_fixed(3)
+
+  // A template can't fill in an animation's timing. Only these three numbers go in unescaped.
+  timing = markup.any_html("""
+    <animate attributeName="display" values="none;inline;none" keyTimes="0;{start};{end}" calcMode="discrete" dur="{seconds}s" repeatCount="indefinite"/>
+    """)
+
+  display: Literal = if number == 0 { "inline" } else { "none" }
+  "<g display=\"{display}\">{timing}\n{drawing}</g>"
+}
 
 // The walls are drawn over the character, to hide a hat or a thick stroke that pokes into them.
 fn Painter.document(self, behind_walls: Html, in_front: Html) -> Text {
