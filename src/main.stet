@@ -10,6 +10,9 @@ import ./report { Report }
 import ./scene
 import ./story { Percent }
 
+const preview_name = "preview.svg"
+const notes_name = "breaths.json"
+
 // Animates a soft character that's pulled through a cave, and saves the frames in FOLDER as SVG.
 data Options {
   scene: cli.File,
@@ -28,26 +31,56 @@ type Failure = bad_input(Text) | write_failed(Text)
 fn run(options: Options) {
   source = io.read(options.scene.path()) catch e { fail Failure.bad_input("{e}") }
   cave = scene.read(source) catch e { fail Failure.bad_input(e.message) }
+  is_in_the_way = would_replace(options.folder.path(), options.scene.path()) catch e {
+    fail Failure.write_failed("{e}")
+  }
+
+  if is_in_the_way {
+    fail Failure.bad_input("the output would replace the scene's own file")
+  }
+
   reel = film.shoot(cave, options.min_bulk)
   publish(options.folder.path(), Painter(cave, options.mesh), reel) catch e {
     fail Failure.write_failed("{e}")
   }
 }
 
+fn would_replace(folder: Path, input: Path) -> Bool {
+  names = io.list_names(folder) catch io.Error { reason: :missing, .. } { return false }
+  names.any(name => {
+    (name == preview_name or name == notes_name or frame_number(name) is not none)
+      and io.is_same_file("{folder}/{name}", input)
+  })
+}
+
+// The notes are removed first and saved last, so a folder that has them holds one whole film.
 fn publish(folder: Path, painter: Painter, reel: Film) {
   io.make_folders(folder)
+  io.remove("{folder}/{notes_name}", durable: false)
+  for name in io.list_names(folder) {
+    if frame_number(name) is some(number) and number >= reel.frames.size {
+      io.remove("{folder}/{name}", durable: false)
+    }
+  }
+
   for number, frame in reel.frames {
     io.save("{folder}/{frame_name(number)}", painter.still(frame), durable: false)
   }
 
-  io.save("{folder}/preview.svg", painter.flipbook(reel.frames), durable: false)
+  io.save("{folder}/{preview_name}", painter.flipbook(reel.frames), durable: false)
 
   notes = Report.of(reel)
-  io.save("{folder}/breaths.json", notes.to_json(), durable: false)
+  io.save("{folder}/{notes_name}", notes.to_json(), durable: false)
   io.write_stdout(notes.summary())
 }
 
 fn frame_name(number: Int) -> Text { "frame-{number.zero_pad(5)}.svg" }
+
+// Only a name that this program would have written counts, since old frames are removed.
+fn frame_number(name: Str) -> Int? {
+  number = try name.trim_prefix("frame-").trim_suffix(".svg").parse_digits(10)
+  if name == frame_name(number) { number } else { none }
+}
 
 // Prints the message on standard error, with any control characters escaped, and returns the code.
 fn report_error(exit_code: u8, message: Str) -> u8 {

@@ -1,6 +1,6 @@
 // These tests run the real main on a simulated machine.
 import json
-import server/scenarios { CommandResult, read_file, run_command }
+import server/scenarios { CommandResult, read_file, run_command, write_file }
 
 // A character with one eye, which has a short way to go.
 const stroll = """
@@ -61,6 +61,28 @@ test "the preview shows each frame's body in its turn" with scenarios {
     expect preview.contains(
       `;1.0000000" calcMode="discrete" dur="` + (F64(count) / 24.0).to_fixed(3)
     )
+  })
+}
+
+test "a longer film's leftover frames are removed, and nothing else" with scenarios {
+  with_tool(() => {
+    others = ["frame-900.svg", "frame-00900.svg.bak", "00900", "cover.svg"]
+    for name in others[..] + ["frame-00900.svg"] { write_file("out/{name}", "old") }
+    expect run_command("stroll.json out").exit_code == 0
+    expect read_file("out/frame-00900.svg") is none
+    expect others.all(name => read_file("out/{name}") == "old")
+  })
+}
+
+test "the scene's file is never overwritten" with scenarios {
+  with_tool(() => {
+    write_file("breaths.json", stroll)
+    expect run_command("breaths.json .") == CommandResult {
+      exit_code: 2,
+      stderr: "squeeze: the output would replace the scene's own file\n",
+    }
+
+    expect read_file("breaths.json") == stroll
   })
 }
 
