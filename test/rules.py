@@ -1,0 +1,137 @@
+#!/usr/bin/env python3
+"""Runs the built program, and holds the SVG files that it saves to the rules in NOTES.md.
+
+Everything is measured from the pictures, with none of the program's own geometry.
+"""
+import json
+import math
+import os
+import pathlib
+import re
+import subprocess
+import tempfile
+import xml.etree.ElementTree as ElementTree
+
+EXAMPLES = pathlib.Path(__file__).resolve().parent.parent / "examples"
+
+
+def lines_in(picture, group):
+    """The lines of each path in a group, as lists of complex numbers."""
+    return [
+        [complex(*map(float, pair.split(","))) for pair in line.split()]
+        for path in picture.findall(f"*[@class='{group}']/*")
+        for line in re.findall("M([^MZ]*)", path.get("d"))
+    ]
+
+
+def cross(a, b):
+    return (a.conjugate() * b).imag
+
+
+def sides(polygon):
+    return list(zip(polygon, polygon[1:] + polygon[:1]))
+
+
+def area(polygon):
+    return sum(cross(a, b) for a, b in sides(polygon)) / 2
+
+
+def mean(points):
+    return sum(points) / len(points)
+
+
+def crosses(a, b, c, d):
+    return cross(b - a, c - a) * cross(b - a, d - a) < 0 and cross(d - c, a - c) * cross(d - c, b - c) < 0
+
+
+def weights(triangle, point):
+    a, b, c = (corner - point for corner in triangle)
+    return [part / (2 * area(triangle)) for part in (cross(b, c), cross(c, a), cross(a, b))]
+
+
+def check(scene, limit):
+    """Animates a scene whose features lie inside the body, and returns its notes."""
+    # With every feature always shown, the same points can be followed through all the frames.
+    features = [{k: v for k, v in part.items() if k != "when"} for part in scene.get("features", [])]
+    with tempfile.TemporaryDirectory() as name:
+        folder = pathlib.Path(name)
+        (folder / "scene.json").write_text(json.dumps({**scene, "features": features}))
+        command = [os.environ["PROGRAM"], folder / "scene.json", folder / "out"]
+        subprocess.run(command + ["--mesh", "--min-bulk", str(limit)], check=True, stdout=subprocess.PIPE)
+        notes = json.loads((folder / "out/breaths.json").read_text())
+        frames = [ElementTree.parse(path).getroot() for path in sorted(folder.glob("out/frame-*"))]
+        ElementTree.parse(folder / "out/preview.svg")
+
+    assert len(frames) == notes["frames"]
+    outlines = [lines_in(frame, "body")[0] for frame in frames]
+    radius = math.sqrt(area(outlines[0]) / math.pi)
+    check_bulk(outlines, radius, limit, notes)
+    check_face(frames, radius)
+    check_walls(outlines, lines_in(frames[0], "walls"))
+
+    assert (len(lines_in(frames[-1], "stuck")) > 0) == (notes["ending"] == "stuck")
+    if notes["ending"] == "arrived":
+        travel = mean(outlines[-1]) - mean(outlines[0])
+        worst = max(abs(last - first - travel) for first, last in zip(outlines[0], outlines[-1]))
+        assert worst < 0.06 * radius, f"it ends {worst / radius:.2f} radii out of shape"
+
+    return notes
+
+
+def check_bulk(outlines, radius, limit, notes):
+    bulks = [100 * area(outline) / area(outlines[0]) for outline in outlines]
+    assert min(bulks) >= limit, f"it shrinks to {min(bulks)}%"
+
+    starts = [breath["at"]["frame"] for breath in notes["breaths"]]
+    fullest = 100  # since the last breath
+    for number, bulk in enumerate(bulks):
+        is_exhaling = any(start <= number < start + 10 for start in starts)
+        assert is_exhaling or bulk > fullest - 0.5, f"it loses bulk in frame {number}"
+        fullest = bulk if is_exhaling else max(fullest, bulk)
+
+    for start, breath in zip(starts, notes["breaths"]):
+        assert abs(bulks[start - 1] - breath["bulk_before"]) < 0.5
+        assert abs(bulks[start + 10] - breath["bulk_after"]) < 0.5
+        assert abs(mean(outlines[start]) - complex(breath["at"]["x"], breath["at"]["y"])) < radius
+        moved = abs(mean(outlines[start]) - mean(outlines[start - 18])) / radius
+        assert moved < 0.4, f"it exhales in frame {start}, having just moved {moved:.2f} radii"
+
+
+def check_face(frames, radius):
+    face = lambda frame: [point for line in lines_in(frame, "face") for point in line][::7]
+    triangles = lines_in(frames[0], "mesh")
+    homes = []
+    for point in face(frames[0]):
+        home = max(range(len(triangles)), key=lambda at: min(weights(triangles[at], point)))
+        homes.append((home, weights(triangles[home], point)))
+
+    for number, frame in enumerate(frames):
+        triangles = lines_in(frame, "mesh")
+        for point, (home, shares) in zip(face(frame), homes):
+            expected = sum(share * corner for share, corner in zip(shares, triangles[home]))
+            assert abs(point - expected) < 0.003 * radius, f"the face slips in frame {number}"
+
+
+def check_walls(outlines, walls):
+    faces = [face for wall in walls for face in sides(wall)]
+    for number, outline in enumerate(outlines):
+        center = mean(outline)
+        reach = max(abs(point - center) for point in outline)
+        for c, d in faces:
+            if abs(c - center) <= reach + abs(d - c):
+                assert not any(crosses(a, b, c, d) for a, b in sides(outline)), f"rock in frame {number}"
+
+
+def main():
+    caver = json.loads((EXAMPLES / "caver.json").read_text())
+    notes = check(caver, 60)
+    assert notes["ending"] == "arrived" and len(notes["breaths"]) > 0
+    assert all(700 < breath["at"]["x"] < 885 for breath in notes["breaths"])  # at the second gap
+
+    notes = check(caver, 85)
+    assert notes["ending"] == "stuck" and notes["breaths"][-1]["bulk_after"] == 85
+    assert 700 < notes["last"]["x"] < 885
+
+
+if __name__ == "__main__":
+    main()
