@@ -98,6 +98,20 @@ test "a route that runs too near a wall doesn't cost a breath" {
   expect reel.last().beat.action == :arrived and reel.frames.all(frame => frame.beat.bulk == 100)
 }
 
+test "a character drawn all but touching the floor gets away, even with no bulk to spare" {
+  set_time_limit(120s)
+  cave = ball_in("M-99 50.01H300V99H-99Z", "M0 0H100")
+  box = mesh.fill(path_data.parse("M-50-50h100v100h-100z")[0].points, 0.6)
+  expect play(Scene { ..cave, body: box }, 100).last().beat.action == :arrived
+}
+
+test "walls that hug the character all round don't squeeze its bulk out" {
+  set_time_limit(120s)
+  cave = ball_in("M-50.1-50.1h100.2v100.2h-100.2zM-99-99H99V99H-99Z", "M0 0H200")
+  box = mesh.fill(path_data.parse("M-50-50h100v100h-100z")[0].points, 0.6)
+  expect play(Scene { ..cave, body: box }, 80).last().mood == :stuck
+}
+
 test "a narrower gap takes more breath" {
   set_time_limit(120s)
   least_bulks = [82, 64, 48].map(width => {

@@ -10,6 +10,10 @@ const cushion = 0.02        // the rock pushes back from this far away
 const hair = 0.001          // and nothing moves closer than this
 const longest_move = 0.012  // of a node in one step
 
+// An outline that's drawn inside the cushion is eased out by this much a step. One shove would
+// flatten it.
+const easing = 0.0001
+
 // Nearby faces are looked up once for this many steps.
 pub const steps_per_survey = 8
 
@@ -58,7 +62,9 @@ pub fn Survey.deflect(self, from: [Point], edit to: [Point], masses: [F64], edit
   contacts = @contacts(from)
   for contact in contacts {
     [a, b] = contact.ends
-    depth = cushion * @radius - contact.height_of(to[a].mix(to[b], contact.fraction))
+    was = contact.height_of(from[a].mix(from[b], contact.fraction))
+    wanted = min(cushion * @radius, was + easing * @radius)
+    depth = wanted - contact.height_of(to[a].mix(to[b], contact.fraction))
     if depth > 0.0 {
       (share_a, share_b) = (1.0 - contact.fraction, contact.fraction)
       push = depth / (share_a * share_a / masses[a] + share_b * share_b / masses[b])

@@ -130,10 +130,12 @@ fn SoftBody.turning(self, center: Point) -> F64 {
   -righting * lean.y.atan2(lean.x) - spin_drag * momentum / inertia
 }
 
-// Every change of pose comes through here. One that would break the limit isn't made, and the body
-// comes to rest where it was.
+// Every change of pose comes through here. One that would break the limit, or squeeze out bulk that
+// wasn't exhaled, isn't made, and the body comes to rest where it was.
 fn SoftBody.move_to(edit self, take next: List<Point>) {
-  if holds_area(next, @outline_size, @least_area) {
+  kept_area =
+    min(geometry.area(@pose[..@outline_size]), @flesh.area * (@fullness - 2.0 * spare_bulk))
+  if holds_area(next, @outline_size, @least_area) and holds_area(next, @outline_size, kept_area) {
     for node, edit velocity in @velocities { velocity = (next[node] - @pose[node]) / step_seconds }
     @pose = next
   } else {

@@ -23,7 +23,7 @@ pub type Flesh {
   lightness: List<F64>,  // 1 / mass
   springs: List<Spring>,
   outline_size: Size,
-  area: F64,
+  pub readonly area: F64,
   stiffness: F64,  // the shear modulus, times the square of a step
 }
 
