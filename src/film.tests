@@ -112,6 +112,13 @@ test "walls that hug the character all round don't squeeze its bulk out" {
   expect play(Scene { ..cave, body: box }, 80).last().mood == :stuck
 }
 
+test "a worm straightens out after a corner" {
+  set_time_limit(120s)
+  worm = mesh.fill(path_data.ellipse(point(0.0, 0.0), point(300.0, 8.0)).points, 0.6)
+  cave = Scene { ..ball_in("M900 0h1v1Z", "M0 0H90V90"), body: worm }
+  expect_drawn_shape(cave, play(cave, 60).last())
+}
+
 test "a narrower gap takes more breath" {
   set_time_limit(120s)
   least_bulks = [82, 64, 48].map(width => {

@@ -14,6 +14,10 @@ const wobble_drag = 2.6  // calms its jiggling
 const spin_drag = 6.0
 const righting = 25.0  // turns it upright again, for each radian that it leans
 
+// A free body is drawn back to its drawn shape this hard, for each unit that a node is out of
+// place. Triangles alone would take far too long to straighten a long ear or a worm.
+const shape_memory = 14.0
+
 // How much harder a node is pulled for each radius that it's ahead of the center. Without a cap, a
 // stretched body would be pulled ever harder apart.
 const lead = 1.5
@@ -103,6 +107,8 @@ fn SoftBody.coast(self, pull: Point) -> List<Point> {
   tug = pull * (@radius * size)
   ahead = pull.normalize_or_zero() * (lead / (@radius * size))
   stretches = @pose.map(place => tug * (place - center).dot(ahead).clamp(-most_lead, most_lead))
+  memory = if @is_pinched() { 0.0 } else { shape_memory }
+  drawn_center = @mean(@drawn)
   even_tug = tug - @mean(stretches)
   List.filled_by(@pose.size, node => {
     offset = @pose[node] - center
@@ -110,6 +116,7 @@ fn SoftBody.coast(self, pull: Point) -> List<Point> {
     acceleration = even_tug
       + stretches[node]
       + offset.perpendicular() * turning
+      + ((@drawn[node] - drawn_center) * size - offset) * memory
       - drift * drift_drag
       - (velocity - drift) * wobble_drag
     @pose[node] + (velocity + acceleration * step_seconds) * step_seconds
