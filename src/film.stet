@@ -3,7 +3,7 @@ import ./geometry { Point }
 import ./rock { Rock }
 import ./rope { Rope }
 import ./scene { Mood, Scene }
-import ./soft_body { SoftBody }
+import ./soft_body { SoftBody, holds_area }
 import ./story { Beat, Percent, Story }
 
 // A short hesitation shows on the face, well before it counts as a stall.
@@ -21,6 +21,19 @@ pub data Frame {
 pub data Film { frames: List<Frame>, story: Story }
 
 pub fn shoot(cave: Scene, limit: Percent) -> Film {
+  claim terminates
+  claim result.story.limit == limit and result.story.is_over()
+
+  // The frames tell the story, whose own claims say when the character may breathe or give up.
+  claim result.frames.size == result.story.beats.size
+  claim every number, frame in result.frames { frame.beat == result.story.beats[number] }
+  claim every frame in result.frames { (frame.mood == :stuck) == (frame.beat.action == :stuck) }
+
+  // This is about the outline that's drawn, and not just the bulk that it's aiming for.
+  claim every frame in result.frames {
+    holds_area(frame.pose, cave.body.outline_size, cave.body.area * (F64(limit) / 100.0))
+  }
+
   radius = cave.body.radius()
   walls = Rock(cave.walls.flat_map(wall => wall.border()), radius)
   var body = SoftBody(cave.body, limit)
@@ -28,6 +41,8 @@ pub fn shoot(cave: Scene, limit: Percent) -> Film {
   var story = Story(limit, rope.goal)
   var frames: List<Frame> = [snapshot(body, rope, story.now())]
   while not story.is_over() {
+    decreases story.most_frames_left()
+
     if story.now().action != :stuck { rope.walk(body.center()) }
     story.advance(rope.paces, has_room: not body.is_pinched())
     beat = story.now()

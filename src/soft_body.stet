@@ -47,6 +47,9 @@ pub fn holds_area(pose: [Point], outline_size: Size, least_area: F64) -> Bool {
 }
 
 pub fn SoftBody.new(body: Mesh, limit: Percent) -> SoftBody {
+  claim result.outline_size == body.outline_size
+  claim identical(result.least_area, body.area * (F64(limit) / 100.0))
+
   least_area = body.area * (F64(limit) / 100.0)
   if not holds_area(body.nodes, body.outline_size, least_area) { panic("a mesh has its own area") }
   SoftBody {
@@ -79,6 +82,8 @@ pub fn SoftBody.is_pinched(self) -> Bool { @pinch > least_pinch }
 // Moves on by one frame, during which the body's bulk changes smoothly to `bulk`. The pull is an
 // acceleration, in radii and seconds.
 pub fn SoftBody.advance(edit self, pull: Point, bulk: Percent, walls: Rock) {
+  claim @outline_size == old @outline_size and identical(@least_area, old @least_area)
+
   change = (F64(bulk) / 100.0 + spare_bulk - @fullness) / F64(steps_per_frame)
   var pushes = Pushes {}
   for _ in 0..surveys_per_frame {
