@@ -71,6 +71,19 @@ test "it breathes out to pass a tight gap, and fills out again" {
   expect_drawn_shape(cave, reel.last())
 }
 
+test "it wobbles visibly as it pops out of a gap" {
+  set_time_limit(120s)
+  frames = play(ball_at_gap(56), 50).frames
+  freed = frames.find_last_where(frame => frame.mood != :happy) else panic("it strained")
+  stretches = frames[freed..].map(frame => {
+    bounds = geometry.Bounds.of(frame.pose)
+    (bounds.high.x - bounds.low.x) / (bounds.high.y - bounds.low.y)
+  })
+
+  tall = stretches.find_where(stretch => stretch < 0.9) else panic("it overshoots")
+  expect stretches[tall..].any(stretch => stretch > 1.07)
+}
+
 test "with too little breath for that gap, it ends wedged in it" {
   set_time_limit(120s)
   limit = each(100, 93)

@@ -11,6 +11,7 @@ const steps_per_frame = surveys_per_frame * steps_per_survey
 // These rates are for each second.
 const drift_drag = 2.5   // slows the body as a whole
 const wobble_drag = 2.6  // calms its jiggling
+const bounciness = 4.5   // how fast it rebounds from a squeeze
 const spin_drag = 6.0
 const righting = 25.0  // turns it upright again, for each radian that it leans
 
@@ -39,6 +40,7 @@ pub type SoftBody {
   radius: F64,
   fullness: F64 = 1.0,
   pinch: F64 = 0.0,
+  deepest_squash: Point = point(0.0, 0.0),  // during the present pinch
 }
   claim holds_area(@pose, @outline_size, @least_area)
 
@@ -99,6 +101,23 @@ pub fn SoftBody.advance(edit self, pull: Point, bulk: Percent, walls: Rock) {
 
   force = pushes.pinch() / (F64(steps_per_frame) * step_seconds * step_seconds)
   @pinch = force / (@flesh.masses.sum() * @radius)
+  @rebound()
+}
+
+// Smooth rock lets a body go so gently that it would hardly wobble. A cartoon should, so as it
+// comes free it's flicked the opposite way to its deepest squash.
+fn SoftBody.rebound(edit self) {
+  if @is_pinched() {
+    squash = @flesh.squash(@pose)
+    if squash.length() > @deepest_squash.length() { @deepest_squash = squash }
+  } else {
+    flick = replace(edit @deepest_squash, point(0.0, 0.0)) * -bounciness
+    drawn_center = @mean(@drawn)
+    for node, edit velocity in @velocities {
+      offset = @drawn[node] - drawn_center
+      velocity += point(offset.x, -offset.y).rotate(flick)
+    }
+  }
 }
 
 // Where each node would be after one step, if nothing held it to the others.

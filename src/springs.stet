@@ -69,6 +69,17 @@ pub fn Flesh.spring_back(self, edit pose: [Point], fullness: F64) {
   @restore_total_area(edit pose[..@outline_size], @area * fullness)
 }
 
+// How far the body as a whole is stretched one way and squashed the other, as a complex number. It
+// moves each node by about this times the mirror image of its drawn offset from the center.
+pub fn Flesh.squash(self, pose: [Point]) -> Point {
+  var sum = point(0.0, 0.0)
+  for spring in @springs {
+    for at, node in spring.corners { sum += pose[node].rotate(spring.slopes[at]) * spring.area }
+  }
+
+  sum / (2.0 * @area)
+}
+
 // The shear is 0 just when the triangle has its drawn shape, at any size and angle.
 inline fn Spring.restore_shape(
   self,
