@@ -13,3 +13,16 @@
 5. Every scene ends, and a gap that it can't pass ends the scene with it visibly stuck.
 6. Every breath is noted, with where it was needed.
 7. Once it's through and has room, it wobbles back to the shape that I drew.
+
+## Other rules that a user would notice
+- A breath lets out 10 points of bulk, or what's left above the limit, and is never cut short.
+- The emptier the character, the floppier it is. There's no gravity and no friction.
+- Speed, softness and strength go by the character's size, so a scene plays the same at any scale. Its *radius* is that of a disc with its area.
+- If the route doesn't begin at the body's center, the character is first pulled straight to where it does.
+- It has arrived once its center is within about a third of a radius of the route's end, or up to 1.2 radii to one side of it. If that's inside a gap, it stays squeezed there.
+- Either ending plays for two and a half seconds more.
+- The character doesn't collide with itself. An ear or a foot may fold in front of the body, and still counts toward its area.
+- Only the outline meets the rock. A feature may stick out by up to half a radius, and goes behind the walls. One that's further out is refused.
+- The edge of the picture isn't a wall.
+- Numbers in a scene are at most 1,000,000 in size, and the radius is at least 0.01, or rounding would swamp the physics. An unknown field is refused.
+- A run replaces the film in its folder, and removes a longer film's leftover frames. `breaths.json` is missing if a run was cut short while saving.

@@ -1,7 +1,16 @@
 #!/bin/sh
-# Runs the built program, $PROGRAM, on the example scene. It starts in an empty folder.
+# Runs README.md's examples on the built program, $PROGRAM. It starts in an empty folder.
 set -eu
-examples=$(dirname "$0")/../examples
+project=$(dirname "$0")/..
 
-"$PROGRAM" "$examples/caver.json" frames --mesh
-grep -q 'class="mesh"' frames/frame-00000.svg
+"$PROGRAM" "$project/examples/caver.json" through > printed
+sed -nE 's/^    ((breath|arrived) .*)/\1/p' "$project/README.md" | diff - printed
+
+"$PROGRAM" "$project/examples/caver.json" stuck --min-bulk 85 --mesh > printed
+grep -q '^stuck at' printed
+grep -q 'class="mesh"' stuck/frame-00000.svg
+
+sed -n '/^```json/,/^```$/p' "$project/README.md" | sed '1d;$d' > small.json
+"$PROGRAM" small.json small > printed
+grep -q '^breath 1' printed
+grep -q '^arrived at' printed
