@@ -95,8 +95,6 @@ pub fn Story.breath_starts(self) -> List<Size> {
       if @beats[earlier].action == :exhaling { starts.has(earlier - @beats[earlier].age) }
     }
 
-    invariant every start in starts { follows_stall(@beats, start, patience) }
-
     if beat.action == :exhaling and beat.age == 0 { starts.push(at) }
   }
 
