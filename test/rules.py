@@ -65,6 +65,7 @@ def check(scene, limit):
     assert len(frames) == notes["frames"]
     outlines = [lines_in(frame, "body")[0] for frame in frames]
     radius = math.sqrt(area(outlines[0]) / math.pi)
+    check_uncrossed(outlines)
     check_bulk(outlines, radius, limit, notes)
     check_face(frames, radius)
     check_walls(outlines, lines_in(frames[0], "walls"))
@@ -78,7 +79,18 @@ def check(scene, limit):
     return notes
 
 
+def check_uncrossed(outlines):
+    for number, outline in enumerate(outlines):
+        assert len(set(outline)) == len(outline), f"it touches itself in frame {number}"
+        passing = []  # the sides that reach as far right as this one begins
+        for a, b in sorted(sides(outline), key=lambda side: min(side[0].real, side[1].real)):
+            passing = [(c, d) for c, d in passing if max(c.real, d.real) >= min(a.real, b.real)]
+            assert not any(crosses(a, b, c, d) for c, d in passing), f"it crosses itself in frame {number}"
+            passing.append((a, b))
+
+
 def check_bulk(outlines, radius, limit, notes):
+    """The outlines are uncrossed, so `area` counts each spot that they cover once."""
     bulks = [100 * area(outline) / area(outlines[0]) for outline in outlines]
     assert min(bulks) >= limit, f"it shrinks to {min(bulks)}%"
 

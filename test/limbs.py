@@ -1,0 +1,34 @@
+#!/usr/bin/env python3
+"""Holds characters with ears, limbs and slots to the rules, as test/rules.py measures them."""
+from rules import check
+
+RABBIT = (
+    "M60 180C50 140 50 80 65 75C80 80 82 130 85 158Q100 152 115 158C118 130 120 80 135 75"
+    "C150 80 150 140 140 180C165 230 135 255 100 255C65 255 35 230 60 180Z"
+)
+CHILD = (
+    "M100 130C130 130 132 160 122 172L175 185L172 200L135 195Q145 225 135 245L140 290H118L108 255"
+    "H92L82 290H60L65 245Q55 225 65 195L28 200L25 185L78 172C68 160 70 130 100 130Z"
+)
+
+
+def scene(body, walls, route="M100 200L520 200"):
+    return {
+        "width": 600,
+        "height": 400,
+        "body": {"path": body, "fill": "orange", "stroke": "black"},
+        "features": [{"path": "M88 185v8M112 185v8M85 212q15 12 30 0", "stroke": "black", "stroke_width": 4}],
+        "mouth": [100, 215],
+        "walls": [{"path": wall, "fill": "gray", "stroke": "black"} for wall in walls],
+        "route": route,
+    }
+
+
+# These three may end either way.
+check(scene(RABBIT, ["M180 0Q280 320 380 0Z", "M180 400Q280 80 380 400Z"]), 100)
+check(scene(CHILD, ["M180 0Q280 345 380 0Z", "M180 400Q280 55 380 400Z"]), 60)
+check(scene(RABBIT, ["M250 0h20V172.5h-20Z", "M250 400h20V227.5h-20Z"]), 60)
+
+# A hairline slot doesn't hinder a character in the open.
+notes = check(scene("M50 150H99.8V200H100.2V150H150V250H50Z", [], "M100 200H400"), 100)
+assert notes["ending"] == "arrived" and notes["breaths"] == []
