@@ -3,7 +3,7 @@ import ./geometry { Point }
 import ./rock { Rock }
 import ./rope { Rope }
 import ./scene { Mood, Scene }
-import ./soft_body { SoftBody, holds_area }
+import ./soft_body { SoftBody, holds_area, is_uncrossed }
 import ./story { Beat, Percent, Story }
 
 // A short hesitation shows on the face, well before it counts as a stall.
@@ -29,7 +29,9 @@ pub fn shoot(cave: Scene, limit: Percent) -> Film {
   claim every number, frame in result.frames { frame.beat == result.story.beats[number] }
   claim every frame in result.frames { (frame.mood == :stuck) == (frame.beat.action == :stuck) }
 
-  // This is about the outline that's drawn, and not just the bulk that it's aiming for.
+  // These are about the outline that's drawn, and not just the bulk that it's aiming for. The first
+  // makes its area the area that it covers, with each spot counted once.
+  claim every frame in result.frames { is_uncrossed(frame.pose, cave.body.outline_size) }
   claim every frame in result.frames {
     holds_area(frame.pose, cave.body.outline_size, cave.body.area * (F64(limit) / 100.0))
   }

@@ -1,4 +1,5 @@
-import ./geometry { distance, point }
+import math { tau }
+import ./geometry { distance, heading, point }
 import ./mesh
 import ./path_data
 
@@ -30,6 +31,7 @@ fn play(cave: Scene, limit: Percent) -> Film {
   var has_exhaled = false
   for number, frame in reel.frames {
     outline = cave.body.outline(frame.pose)
+    expect geometry.find_self_contact(outline, 0.0) is none
     percent = 100.0 * geometry.area(outline) / cave.body.area
     expect percent >= F64(limit) - 1e-9
     expect (percent - F64(frame.beat.bulk)).abs() < 0.5
@@ -139,4 +141,31 @@ test "a narrower gap takes more breath" {
   })
 
   expect least_bulks[0] > least_bulks[1] > least_bulks[2]
+}
+
+// How much each limb is shortened, and how far it leans toward the next one.
+type Limbs = List<(u8, i8)> where 4 <= it.size <= 7
+
+fn starfish(limbs: Limbs) -> mesh.Mesh {
+  apart = tau / F64(limbs.size)
+  var corners = List<Point>()
+  for index, (shortening, lean) in limbs {
+    root = apart * F64(index)
+    tip = root + 0.3 * apart * F64(lean) / 128.0
+    length = 85.0 - F64(shortening) / 6.0
+    corners.push(heading(root - 0.35 * apart) * 22.0)
+    corners.push(heading(tip - 0.15 * apart) * length)
+    corners.push(heading(tip + 0.15 * apart) * length)
+    corners.push(heading(root + 0.35 * apart) * 22.0)
+  }
+
+  mesh.fill(corners + [corners[0]], 0.6)
+}
+
+test "limbs of any shape keep the rules in a gap, and spring back" (limbs: Limbs, is_firm: Bool) {
+  set_time_limit(120s)
+  funnel = ball_in("M60-120L150-38L180-120ZM60 120L150 38L180 120Z", "M0 0H320")
+  cave = Scene { ..funnel, body: starfish(limbs) }
+  last = play(cave, if is_firm { 100 } else { 60 }).last()
+  if last.beat.action == :arrived { expect_drawn_shape(cave, last) }
 }

@@ -48,6 +48,10 @@ pub fn holds_area(pose: [Point], outline_size: Size, least_area: F64) -> Bool {
   outline_size <= pose.size and geometry.area(pose[..outline_size]) >= least_area
 }
 
+pub fn is_uncrossed(pose: [Point], outline_size: Size) -> Bool {
+  outline_size <= pose.size and geometry.find_self_contact(pose[..outline_size], 0.0) is none
+}
+
 pub fn SoftBody.new(body: Mesh, limit: Percent) -> SoftBody {
   claim result.outline_size == body.outline_size
   claim identical(result.least_area, body.area * (F64(limit) / 100.0))
