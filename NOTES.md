@@ -1,27 +1,28 @@
 # Notes
 
 ## Open questions about the spec
-- **What does the illustrator hand over?** SPEC.md names no format. It's one JSON file whose shapes are SVG path data, which drawing programs can copy out.
-- **Is "the chosen limit" an area or a width?** It's an area: the least percentage of the outline's original area that the character may keep.
-- **Does the character breathe in again?** SPEC.md only says that it wobbles back into shape. It does, as soon as it's moving and no longer pinched.
+None.
 
 ## Rules that must always hold
-1. My character never shrinks beyond the limit that I chose.
+1. What I see of my character never covers less than the limit that I chose.
 2. It breathes out only after it has stopped getting anywhere, and keeps its bulk until then.
 3. Its face stays on: every facial point rides the same triangle in every frame.
-4. It never goes through rock.
+4. It never passes through itself or through rock.
 5. Every scene ends, and a gap that it can't pass ends the scene with it visibly stuck.
 6. Every breath is noted, with where it was needed.
 7. Once it's through and has room, it wobbles back to the shape that I drew.
 
 ## Other rules that a user would notice
+- Bulk is measured to the outline itself, so a stroke adds nothing to it, and a wall's stroke takes nothing away. 100% is the first frame's outline, whose straight pieces stand in for the drawn curves.
+- The character breathes in again as soon as it's moving and no longer pinched.
 - A breath lets out 10 points of bulk, or what's left above the limit, and is never cut short.
 - The emptier the character, the floppier it is. There's no gravity and no friction.
 - Speed, softness and strength go by the character's size, so a scene plays the same at any scale. Its *radius* is that of a disc with its area.
 - If the route doesn't begin at the body's center, the character is first pulled straight to where it does.
 - It has arrived once its center is within about a third of a radius of the route's end, or up to 1.2 radii to one side of it. If that's inside a gap, it stays squeezed there.
 - Either ending plays for two and a half seconds more.
-- The character doesn't collide with itself. An ear or a foot may fold in front of the body, and still counts toward its area.
+- Parts that lie against each other stay about a hundredth of a radius apart, or as close as they were drawn. Parts that are drawn close together don't hinder a character in the open.
+- Coordinates are saved to a ten-thousandth of a radius, or more finely if a hairline slot or a fine point needs it.
 - Only the outline meets the rock. A feature may stick out by up to half a radius, and goes behind the walls. One that's further out is refused.
 - The edge of the picture isn't a wall.
 - Numbers in a scene are at most 1,000,000 in size, and the radius is at least 0.01, or rounding would swamp the physics. An unknown field is refused.

@@ -61,6 +61,12 @@ fn effort(beat: Beat) -> F64 {
 }
 
 fn snapshot(body: SoftBody, rope: Rope, beat: Beat) -> Frame {
+  claim is_uncrossed(result.pose, body.outline_size)
+
+  if not is_uncrossed(body.pose, body.outline_size) {
+    panic("the skin keeps the outline uncrossed")
+  }
+
   mood: Mood = match beat.action {
     :pulling if body.is_pinched() or beat.age >= frames_before_straining => :straining
     :pulling | :arrived => :happy

@@ -116,6 +116,32 @@ pub fn find_self_contact(polygon: [Point], margin: F64) -> Point? {
   none
 }
 
+// Each corner and side of a polygon that are within `reach` of each other, apart from a side and
+// its own ends. A run of corners that's far from a side is passed over all at once.
+pub fn corners_near_sides(polygon: [Point], reach: F64) -> List<(Size, Size)> {
+  run_size = polygon.size.isqrt() + 1
+  runs = polygon.chunks(run_size).map(run => Bounds.of(run))
+  var pairs = List<(Size, Size)>()
+  for index, edge in sides(polygon) {
+    around = edge.bounds().grown(reach)
+    for run, bounds in runs {
+      if not around.overlaps(bounds) { continue }
+
+      for corner in run * run_size..min((run + 1) * run_size, polygon.size) {
+        spot = polygon[corner]
+        if around.overlaps(Bounds { low: spot, high: spot })
+            and corner != index
+            and corner != (index + 1) % polygon.size
+            and edge.distance_to(spot) <= reach {
+          pairs.push((corner, index))
+        }
+      }
+    }
+  }
+
+  pairs
+}
+
 // Adds points to an open line until no piece of it is longer than `longest`.
 pub fn subdivided(line: [Point], longest: F64) -> List<Point> {
   require longest > 0.0

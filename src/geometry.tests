@@ -49,3 +49,16 @@ test "simplifying drops the points on a straight run" {
   corners = square(0.0, 8.0)
   expect simplified(subdivided(corners, 1.0), 0.01) == corners
 }
+
+test "every corner that's near a side is found" (corners: List<(u8, u8)>, reach: u8) {
+  polygon = corners.map(((x, y)) => point(F64(x), F64(y)))
+  var expected = List<(Size, Size)>()
+  for index, edge in sides(polygon) {
+    for corner, spot in polygon {
+      is_end = corner == index or corner == (index + 1) % polygon.size
+      if not is_end and edge.distance_to(spot) <= F64(reach) { expected.push((corner, index)) }
+    }
+  }
+
+  expect corners_near_sides(polygon, F64(reach)) == expected
+}

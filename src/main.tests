@@ -86,6 +86,39 @@ test "the scene's file is never overwritten" with scenarios {
   })
 }
 
+// A scene in the open, for a character with a simple face.
+fn in_the_open(body: Str, route: Str) -> Text {
+  """
+    \{
+      "width": 600, "height": 400, "body": {body}, "mouth": [100, 215], "walls": [], "route": "{route}",
+      "features": [\{"path": "M88 185v8M112 185v8M85 212q15 12 30 0", "stroke": "black", "stroke_width": 4}]
+    }
+    """
+}
+
+test "a ball with nowhere to go arrives at once" with scenarios {
+  set_time_limit(120s)
+  with_tool(() => {
+    ball = `{"ellipse": [100, 200, 50, 50], "fill": "orange", "stroke": "black"}`
+    write_file("scene.json", in_the_open(ball, "M100 200H100"))
+    expect run_command("scene.json out") == CommandResult {
+      exit_code: 0,
+      stdout: "arrived at (100, 200), 100% of the way, after 0 breaths and 62 frames\n",
+    }
+  })
+}
+
+test "a character that's drawn crossing itself is refused" with scenarios {
+  with_tool(() => {
+    crossed = `{"path": "M50 150H150V250H90V120H70V250H50Z"}`
+    write_file("scene.json", in_the_open(crossed, "M100 200L500 200"))
+    expect run_command("scene.json out") == CommandResult {
+      exit_code: 2,
+      stderr: "squeeze: body: the outline crosses or touches itself near (90.0, 250.0)\n",
+    }
+  })
+}
+
 test "each kind of failure has its exit code" with scenarios {
   with_tool(() => {
     expect run_command("x out")

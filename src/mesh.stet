@@ -12,6 +12,7 @@ pub type Mesh {
   pub readonly outline_size: Size,
   pub readonly triangles: List<Triangle>,
   pub readonly area: F64,
+  pub readonly clearance: F64,  // the closest that its outline may ever come to itself
 }
 
 pub type BadOutline = no_area | touches_itself(near: Point)
@@ -20,6 +21,7 @@ pub type BadOutline = no_area | touches_itself(near: Point)
 const usual_spacing = 0.14
 const outline_tolerance = 0.002
 pub const touching_distance = 0.0001
+const usual_clearance = 0.0005
 
 const least_radius = 0.01           // Below this, rounding would swamp the physics.
 const most_spacings_around = 400.0  // A long, thin character gets larger triangles.
@@ -51,7 +53,21 @@ pub fn fill(drawn: [Point], spacing_in_radii: F64 = usual_spacing) -> Mesh {
   net.clip_ears(1e-10 * radius * radius)
   for inner in inner_points(outline, spacing) { net.insert(inner) }
   triangles = net.triangles()
-  Mesh { nodes: net.nodes, outline_size: outline.size, triangles, area: geometry.area(outline) }
+  Mesh {
+    nodes: net.nodes,
+    outline_size: outline.size,
+    triangles,
+    area: geometry.area(outline),
+    clearance: narrowest_gap(outline, 2.0 * usual_clearance * radius) / 2.0,
+  }
+}
+
+// How near the outline comes to itself, if that's within `reach`, and otherwise `reach`.
+fn narrowest_gap(outline: [Point], reach: F64) -> F64 {
+  geometry.corners_near_sides(outline, reach)
+      .map(((node, side)) => geometry.side(outline, side).distance_to(outline[node]))
+      .min()
+    else reach
 }
 
 // The points of a honeycomb grid that lie well inside the outline.

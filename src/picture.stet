@@ -9,8 +9,10 @@ import ./story
 pub type Painter { scene: read Scene, shows_mesh: Bool, decimals: Size }
 
 pub fn Painter.new(scene: Scene, shows_mesh: Bool) -> Painter {
-  // Coordinates are written to a ten-thousandth of the character's radius, whatever the scale.
-  decimals = (4.0 - scene.body.radius().log10()).ceil().to_int_clamped(0, 9)
+  // Coordinates are written to a ten-thousandth of the character's radius, whatever the scale. A
+  // hairline slot may need more, or rounding could make its sides cross.
+  finest = min(0.0001 * scene.body.radius(), scene.body.clearance / 2.0)
+  decimals = (-finest.log10()).ceil().to_int_clamped(0, 12)
   Painter { scene, shows_mesh, decimals }
 }
 

@@ -6,9 +6,9 @@
 import ./geometry { Bounds, Point, Segment, point }
 
 // These lengths are in the character's radii.
-const cushion = 0.02        // the rock pushes back from this far away
-const hair = 0.001          // and nothing moves closer than this
-const longest_move = 0.012  // of a node in one step
+const cushion = 0.02            // the rock pushes back from this far away
+const hair = 0.001              // and nothing moves closer than this
+pub const longest_move = 0.012  // of a node in one step
 
 // An outline that's drawn inside the cushion is eased out by this much a step. One shove would
 // flatten it.
@@ -42,7 +42,7 @@ pub fn Rock.survey(self, outline: [Point]) -> Survey {
 }
 
 // Where an edge is nearest to a face, as a step begins.
-data Contact {
+pub type Contact {
   ends: [Size; 2],
   fraction: F64,  // along the edge
   spot: Point,    // on the face
@@ -58,8 +58,14 @@ pub data Pushes { net: Point = point(0.0, 0.0), total: F64 = 0.0 }
 pub fn Pushes.pinch(self) -> F64 { @total - @net.length() }
 
 // Changes a step from the outline `from` to the outline `to`, so that it slides along the rock.
-pub fn Survey.deflect(self, from: [Point], edit to: [Point], masses: [F64], edit pushes: Pushes) {
-  contacts = @contacts(from)
+pub fn Survey.deflect(
+  self,
+  contacts: [Contact],
+  from: [Point],
+  edit to: [Point],
+  masses: [F64],
+  edit pushes: Pushes,
+) {
   for contact in contacts {
     [a, b] = contact.ends
     was = contact.height_of(from[a].mix(from[b], contact.fraction))
@@ -74,13 +80,11 @@ pub fn Survey.deflect(self, from: [Point], edit to: [Point], masses: [F64], edit
       pushes.total += push
     }
   }
-
-  @cut_short(contacts, from, edit to)
 }
 
 // Pushes can fight one another, so it's this that keeps the rock solid. Shortening a move never
 // undoes what an earlier shortening made safe.
-fn Survey.cut_short(self, contacts: [Contact], from: [Point], edit to: [Point]) {
+pub fn Survey.cut_short(self, contacts: [Contact], from: [Point], edit to: [Point]) {
   for node, edit place in to {
     length = geometry.distance(from[node], place)
     if length > longest_move * @radius {
@@ -97,7 +101,7 @@ fn Survey.cut_short(self, contacts: [Contact], from: [Point], edit to: [Point]) 
   }
 }
 
-fn Survey.contacts(self, outline: [Point]) -> List<Contact> {
+pub fn Survey.contacts(self, outline: [Point]) -> List<Contact> {
   var contacts = List<Contact>()
   for (index, face) in @pairs {
     edge = geometry.side(outline, index)

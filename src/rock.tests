@@ -17,7 +17,9 @@ test "however the nodes try to jump, the outline stays clear of a spike" (jumps:
         4,
         node => outline[node] + point(F64(jump[node].0), F64(jump[node].1)) / 50.0,
       )
-      survey.deflect(outline, edit next, [1.0; 4], edit pushes)
+      contacts = survey.contacts(outline)
+      survey.deflect(contacts, outline, edit next, [1.0; 4], edit pushes)
+      survey.cut_short(contacts, outline, edit next)
       outline = next
       expect geometry.sides(outline).all(edge => spike.all(face => edge.gap_to(face) > 0.009))
     }
@@ -28,7 +30,10 @@ test "an outline that's pressed on a floor slides along it" {
   floor = Rock([Segment { from: point(-99.0, 0.2), to: point(99.0, 0.2) }], 10.0)
   outline = [point(0.0, 0.0), point(-5.0, -9.0), point(5.0, -9.0)]
   var next = outline.map(corner => corner + point(0.05, 0.05)), pushes = Pushes {}
-  floor.survey(outline).deflect(outline, edit next, [1.0; 3], edit pushes)
+  survey = floor.survey(outline)
+  contacts = survey.contacts(outline)
+  survey.deflect(contacts, outline, edit next, [1.0; 3], edit pushes)
+  survey.cut_short(contacts, outline, edit next)
   expect geometry.distance(next[0], point(0.05, 0.0)) < 1e-9
   expect pushes.total > 0.0 and pushes.pinch() < 1e-9
 }

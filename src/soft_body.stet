@@ -1,7 +1,8 @@
 // The character in motion.
 import ./geometry { Point, point }
 import ./mesh { Mesh }
-import ./rock { Pushes, Rock, steps_per_survey }
+import ./rock { Pushes, Rock, Survey, steps_per_survey }
+import ./skin { Skin }
 import ./springs { Flesh, step_seconds }
 import ./story { Percent }
 
@@ -37,6 +38,7 @@ pub type SoftBody {
   velocities: List<Point>,
   drawn: List<Point>,
   flesh: Flesh,
+  skin: Skin,
   radius: F64,
   fullness: F64 = 1.0,
   pinch: F64 = 0.0,
@@ -58,13 +60,15 @@ pub fn SoftBody.new(body: Mesh, limit: Percent) -> SoftBody {
 
   least_area = body.area * (F64(limit) / 100.0)
   if not holds_area(body.nodes, body.outline_size, least_area) { panic("a mesh has its own area") }
+  flesh = Flesh(body)
   SoftBody {
     pose: body.nodes,
     outline_size: body.outline_size,
     least_area,
     velocities: List.filled(body.nodes.size, point(0.0, 0.0)),
     drawn: body.nodes,
-    flesh: Flesh(body),
+    skin: Skin(body, flesh.masses),
+    flesh,
     radius: body.radius(),
   }
 }
@@ -98,7 +102,7 @@ pub fn SoftBody.advance(edit self, pull: Point, bulk: Percent, walls: Rock) {
       @fullness += change
       var next = @coast(pull)
       @flesh.spring_back(edit next, @fullness)
-      survey.deflect(@pose[..@outline_size], edit next[..@outline_size], @flesh.masses, edit pushes)
+      @collide(edit next[..@outline_size], survey, edit pushes)
       @move_to(next)
     }
   }
@@ -106,6 +110,16 @@ pub fn SoftBody.advance(edit self, pull: Point, bulk: Percent, walls: Rock) {
   force = pushes.pinch() / (F64(steps_per_frame) * step_seconds * step_seconds)
   @pinch = force / (@flesh.masses.sum() * @radius)
   @rebound()
+}
+
+// Changes a step to the outline `to`, so that it goes through neither itself nor the rock.
+fn SoftBody.collide(edit self, edit to: [Point], survey: Survey, edit pushes: Pushes) {
+  from = @pose[..@outline_size]
+  contacts = survey.contacts(from)
+  @skin.survey(from)
+  @skin.deflect(from, edit to, @fullness.sqrt())
+  survey.deflect(contacts, from, edit to, @flesh.masses, edit pushes)
+  @skin.keep_apart(from, edit to, (edit places) => survey.cut_short(contacts, from, edit places))
 }
 
 // Smooth rock lets a body go so gently that it would hardly wobble. A cartoon should, so as it

@@ -29,6 +29,8 @@ check(scene(RABBIT, ["M180 0Q280 320 380 0Z", "M180 400Q280 80 380 400Z"]), 100)
 check(scene(CHILD, ["M180 0Q280 345 380 0Z", "M180 400Q280 55 380 400Z"]), 60)
 check(scene(RABBIT, ["M250 0h20V172.5h-20Z", "M250 400h20V227.5h-20Z"]), 60)
 
-# A hairline slot doesn't hinder a character in the open.
-notes = check(scene("M50 150H99.8V200H100.2V150H150V250H50Z", [], "M100 200H400"), 100)
-assert notes["ending"] == "arrived" and notes["breaths"] == []
+# A hairline slot doesn't hinder a character in the open. Nor do the sides of one that's as narrow as
+# is allowed meet when they're rounded for the picture.
+for body in ["M50 150H99.8V200H100.2V150H150V250H50Z", "M50 150H99.996V200H100.004V150H150V250H50Z"]:
+    notes = check(scene(body, [], "M100 200H400"), 100)
+    assert notes["ending"] == "arrived" and notes["breaths"] == []

@@ -91,7 +91,7 @@ def check_uncrossed(outlines):
 
 def check_bulk(outlines, radius, limit, notes):
     """The outlines are uncrossed, so `area` counts each spot that they cover once."""
-    bulks = [100 * area(outline) / area(outlines[0]) for outline in outlines]
+    bulks = [100 * (area(outline) / area(outlines[0])) for outline in outlines]
     assert min(bulks) >= limit, f"it shrinks to {min(bulks)}%"
 
     starts = [breath["at"]["frame"] for breath in notes["breaths"]]
