@@ -34,3 +34,7 @@ check(scene(RABBIT, ["M250 0h20V172.5h-20Z", "M250 400h20V227.5h-20Z"]), 60)
 for body in ["M50 150H99.8V200H100.2V150H150V250H50Z", "M50 150H99.996V200H100.004V150H150V250H50Z"]:
     notes = check(scene(body, [], "M100 200H400"), 100)
     assert notes["ending"] == "arrived" and notes["breaths"] == []
+
+# The gap pulls this one's hands apart, and its springs alone would leave one on top of the other.
+clasped = "M50 250V150H150V199H135V184H140V170H118V184H123V199L75 180V220L124 200V183H119V171H139V183H134V200H150V250Z"
+assert check(scene(clasped, ["M180 0Q280 340 380 0Z", "M180 400Q280 60 380 400Z"]), 60)["ending"] == "arrived"
