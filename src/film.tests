@@ -169,3 +169,23 @@ test "limbs of any shape keep the rules in a gap, and spring back" (limbs: Limbs
   last = play(cave, if is_firm { 100 } else { 60 }).last()
   if last.beat.action == :arrived { expect_drawn_shape(cave, last) }
 }
+
+// A worm that's curled up in one to two turns, with a hairline between them.
+fn coil(extra_length: u8, angle: u8) -> mesh.Mesh {
+  edge = List.filled_by(12 + Int(extra_length) / 24, at => {
+    (heading(tau * (F64(at) / 10.0 + F64(angle) / 256.0)), 8.0 + 2.0 * F64(at))
+  })
+
+  corners = edge.map(((way, reach)) => way * reach)
+    + edge.reversed().map(((way, reach)) => way * (reach + 19.5))
+  mesh.fill(corners + [corners[0]], 0.6)
+}
+
+test "a coil that's pulled apart in a gap is never left tangled" (extra_length: u8, angle: u8) {
+  set_time_limit(120s)
+  funnel = ball_in("M60-120L150-26L180-120ZM60 120L150 26L180 120Z", "M0 0H480")
+  cave = Scene { ..funnel, body: coil(extra_length, angle) }
+  last = play(cave, 40).last()
+  expect last.beat.action == :arrived
+  expect_drawn_shape(cave, last)
+}
