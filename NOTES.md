@@ -10,7 +10,7 @@ None.
 4. It never passes through itself or through rock.
 5. Every scene ends, and a gap that it can't pass ends the scene with it visibly stuck.
 6. Every breath is noted, with where it was needed.
-7. Once it's through and has room, it wobbles back to the shape that I drew.
+7. Once it's through and has room, it wobbles back to the shape that I drew, and is never left tangled.
 
 ## Other rules that a user would notice
 - Bulk is measured to the outline itself, so a stroke adds nothing to it, and a wall's stroke takes nothing away. 100% is the first frame's outline, whose straight pieces stand in for the drawn curves.
@@ -22,6 +22,7 @@ None.
 - It has arrived once its center is within about a third of a radius of the route's end, or up to 1.2 radii to one side of it. If that's inside a gap, it stays squeezed there.
 - Either ending plays for two and a half seconds more.
 - Parts that lie against each other stay about a hundredth of a radius apart, or as close as they were drawn. Parts that are drawn close together don't hinder a character in the open.
+- A character that's still tangled after half a second clear of the rock wriggles back through the shapes that got it there. It then holds its drawn shape, with no wobble, until it next meets rock. The wriggle needs room for those shapes, and time before the scene ends.
 - Coordinates are saved to a ten-thousandth of a radius, or more finely if a hairline slot or a fine point needs it.
 - Only the outline meets the rock. A feature may stick out by up to half a radius, and goes behind the walls. One that's further out is refused.
 - The edge of the picture isn't a wall.

@@ -39,7 +39,7 @@ fn play(cave: Scene, limit: Percent) -> Film {
 
     if frame.beat.action == :exhaling and frame.beat.age == 0 {
       has_exhaled = true
-      expect distance(frame.center, reel.frames[number - story.patience].center) < 10.0
+      expect (frame.center - reel.frames[number - story.patience].center).dot(frame.forward) < 10.0
     }
 
     expect has_exhaled or percent > 99.5

@@ -5,6 +5,7 @@ import ./rock { Pushes, Rock, Survey, steps_per_survey }
 import ./skin { Skin }
 import ./springs { Flesh, step_seconds }
 import ./story { Percent }
+import ./trail { Figure, Trail }
 
 const surveys_per_frame = 5
 const steps_per_frame = surveys_per_frame * steps_per_survey
@@ -30,6 +31,7 @@ const least_pinch = 0.3
 
 // The body aims a little over its bulk, so that a wall's last nudge in a step can't take it under.
 const spare_bulk = 0.002
+const most_halvings = 3
 
 pub type SoftBody {
   pub readonly pose: List<Point>,
@@ -39,6 +41,7 @@ pub type SoftBody {
   drawn: List<Point>,
   flesh: Flesh,
   skin: Skin,
+  trail: Trail,
   radius: F64,
   fullness: F64 = 1.0,
   pinch: F64 = 0.0,
@@ -61,6 +64,7 @@ pub fn SoftBody.new(body: Mesh, limit: Percent) -> SoftBody {
   least_area = body.area * (F64(limit) / 100.0)
   if not holds_area(body.nodes, body.outline_size, least_area) { panic("a mesh has its own area") }
   flesh = Flesh(body)
+  center = flesh.mean(body.nodes)
   SoftBody {
     pose: body.nodes,
     outline_size: body.outline_size,
@@ -68,22 +72,17 @@ pub fn SoftBody.new(body: Mesh, limit: Percent) -> SoftBody {
     velocities: List.filled(body.nodes.size, point(0.0, 0.0)),
     drawn: body.nodes,
     skin: Skin(body, flesh.masses),
+    trail: Trail(body, body.nodes.map(place => place - center)),
     flesh,
     radius: body.radius(),
   }
 }
 
-pub fn SoftBody.center(self) -> Point { @mean(@pose) }
+pub fn SoftBody.center(self) -> Point { @flesh.mean(@pose) }
 
-// The mean of a vector at each node, weighted by mass.
-fn SoftBody.mean(self, vectors: [Point]) -> Point {
-  var sum = point(0.0, 0.0), total_mass = 0.0
-  for node, mass in @flesh.masses {
-    sum += vectors[node] * mass
-    total_mass += mass
-  }
-
-  sum / total_mass
+fn SoftBody.figure(self) -> Figure {
+  (center, size) = (@center(), @fullness.sqrt())
+  @pose.map(place => (place - center) / size)
 }
 
 // Whether walls pressed on it from opposite sides during the last frame.
@@ -101,15 +100,47 @@ pub fn SoftBody.advance(edit self, pull: Point, bulk: Percent, walls: Rock) {
     for _ in 0..steps_per_survey {
       @fullness += change
       var next = @coast(pull)
-      @flesh.spring_back(edit next, @fullness)
-      @collide(edit next[..@outline_size], survey, edit pushes)
-      @move_to(next)
+      if @trail.is_wriggling() {
+        @wriggle(@flesh.mean(next), survey, edit pushes)
+      } else {
+        @flesh.spring_back(edit next, @fullness)
+        @move_toward(next, survey, edit pushes)
+      }
     }
+
+    @trail.record(@figure())
   }
 
-  force = pushes.pinch() / (F64(steps_per_frame) * step_seconds * step_seconds)
-  @pinch = force / (@flesh.masses.sum() * @radius)
+  unit_push = @flesh.masses.sum() * @radius * F64(steps_per_frame) * step_seconds * step_seconds
+  @pinch = pushes.pinch() / unit_push
+  @trail.end_frame(@figure(), has_room: pushes.total / unit_push <= least_pinch)
   @rebound()
+}
+
+// Takes a step back along the trail, while the body's center goes to `center` as usual.
+fn SoftBody.wriggle(edit self, center: Point, survey: Survey, edit pushes: Pushes) {
+  drift = (center - @center()) / step_seconds
+  figure = @trail.wriggle(@figure())
+  size = (@flesh.area * @fullness / geometry.area(figure[..@outline_size])).sqrt()
+  @move_toward(figure.map(offset => center + offset * size), survey, edit pushes)
+
+  // Only the drift carries on, or a wriggle against a wall would hurl the body away.
+  @velocities.fill(drift)
+}
+
+// A collision can cut a violent step so short that it loses bulk. Refusing that would only bring
+// the same step again, for ever, so it's halved and filled out instead.
+fn SoftBody.move_toward(edit self, take next: List<Point>, survey: Survey, edit pushes: Pushes) {
+  @collide(edit next[..@outline_size], survey, edit pushes)
+  for _ in 0..most_halvings {
+    if holds_area(next, @outline_size, @flesh.area * (@fullness - spare_bulk)) { break }
+
+    for node, edit place in next { place = @pose[node].mix(place, 0.5) }
+    @flesh.restore_total_area(edit next[..@outline_size], @flesh.area * @fullness)
+    @collide(edit next[..@outline_size], survey, edit pushes)
+  }
+
+  @move_to(next)
 }
 
 // Changes a step to the outline `to`, so that it goes through neither itself nor the rock.
@@ -130,7 +161,7 @@ fn SoftBody.rebound(edit self) {
     if squash.length() > @deepest_squash.length() { @deepest_squash = squash }
   } else {
     flick = replace(edit @deepest_squash, point(0.0, 0.0)) * -bounciness
-    drawn_center = @mean(@drawn)
+    drawn_center = @flesh.mean(@drawn)
     for node, edit velocity in @velocities {
       offset = @drawn[node] - drawn_center
       velocity += point(offset.x, -offset.y).rotate(flick)
@@ -141,7 +172,7 @@ fn SoftBody.rebound(edit self) {
 // Where each node would be after one step, if nothing held it to the others.
 fn SoftBody.coast(self, pull: Point) -> List<Point> {
   center = @center()
-  drift = @mean(@velocities)
+  drift = @flesh.mean(@velocities)
   turning = @turning(center)
 
   // A smaller body is pulled more gently, or a nearly empty one would be torn apart.
@@ -150,8 +181,8 @@ fn SoftBody.coast(self, pull: Point) -> List<Point> {
   ahead = pull.normalize_or_zero() * (lead / (@radius * size))
   stretches = @pose.map(place => tug * (place - center).dot(ahead).clamp(-most_lead, most_lead))
   memory = if @is_pinched() { 0.0 } else { shape_memory }
-  drawn_center = @mean(@drawn)
-  even_tug = tug - @mean(stretches)
+  drawn_center = @flesh.mean(@drawn)
+  even_tug = tug - @flesh.mean(stretches)
   List.filled_by(@pose.size, node => {
     offset = @pose[node] - center
     velocity = @velocities[node]

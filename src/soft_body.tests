@@ -18,7 +18,7 @@ fn SoftBody.area(self) -> F64 { geometry.area(@pose[..@outline_size]) }
 // How far the node that's most out of place is from where it was drawn, apart from the body's
 // travel.
 fn SoftBody.distortion(self) -> F64 {
-  travel = @center() - @mean(@drawn)
+  travel = @center() - @flesh.mean(@drawn)
   List.filled_by(@pose.size, node => distance(@pose[node] - travel, @drawn[node])).max() else 0.0
 }
 
@@ -71,6 +71,22 @@ test "not even a violent pull takes the body through a thin wall or onto a needl
   }
 
   expect 5.0 < body.center().x < 60.0
+}
+
+test "a body that's rammed into a wall keeps its bulk, and doesn't freeze" {
+  drawn = mesh.fill(path_data.parse("M0 0H20V20H0Z")[0].points, 0.6)
+  var body = SoftBody(drawn, 100)
+  wall = Rock(faces_of("M20.2-99V99"), drawn.radius())
+  for _ in 0..3 { body.advance(still, 100, wall) }
+
+  start = body.center()
+  var pushes = Pushes {}
+  for _ in 0..20 {
+    next = body.pose.map(place => place + point(0.12, 0.05))
+    body.move_toward(next, wall.survey(body.pose[..body.outline_size]), edit pushes)
+  }
+
+  expect body.center().y - start.y > 0.2 and body.area() >= drawn.area
 }
 
 test "a funnel pinches the body, and one wall doesn't" {

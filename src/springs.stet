@@ -53,6 +53,17 @@ pub fn Flesh.new(body: Mesh) -> Flesh {
   }
 }
 
+// The mean of a vector at each node, weighted by mass.
+pub fn Flesh.mean(self, vectors: [Point]) -> Point {
+  var sum = point(0.0, 0.0), total_mass = 0.0
+  for node, mass in @masses {
+    sum += vectors[node] * mass
+    total_mass += mass
+  }
+
+  sum / total_mass
+}
+
 // Applies one step's worth of spring to a body that should have this fraction of its drawn area.
 pub fn Flesh.spring_back(self, edit pose: [Point], fullness: F64) {
   // Like a balloon, it goes floppy as it empties, which is much of why breathing out helps.
@@ -122,7 +133,7 @@ inline fn restore_size(
 }
 
 // Presses evenly on the whole outline, so that what's squeezed in one place bulges in another.
-fn Flesh.restore_total_area(self, edit outline: [Point], target: F64) {
+pub fn Flesh.restore_total_area(self, edit outline: [Point], target: F64) {
   size = outline.size
   outward = List.filled_by(size, node => {
     (outline[(node + size - 1) % size] - outline[(node + 1) % size]).perpendicular() / 2.0
