@@ -32,8 +32,22 @@ pub fn Skin.new(body: Mesh, masses: [F64]) -> Skin {
   }
 }
 
-// A node and an edge that are near each other, and how far apart they're kept in a full body.
-data Pair { node: Size, ends: [Size; 2], spacing: F64 }
+// A node and an edge that are near each other.
+data Pair {
+  node: Size,
+  ends: [Size; 2],
+  spacing: F64,         // how far apart they're kept in a full body
+  gap: F64,             // how far apart they were in the survey
+  offsets: [Point; 2],  // from each end to the node, in the survey
+}
+
+// A quick test that spares most pairs the exact ones: they've shifted too little since the survey
+// to be within `reach`. If that's true of two outlines, it's true all through a step between them.
+inline fn Pair.is_surely_beyond(self, outline: [Point], reach: F64) -> Bool {
+  first = outline[@node] - outline[@ends[0]] - @offsets[0]
+  second = outline[@node] - outline[@ends[1]] - @offsets[1]
+  @gap > reach and max(first.length_squared(), second.length_squared()) < (@gap - reach).powi(2)
+}
 
 fn Pair.edge(self, outline: [Point]) -> Segment {
   Segment { from: outline[@ends[0]], to: outline[@ends[1]] }
@@ -45,10 +59,15 @@ pub fn Skin.survey(edit self, outline: [Point]) {
 
   reach = (cushion + 2.0 * (slack + longest_move)) * @radius
   @surveyed = copy outline
-  @pairs = geometry.corners_near_sides(outline, reach).map(((node, side)) => Pair {
-    node,
-    ends: [side, (side + 1) % outline.size],
-    spacing: min(cushion * @radius, geometry.side(@drawn, side).distance_to(@drawn[node])),
+  @pairs = geometry.corners_near_sides(outline, reach).map(((node, side)) => {
+    edge = geometry.side(outline, side)
+    Pair {
+      node,
+      ends: [side, (side + 1) % outline.size],
+      spacing: min(cushion * @radius, geometry.side(@drawn, side).distance_to(@drawn[node])),
+      gap: edge.distance_to(outline[node]),
+      offsets: [outline[node] - edge.from, outline[node] - edge.to],
+    }
   })
 }
 
@@ -77,14 +96,19 @@ data Contact {
 pub fn Skin.deflect(self, from: [Point], edit to: [Point], size: F64) {
   var contacts = List<Contact>()
   for pair in @pairs {
+    spacing = max(pair.spacing * size, 2.0 * @clearance)
+    if pair.is_surely_beyond(to, spacing + easing * @radius) { continue }
+
     edge = pair.edge(from)
     fraction = edge.nearest_fraction(from[pair.node])
     away = from[pair.node] - edge.at(fraction)
     gap = away.length()
-    if gap < 3.0 * cushion * @radius {
-      wanted = min(max(pair.spacing * size, 2.0 * @clearance), gap + easing * @radius)
-      contacts.push(Contact { pair, fraction, normal: away / gap, wanted })
-    }
+    contacts.push(Contact {
+      pair,
+      fraction,
+      normal: away / gap,
+      wanted: min(spacing, gap + easing * @radius),
+    })
   }
 
   for _ in 0..rounds_of_pushing {
@@ -146,7 +170,11 @@ pub fn Skin.keep_apart(self, from: [Point], edit to: [Point], cut_short: fn(edit
 
 // Whether the node ends the step clear of the edge, and all through it stays on one side of the
 // edge, or beyond one of its ends.
-fn Skin.stays_clear(self, pair: Pair, from: [Point], to: [Point]) -> Bool {
+inline fn Skin.stays_clear(self, pair: Pair, from: [Point], to: [Point]) -> Bool {
+  if pair.is_surely_beyond(from, @clearance) and pair.is_surely_beyond(to, @clearance) {
+    return true
+  }
+
   [a, b] = pair.ends
   along = [from[b] - from[a], to[b] - to[a]]
   past_a = [from[pair.node] - from[a], to[pair.node] - to[a]]

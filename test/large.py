@@ -1,5 +1,5 @@
 #!/usr/bin/env python3
-"""Runs the built program on a traced drawing with thousands of points, and on a long crawl."""
+"""Runs the built program on a traced drawing with thousands of points, a long crawl and dense fur."""
 import json
 import math
 import os
@@ -33,3 +33,8 @@ assert ending.startswith("arrived") and "after 0 breaths" in ending, ending
 
 ending = last_line("crawl", {"ellipse": [0, 0, 50, 50]}, wavy_walls(4000, 20), "M0 0H4000")
 assert ending.startswith("arrived") and "after 0 breaths" in ending, ending
+
+spikes = [(50 + at % 2 * (1 + at * 0.37 % 5), at * math.tau / 600) for at in range(600)]
+furry = path_through((reach * math.cos(angle), reach * math.sin(angle)) for reach, angle in spikes)
+ending = last_line("furry", {"path": furry}, wavy_walls(400, 20), "M0 0H400")
+assert ending.startswith("arrived"), ending
