@@ -189,3 +189,14 @@ test "a coil that's pulled apart in a gap is never left tangled" (extra_length: 
   expect last.beat.action == :arrived
   expect_drawn_shape(cave, last)
 }
+
+test "a thin part of any shape comes away from a square edge" (thickness: u8, lean: i8) {
+  set_time_limit(120s)
+  half = 0.5 + F64(thickness) / 128.0
+  drawn = path_data.parse("M-45 45V-45H{-half}L{Int(lean) / 4}-120L{half}-45H45V45Z")[0].points
+  slit = ball_in("M150-300h20V-50h-20ZM150 300h20V50h-20Z", "M0 0H420")
+  cave = Scene { ..slit, body: mesh.fill(drawn, 0.3) }
+  last = play(cave, 60).last()
+  expect last.beat.action == :arrived
+  expect_drawn_shape(cave, last)
+}
