@@ -22,7 +22,8 @@ None.
 - It has arrived once its center is within about a third of a radius of the route's end, or up to 1.2 radii to one side of it. If that's inside a gap, it stays squeezed there.
 - Either ending plays for two and a half seconds more.
 - Parts that lie against each other stay about a hundredth of a radius apart, or as close as they were drawn. Parts that are drawn close together don't hinder a character in the open.
-- A character that's still tangled after half a second clear of the rock wriggles back through the shapes that got it there. It then holds its drawn shape, with no wobble, until it next meets rock. The wriggle needs room for those shapes, and time before the scene ends.
+- A character that's clear of the rock, but is tangled and has stopped springing back, wriggles back through the shapes that got it there. It then holds its drawn shape, with no wobble, until it next meets rock. The wriggle needs room for those shapes, and time before the scene ends.
+- A whisker or another thin part stretches by about half at most. One that's still bent when the character has arrived is put straight.
 - Coordinates are saved to a ten-thousandth of a radius, or more finely if a hairline slot or a fine point needs it.
 - Only the outline meets the rock. A feature may stick out by up to half a radius, and goes behind the walls. One that's further out is refused.
 - The edge of the picture isn't a wall.

@@ -48,7 +48,12 @@ pub fn shoot(cave: Scene, limit: Percent) -> Film {
     if story.now().action != :stuck { rope.walk(body.center()) }
     story.advance(rope.paces, has_room: not body.is_pinched())
     beat = story.now()
-    body.advance(rope.pull(body.center()) * effort(beat), beat.bulk, walls)
+    body.advance(
+      rope.pull(body.center()) * effort(beat),
+      beat.bulk,
+      walls,
+      has_arrived: beat.action == :arrived,
+    )
     frames.push(snapshot(body, rope, beat))
   }
 

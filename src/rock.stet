@@ -43,7 +43,7 @@ pub fn Rock.survey(self, outline: [Point]) -> Survey {
 
 // Where an edge is nearest to a face, as a step begins.
 pub type Contact {
-  ends: [Size; 2],
+  pub readonly ends: [Size; 2],
   fraction: F64,  // along the edge
   spot: Point,    // on the face
   normal: Point,  // from the face toward the edge

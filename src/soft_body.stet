@@ -18,7 +18,8 @@ const spin_drag = 6.0
 const righting = 25.0  // turns it upright again, for each radian that it leans
 
 // A free body is drawn back to its drawn shape this hard, for each unit that a node is out of
-// place. Triangles alone would take far too long to straighten a long ear or a worm.
+// place. Triangles alone would take far too long to straighten a long ear or a worm. A node
+// that's at the rock is spared, or it could hold a whisker hooked behind a corner.
 const shape_memory = 14.0
 
 // How much harder a node is pulled for each radius that it's ahead of the center. Without a cap, a
@@ -45,6 +46,7 @@ pub type SoftBody {
   radius: F64,
   fullness: F64 = 1.0,
   pinch: F64 = 0.0,
+  is_at_rock: List<Bool>,                   // for each node, as of the last step
   deepest_squash: Point = point(0.0, 0.0),  // during the present pinch
 }
   claim holds_area(@pose, @outline_size, @least_area)
@@ -70,6 +72,7 @@ pub fn SoftBody.new(body: Mesh, limit: Percent) -> SoftBody {
     outline_size: body.outline_size,
     least_area,
     velocities: List.filled(body.nodes.size, point(0.0, 0.0)),
+    is_at_rock: List.filled(body.nodes.size, false),
     drawn: body.nodes,
     skin: Skin(body, flesh.masses),
     trail: Trail(body, body.nodes.map(place => place - center)),
@@ -90,7 +93,13 @@ pub fn SoftBody.is_pinched(self) -> Bool { @pinch > least_pinch }
 
 // Moves on by one frame, during which the body's bulk changes smoothly to `bulk`. The pull is an
 // acceleration, in radii and seconds.
-pub fn SoftBody.advance(edit self, pull: Point, bulk: Percent, walls: Rock) {
+pub fn SoftBody.advance(
+  edit self,
+  pull: Point,
+  bulk: Percent,
+  walls: Rock,
+  has_arrived: Bool = false,
+) {
   claim @outline_size == old @outline_size and identical(@least_area, old @least_area)
 
   change = (F64(bulk) / 100.0 + spare_bulk - @fullness) / F64(steps_per_frame)
@@ -113,7 +122,8 @@ pub fn SoftBody.advance(edit self, pull: Point, bulk: Percent, walls: Rock) {
 
   unit_push = @flesh.masses.sum() * @radius * F64(steps_per_frame) * step_seconds * step_seconds
   @pinch = pushes.pinch() / unit_push
-  @trail.end_frame(@figure(), has_room: pushes.total / unit_push <= least_pinch)
+  has_room = pushes.total / unit_push <= least_pinch
+  @trail.end_frame(@figure(), has_room, has_arrived)
   @rebound()
 }
 
@@ -147,9 +157,16 @@ fn SoftBody.move_toward(edit self, take next: List<Point>, survey: Survey, edit 
 fn SoftBody.collide(edit self, edit to: [Point], survey: Survey, edit pushes: Pushes) {
   from = @pose[..@outline_size]
   contacts = survey.contacts(from)
+  @is_at_rock.fill(false)
+  for contact in contacts {
+    for node in contact.ends { @is_at_rock[node] = true }
+  }
+
+  survey.deflect(contacts, from, edit to, @flesh.masses, edit pushes)
+
+  // The skin pushes last, since it has far less of a cushion than the rock.
   @skin.survey(from)
   @skin.deflect(from, edit to, @fullness.sqrt())
-  survey.deflect(contacts, from, edit to, @flesh.masses, edit pushes)
   @skin.keep_apart(from, edit to, (edit places) => survey.cut_short(contacts, from, edit places))
 }
 
@@ -179,9 +196,14 @@ fn SoftBody.coast(self, pull: Point) -> List<Point> {
   size = @fullness.sqrt()
   tug = pull * (@radius * size)
   ahead = pull.normalize_or_zero() * (lead / (@radius * size))
-  stretches = @pose.map(place => tug * (place - center).dot(ahead).clamp(-most_lead, most_lead))
-  memory = if @is_pinched() { 0.0 } else { shape_memory }
   drawn_center = @flesh.mean(@drawn)
+  stretches = List.filled_by(@pose.size, node => {
+    offset = @pose[node] - center
+    memory = if @is_pinched() or @is_at_rock[node] { 0.0 } else { shape_memory }
+    tug * offset.dot(ahead).clamp(-most_lead, most_lead)
+      + ((@drawn[node] - drawn_center) * size - offset) * memory
+  })
+
   even_tug = tug - @flesh.mean(stretches)
   List.filled_by(@pose.size, node => {
     offset = @pose[node] - center
@@ -189,7 +211,6 @@ fn SoftBody.coast(self, pull: Point) -> List<Point> {
     acceleration = even_tug
       + stretches[node]
       + offset.perpendicular() * turning
-      + ((@drawn[node] - drawn_center) * size - offset) * memory
       - drift * drift_drag
       - (velocity - drift) * wobble_drag
     @pose[node] + (velocity + acceleration * step_seconds) * step_seconds

@@ -1,7 +1,7 @@
 // What the character is made of: triangles that spring back to their shape and size, inside a skin
 // that holds their total area. Each rule nudges the nodes directly, once in each small step of
 // time, which is extended position-based dynamics (XPBD).
-import ./geometry { Point, point, turn }
+import ./geometry { Point, distance, point, turn }
 import ./mesh { Mesh, Triangle }
 
 pub const step_seconds = 1.0 / 960.0
@@ -10,6 +10,13 @@ pub const step_seconds = 1.0 / 960.0
 const wave_speed = 4.5
 const size_stiffness = 4.0  // how much more a triangle resists a change of size than one of shape
 const least_size = 0.3  // of its resting area. A triangle is never left flatter, or it could flip.
+
+// A sliver hardly resists being pulled lengthwise, so a whisker could catch on rock and be drawn
+// out across the picture. A sinew along each sliver of a thin part stops that.
+const sliver_width = 0.6  // of its length
+const most_stretch = 1.5
+
+data Sinew { ends: [Size; 2], longest: F64 }
 
 type Spring {
   corners: Triangle,
@@ -22,6 +29,7 @@ pub type Flesh {
   pub readonly masses: List<F64>,
   lightness: List<F64>,  // 1 / mass
   springs: List<Spring>,
+  sinews: List<Sinew>,
   outline_size: Size,
   pub readonly area: F64,
   stiffness: F64,  // the shear modulus, times the square of a step
@@ -47,10 +55,23 @@ pub fn Flesh.new(body: Mesh) -> Flesh {
     masses,
     lightness: masses.map(mass => 1.0 / mass),
     springs,
+    sinews: body.triangles.filter_map(corners => sinew_for(body, corners)),
     outline_size: body.outline_size,
     area: body.area,
     stiffness: (wave_speed * body.radius() * step_seconds).powi(2),
   }
+}
+
+fn sinew_for(body: Mesh, corners: Triangle) -> Sinew? {
+  [a, b, c] = corners
+  (from, to) = [(a, b), (b, c), (c, a)].max_by(
+    ((from, to)) => distance(body.nodes[from], body.nodes[to])
+  ) else panic("a triangle has sides")
+
+  length = distance(body.nodes[from], body.nodes[to])
+  width = turn(body.nodes[a], body.nodes[b], body.nodes[c]) / length
+  is_thin = width < sliver_width * length and corners.all(node => node < body.outline_size)
+  if is_thin { Sinew { ends: [from, to], longest: most_stretch * length } } else { none }
 }
 
 // The mean of a vector at each node, weighted by mass.
@@ -75,6 +96,15 @@ pub fn Flesh.spring_back(self, edit pose: [Point], fullness: F64) {
     spring.restore_shape(edit corners, lightness, stiffness)
     restore_size(edit corners, lightness, spring.area * fullness, stiffness * size_stiffness)
     (pose[i], pose[j], pose[k]) = (corners[0], corners[1], corners[2])
+  }
+
+  for Sinew { ends: [a, b], longest } in @sinews {
+    length = distance(pose[a], pose[b])
+    if length > longest {
+      pull = (pose[b] - pose[a]) * ((1.0 - longest / length) / (@lightness[a] + @lightness[b]))
+      pose[a] += pull * @lightness[a]
+      pose[b] -= pull * @lightness[b]
+    }
   }
 
   @restore_total_area(edit pose[..@outline_size], @area * fullness)

@@ -11,10 +11,11 @@ import ./mesh { Mesh, Triangle }
 const stride = 0.05          // between the shapes on the trail
 const near_enough = 0.03     // to have reached one
 const wriggle_speed = 0.008  // in a step
-const least_headway = 0.005  // in a frame. A wriggle that makes less is given up for now.
+const least_headway = 0.005  // in a frame, or something is in the way
 
-// How many frames with room the springs get to sort it out first.
-const patience = 12
+// How many frames with room the springs get, each time that they bring it a stride nearer.
+const patience = 10
+const wobble_frames = 30  // after it has arrived, before what's still bent counts as a kink
 
 // Where each node is in relation to the center, at full bulk.
 pub type Figure = List<Point>
@@ -26,16 +27,20 @@ fn difference(from: Figure, to: Figure) -> F64 {
   most.sqrt()
 }
 
+// Each distance is the one to beat.
 type Activity =
-  | recording(frames_with_room: Size)
-  | wriggling(distance_left: F64)  // to the trail's last figure, when the last frame ended
+  | waiting(frames: Size, distance_to_drawn: F64)
+  | wriggling(goal: Size, distance_to_goal: F64)
+
+const waiting_afresh = Activity.waiting(0, F64.infinity())
 
 pub type Trail {
   figures: List<Figure>,  // from the drawn one on
   rim: List<Triangle>,    // the triangles that touch the outline
   outline_size: Size,
   radius: F64,
-  activity: Activity = :recording(0),
+  activity: Activity = waiting_afresh,
+  frames_arrived: Size = 0,
 }
 
 pub fn Trail.new(body: Mesh, take drawn: Figure) -> Trail {
@@ -47,53 +52,82 @@ pub fn Trail.new(body: Mesh, take drawn: Figure) -> Trail {
   }
 }
 
-pub fn Trail.is_wriggling(self) -> Bool { @activity is :wriggling(_) }
+pub fn Trail.is_wriggling(self) -> Bool { @activity is :wriggling(_, _) }
 
-fn Trail.distance_to_last(self, now: Figure) -> F64 {
-  difference(now, @figures[@figures.size - 1]) / @radius
+fn Trail.distance_to(self, index: Int, now: Figure) -> F64 {
+  difference(now, @figures[index]) / @radius
 }
 
 pub fn Trail.record(edit self, take now: Figure) {
-  if not @is_wriggling() and @distance_to_last(now) > stride { @figures.push(now) }
+  if not @is_wriggling() and @distance_to(@figures.size - 1, now) > stride { @figures.push(now) }
 }
 
 // The figure that's one step further back along the trail.
 pub fn Trail.wriggle(edit self, now: Figure) -> Figure {
-  if @figures.size > 1 and @distance_to_last(now) < near_enough { @turn_back(now) }
+  :wriggling(goal, _) = @activity else panic("only a wriggling body asks")
+  left = @distance_to(goal, now)
+  share = wriggle_speed / max(left, wriggle_speed)
+  next = List.filled_by(now.size, node => now[node].mix(@figures[goal][node], share))
+  if left < near_enough {
+    @figures.truncate(goal + 1)
+    if goal > 0 { @turn_back(now) }
+  }
 
-  share = wriggle_speed / max(@distance_to_last(now), wriggle_speed)
-  goal = @figures[@figures.size - 1]
-  List.filled_by(now.size, node => now[node].mix(goal[node], share))
+  next
 }
 
 // Decides whether to start or stop wriggling.
-pub fn Trail.end_frame(edit self, now: Figure, has_room: Bool) {
+pub fn Trail.end_frame(edit self, now: Figure, has_room: Bool, has_arrived: Bool) {
+  if has_arrived { @frames_arrived += 1 }
   match @activity {
-    :wriggling(before) => {
-      left = @distance_to_last(now)
-      goes_on = if left < near_enough { has_room } else { left < before - least_headway }
-      @activity = if goes_on { :wriggling(left) } else { :recording(0) }
+    :waiting(frames, before) => {
+      left = @distance_to(0, now)
+      if not has_room {
+        @activity = waiting_afresh
+      } else if left < before - stride {
+        @activity = :waiting(0, left)
+      } else if frames + 1 < patience {
+        @activity = :waiting(frames + 1, before)
+      } else if @is_kinked(now) or not @is_way_clear(now, @figures[0]) {
+        @turn_back(now)
+      } else {
+        @figures.truncate(1)
+        @figures.push(now)
+        @activity = :waiting(0, left)
+      }
     }
-    :recording(_) if not has_room => @activity = :recording(0)
-    :recording(frames) if frames + 1 < patience => @activity = :recording(frames + 1)
-    :recording(_) if @is_way_clear(now, @figures[0]) => {
-      @figures.truncate(1)
-      @figures.push(now)
-      @activity = :recording(0)
+    // Wriggling against rock shoves the body back, which on the way could cost it a breath.
+    :wriggling(_, _) if not has_room and (not has_arrived or @figures.size == 1) =>
+      @activity = waiting_afresh
+    :wriggling(goal, before) => {
+      left = @distance_to(goal, now)
+      @activity = if left < near_enough or left < before - least_headway {
+        :wriggling(goal, left)
+      } else if goal + 2 < @figures.size {
+        // The shortcut is blocked after all, so try a shorter one.
+        :wriggling((goal + @figures.size) / 2, F64.infinity())
+      } else {
+        waiting_afresh
+      }
     }
-    :recording(_) => @turn_back(now)
   }
+}
+
+// Whether it's out of shape, and hasn't moved a stride since the trail was last started afresh. A
+// hair can be too weak to straighten itself.
+fn Trail.is_kinked(self, now: Figure) -> Bool {
+  @frames_arrived > wobble_frames and @figures.size == 2 and @distance_to(0, now) > near_enough
 }
 
 // Heads for an earlier figure. It tries the long shortcuts first, and at worst goes back by one.
 fn Trail.turn_back(edit self, now: Figure) {
-  var dropped = @figures.size - 1
-  while dropped > 1 and not @is_way_clear(now, @figures[@figures.size - 1 - dropped]) {
-    dropped = dropped * 2 / 3
+  last = @figures.size - 1
+  var skipped = last
+  while skipped > 1 and not @is_way_clear(now, @figures[last - skipped]) {
+    skipped = skipped * 2 / 3
   }
 
-  @figures.truncate(@figures.size - dropped)
-  @activity = :wriggling(F64.infinity())
+  @activity = :wriggling(last - skipped, F64.infinity())
 }
 
 // Whether one figure can turn straight into another. Parts may graze, since they'd slide, but none
