@@ -1,7 +1,7 @@
 # Notes
 
 ## Open questions about the spec
-None.
+- **What if the scene ends before a tangle is undone?** It ends on time, as it always has. A long coil that a gap has pulled straight can only wind up again where there's room for its whole length, so it can end tangled if the route stops near rock. The scene could instead play on, or warn of it.
 
 ## Rules that must always hold
 1. What I see of my character never covers less than the limit that I chose.
