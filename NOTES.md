@@ -28,4 +28,5 @@
 - Only the outline meets the rock. A feature may stick out by up to half a radius, and goes behind the walls. One that's further out is refused.
 - The edge of the picture isn't a wall.
 - Numbers in a scene are at most 1,000,000 in size, and the radius is at least 0.01, or rounding would swamp the physics. An unknown field is refused.
+- A body whose mean width is under a five-hundredth of its radius is refused. That's a strip some 800,000 times as long as it's wide.
 - A run replaces the film in its folder, and removes a longer film's leftover frames. `breaths.json` is missing if a run was cut short while saving.

@@ -15,7 +15,7 @@ pub type Mesh {
   pub readonly clearance: F64,  // the closest that its outline may ever come to itself
 }
 
-pub type BadOutline = no_area | touches_itself(near: Point)
+pub type BadOutline = no_area | too_thin | touches_itself(near: Point)
 
 // These lengths are in radii.
 const usual_spacing = 0.14
@@ -46,6 +46,11 @@ pub fn fill(drawn: [Point], spacing_in_radii: F64 = usual_spacing) -> Mesh {
   }
 
   perimeter = geometry.sides(corners).sum(side => side.length())
+
+  // Simplifying flattens an outline that's thinner than its tolerance, and leaves nothing to fill.
+  mean_width = 2.0 * geometry.area(corners) / perimeter
+  if mean_width < outline_tolerance * radius { fail BadOutline.too_thin }
+
   spacing = max(spacing_in_radii * radius, perimeter / most_spacings_around)
   outline = copy geometry.subdivided(corners, spacing * 0.8)[1..]
 

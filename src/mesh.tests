@@ -63,6 +63,17 @@ test "a scribble on a small grid is tiled or refused" (scribble: Scribble) {
   expect_tiling(fill(corners, 0.3) catch _ { return })
 }
 
+// It's 9000 long, and from 9000 down to about a hundred-thousandth wide.
+test "a sliver of any width and angle is tiled or refused" (thinness: u8, angle: u8) {
+  way = geometry.heading(pi * F64(angle) / 128.0)
+  drawn = outline_of(each("M0 0H1V1H0Z", "M0 0H1L.3 1Z", "M0 0A.5 .5 0 0 1 1 0A.5 .5 0 0 1 0 0Z"))
+  size = point(1.0, F64(0.5).pow(F64(thinness) * 30.0 / 255.0)) * 9000.0
+  expect_tiling(fill(drawn.map(corner => (corner * size).rotate(way)), 0.6) catch e {
+    expect e == :too_thin and size.y < 0.05
+    return
+  })
+}
+
 test "an outline with no inside, or that crosses itself, is refused" {
   expect fill(outline_of("M0 0H9Z")) fails :no_area
   expect fill(outline_of("M0 0L9 9V0L0 4Z")) fails :touches_itself(_)

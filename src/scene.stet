@@ -130,6 +130,7 @@ fn read_body(file: ShapeFile) -> Mesh {
   mesh.fill(points) catch e {
     fail mistake("body", match e {
       :no_area => "the outline encloses next to no area"
+      :too_thin => "the outline is too thin for its length"
       :touches_itself(near) => "the outline crosses or touches itself near {describe(near)}"
     })
   }

@@ -26,15 +26,16 @@ test "a scene is read, with defaults for what it leaves out" {
 }
 
 test complaint {
-  "h-99z", "h-99"                  => "body: must be one outline, closed with Z"
-  "v99h-99z", "z"                  => "body: the outline encloses next to no area"
-  "v99h-99z", "l-99 99h20z"        => "body: the outline crosses or touches itself near (149.0, 50.0)"
-  "[90, 90,", "[390, 90,"          => "features[0]: the point (395.0, 90.0) isn't on the body"
-  "5, 5]", "5, 0]"                 => "features[0]: an ellipse's radii must be above 0"
-  `"ellipse": [90, 90, 5, 5],`, "" => "features[0]: needs either a path or an ellipse"
-  "[100, 120]", "[0, 0]"           => "mouth: the point (0.0, 0.0) isn't on the body"
-  "H300", "H300m1 1h1"             => "route: must be one unbroken line"
-  "H300", "H"                      => "route: expected a number from -1000000 to 1000000 at character 10 of the path"
+  "h-99z", "h-99"                               => "body: must be one outline, closed with Z"
+  "v99h-99z", "z"                               => "body: the outline encloses next to no area"
+  "M50 50h99v99h-99z", "M0 0h9000v0.001h-9000Z" => "body: the outline is too thin for its length"
+  "v99h-99z", "l-99 99h20z"                     => "body: the outline crosses or touches itself near (149.0, 50.0)"
+  "[90, 90,", "[390, 90,"                       => "features[0]: the point (395.0, 90.0) isn't on the body"
+  "5, 5]", "5, 0]"                              => "features[0]: an ellipse's radii must be above 0"
+  `"ellipse": [90, 90, 5, 5],`, ""              => "features[0]: needs either a path or an ellipse"
+  "[100, 120]", "[0, 0]"                        => "mouth: the point (0.0, 0.0) isn't on the body"
+  "H300", "H300m1 1h1"                          => "route: must be one unbroken line"
+  "H300", "H"                                   => "route: expected a number from -1000000 to 1000000 at character 10 of the path"
 }
 
 test "a wall may surround the body, but not cut it, hold it or lie inside it" {
