@@ -36,12 +36,14 @@ pub fn shoot(cave: Scene, limit: Percent) -> Film {
     holds_area(frame.pose, cave.body.outline_size, cave.body.area * (F64(limit) / 100.0))
   }
 
+  claim every frame in result.frames { is_out_of_rock(cave, frame.pose) }
+
   radius = cave.body.radius()
   walls = Rock(cave.walls.flat_map(wall => wall.border()), radius)
   var body = SoftBody(cave.body, limit)
   var rope = Rope(body.center(), cave.route, radius)
   var story = Story(limit, rope.goal)
-  var frames: List<Frame> = [snapshot(body, rope, story.now())]
+  var frames: List<Frame> = [snapshot(cave, body, rope, story.now())]
   while not story.is_over() {
     decreases story.most_frames_left()
 
@@ -54,7 +56,7 @@ pub fn shoot(cave: Scene, limit: Percent) -> Film {
       walls,
       has_arrived: beat.action == :arrived,
     )
-    frames.push(snapshot(body, rope, beat))
+    frames.push(snapshot(cave, body, rope, beat))
   }
 
   Film { frames, story }
@@ -65,12 +67,19 @@ fn effort(beat: Beat) -> F64 {
   if beat.action == :stuck { 0.8 + 0.15 * (F64(beat.age) * 0.42).cos() } else { 1.0 }
 }
 
-fn snapshot(body: SoftBody, rope: Rope, beat: Beat) -> Frame {
-  claim is_uncrossed(result.pose, body.outline_size)
+// This looks at the walls that are drawn, and not at the ones that the physics found nearby.
+fn is_out_of_rock(cave: Scene, pose: [Point]) -> Bool {
+  cave.walls.all(wall => geometry.is_clear_of(cave.body.outline(pose), wall.border(), 0.0))
+}
+
+fn snapshot(cave: Scene, body: SoftBody, rope: Rope, beat: Beat) -> Frame {
+  claim is_uncrossed(result.pose, body.outline_size) and is_out_of_rock(cave, result.pose)
 
   if not is_uncrossed(body.pose, body.outline_size) {
     panic("the skin keeps the outline uncrossed")
   }
+
+  if not is_out_of_rock(cave, body.pose) { panic("the rock keeps the outline out") }
 
   mood: Mood = match beat.action {
     :pulling if body.is_pinched() or beat.age >= frames_before_straining => :straining

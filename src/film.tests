@@ -53,6 +53,22 @@ fn expect_drawn_shape(cave: Scene, frame: Frame) {
   for node, drawn in cave.body.nodes { expect distance(frame.pose[node] - travel, drawn) < 2.0 }
 }
 
+test "the check on each frame sees rock that the body cuts, touches, holds or is inside" {
+  cave = ball_in("M100-99H300V99H100ZM0 200h5v5Z", "M0 0H9")
+  two_walls = Scene { ..cave, walls: cave.walls + ball_in("M-100-99V99", "M0 0H9").walls }
+  (x, y, is_out) = each(
+    (0.0, 0.0, true),
+    (49.99, 0.0, true),
+    (50.0, 0.0, false),
+    (70.0, 0.0, false),
+    (200.0, 0.0, false),
+    (0.0, 200.0, false),
+    (-90.0, 0.0, false),
+  )
+
+  expect is_out_of_rock(two_walls, cave.body.nodes.map(node => node + point(x, y))) == is_out
+}
+
 test "it squeezes through an easy gap without a breath, and gets its shape back" {
   set_time_limit(120s)
   cave = ball_at_gap(82)

@@ -116,6 +116,24 @@ pub fn find_self_contact(polygon: [Point], margin: F64) -> Point? {
   none
 }
 
+// Whether a polygon is more than `margin` away from the solid that `border` encloses. Neither may
+// hold the other, or any separate piece of it.
+pub fn is_clear_of(polygon: [Point], border: [Segment], margin: F64) -> Bool {
+  edges = sides(polygon)
+  around = Bounds.of(polygon).grown(margin)
+  for face in border {
+    if not around.overlaps(face.bounds()) { continue }
+    if encloses(edges, face.from) { return false }
+
+    reach = face.bounds().grown(margin)
+    if edges.any(edge => reach.overlaps(edge.bounds()) and edge.gap_to(face) <= margin) {
+      return false
+    }
+  }
+
+  not encloses(border, polygon[0])
+}
+
 // Each corner and side of a polygon that are within `reach` of each other, apart from a side and
 // its own ends. A run of corners that's far from a side is passed over all at once.
 pub fn corners_near_sides(polygon: [Point], reach: F64) -> List<(Size, Size)> {

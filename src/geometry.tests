@@ -62,3 +62,82 @@ test "every corner that's near a side is found" (corners: List<(u8, u8)>, reach:
 
   expect corners_near_sides(polygon, F64(reach)) == expected
 }
+
+// The checks on each frame rest on `find_self_contact` and `is_clear_of`, so both are compared with
+// a model in whole numbers. On so small a grid, corners often coincide or line up.
+type GridLine = u8 where it < 7
+data Spot { x: GridLine, y: GridLine }
+type Scribble = List<Spot> where 3 <= it.size <= 6
+
+fn points_of(spots: [Spot]) -> List<Point> { spots.map(spot => point(F64(spot.x), F64(spot.y))) }
+
+fn side_of(a: Spot, b: Spot, c: Spot) -> Int {
+  ((Int(b.x) - a.x) * (Int(c.y) - a.y) - (Int(b.y) - a.y) * (Int(c.x) - a.x)).sign()
+}
+
+fn lies_on(a: Spot, b: Spot, c: Spot) -> Bool {
+  side_of(a, b, c) == 0
+    and min(a.x, b.x) <= c.x <= max(a.x, b.x)
+    and min(a.y, b.y) <= c.y <= max(a.y, b.y)
+}
+
+fn meet(a: Spot, b: Spot, c: Spot, d: Spot) -> Bool {
+  (side_of(a, b, c) * side_of(a, b, d) < 0 and side_of(c, d, a) * side_of(c, d, b) < 0)
+    or lies_on(a, b, c)
+    or lies_on(a, b, d)
+    or lies_on(c, d, a)
+    or lies_on(c, d, b)
+}
+
+fn pieces(spots: [Spot]) -> List<(Spot, Spot)> {
+  List.filled_by(spots.size, at => (spots[at], spots[(at + 1) % spots.size]))
+}
+
+// A fan of triangles covers the inside an odd number of times. The spot is nudged off the fan's
+// spokes, by too little to cross a side that it wasn't on.
+fn holds(spots: [Spot], spot: Spot) -> Bool {
+  is_left = pieces(spots).map(((a, b)) => {
+    [(spots[0], a), (a, b), (b, spots[0])].count(((from, to)) => {
+      (side_of(from, to, spot), Int(to.x) - from.x, Int(from.y) - to.y) > (0, 0, 0)
+    })
+  })
+
+  var layers = 0
+  for at, (a, b) in pieces(spots) {
+    if side_of(spots[0], a, b) != 0 and is_left[at] is 0 | 3 { layers += 1 }
+  }
+
+  layers % 2 == 1
+}
+
+// Rounding aside, sides on the grid that don't meet are much further apart than this.
+const a_hair = 1e-9
+
+test "a polygon touches itself just when two sides that aren't neighbors meet" (spots: Scribble) {
+  var is_touching = false
+  for first, (a, b) in pieces(spots) {
+    for second, (c, d) in pieces(spots) {
+      if 1 < second - first < spots.size - 1 and meet(a, b, c, d) { is_touching = true }
+    }
+  }
+
+  expect (find_self_contact(points_of(spots), a_hair) is not none) == is_touching
+}
+
+test "a polygon is clear of a solid just when they share no point" (
+  body: [Spot; 3],
+  rock: Scribble,
+) {
+  is_shared = pieces(body).any(((a, b)) => pieces(rock).any(((c, d)) => meet(a, b, c, d)))
+    or body.any(spot => holds(rock, spot))
+    or rock.any(spot => holds(body, spot))
+  expect is_clear_of(points_of(body), sides(points_of(rock)), a_hair) == not is_shared
+}
+
+test "a polygon in a hollow is clear of the solid, unless it's around an island" {
+  hollow = sides(square(0.0, 20.0)) + sides(square(5.0, 15.0))
+  expect is_clear_of(square(6.0, 14.0), hollow, 0.9)
+  expect not is_clear_of(square(6.0, 14.0), hollow, 1.0)
+  expect not is_clear_of(square(1.0, 4.0), hollow, 0.0)
+  expect not is_clear_of(square(6.0, 14.0), hollow + sides(square(9.0, 11.0)), 0.0)
+}

@@ -138,14 +138,8 @@ fn read_body(file: ShapeFile) -> Mesh {
 
 fn read_wall(file: ShapeFile, body: Mesh, part: Str) -> Shape {
   wall = read_shape(file, part)
-  border = wall.border()
-  outline = geometry.sides(body.outline(body.nodes))
-  is_overlapping = geometry.encloses(border, body.nodes[0]) or border.any(rock => {
-    geometry.encloses(outline, rock.from)
-      or outline.any(skin => skin.gap_to(rock) <= mesh.touching_distance * body.radius())
-  })
-
-  if is_overlapping {
+  margin = mesh.touching_distance * body.radius()
+  if not geometry.is_clear_of(body.outline(body.nodes), wall.border(), margin) {
     fail mistake(part, "overlaps or touches the body, which must start clear")
   }
 
