@@ -1,13 +1,16 @@
 // Plays a scene: the rope pulls, the body squeezes and the story decides when it breathes.
-import ./geometry { Point }
+import ./geometry { Point, distance }
 import ./rock { Rock }
 import ./rope { Rope }
 import ./scene { Mood, Scene }
 import ./soft_body { SoftBody, holds_area, is_uncrossed }
-import ./story { Beat, Percent, Story }
+import ./story { Beat, Percent, Story, follows_stall, patience, swinging_patience }
 
 // A short hesitation shows on the face, well before it counts as a stall.
 const frames_before_straining = 5
+
+// In radii. A body that's at rest may still creep or quiver this far.
+const most_stir = 0.15
 
 pub data Frame {
   pose: List<Point>,
@@ -29,6 +32,14 @@ pub fn shoot(cave: Scene, limit: Percent) -> Film {
   claim every number, frame in result.frames { frame.beat == result.story.beats[number] }
   claim every frame in result.frames { (frame.mood == :stuck) == (frame.beat.action == :stuck) }
 
+  // It's the body that stalls before a breath, and not just the rope.
+  claim every number, frame in result.frames {
+    if frame.beat.begins_breath() {
+      has_come_to_rest(result.frames, number, cave.body.radius())
+        or follows_stall(result.story.beats, number, swinging_patience)
+    }
+  }
+
   // These are about the outline that's drawn, and not just the bulk that it's aiming for. The first
   // makes its area the area that it covers, with each spot counted once.
   claim every frame in result.frames { is_uncrossed(frame.pose, cave.body.outline_size) }
@@ -48,7 +59,11 @@ pub fn shoot(cave: Scene, limit: Percent) -> Film {
     decreases story.most_frames_left()
 
     if story.now().action != :stuck { rope.walk(body.center()) }
-    story.advance(rope.paces, has_room: not body.is_pinched())
+    story.advance(
+      rope.paces,
+      has_room: not body.is_pinched(),
+      is_at_rest: is_at_rest(frames, radius),
+    )
     beat = story.now()
     body.advance(
       rope.pull(body.center()) * effort(beat),
@@ -60,6 +75,22 @@ pub fn shoot(cave: Scene, limit: Percent) -> Film {
   }
 
   Film { frames, story }
+}
+
+// Whether the center stayed near one spot for all of a stall, which ends as frame `number` begins.
+spec fn has_come_to_rest(frames: [Frame], number: Int, radius: F64) -> Bool {
+  patience <= number <= frames.size and every at in number - patience..number {
+    distance(frames[at].center, frames[number - 1].center) <= most_stir * radius
+  }
+}
+
+fn is_at_rest(frames: [Frame], radius: F64) -> Bool {
+  claim result == has_come_to_rest(frames, frames.size, radius)
+
+  now = frames.last() else return false
+  frames.size >= patience
+    and frames.last_items(patience)
+      .all(frame => distance(frame.center, now.center) <= most_stir * radius)
 }
 
 // A stuck character is given a few last heaves, none harder than the pull that already failed.

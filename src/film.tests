@@ -39,13 +39,27 @@ fn play(cave: Scene, limit: Percent) -> Film {
 
     if frame.beat.action == :exhaling and frame.beat.age == 0 {
       has_exhaled = true
-      expect (frame.center - reel.frames[number - story.patience].center).dot(frame.forward) < 10.0
+      expect_stall(cave, reel.frames[..number])
     }
 
     expect has_exhaled or percent > 99.5
   }
 
   reel
+}
+
+// Before a breath, the body has all but stopped for three quarters of a second. Failing that, it
+// has swung about for five seconds and not gained on the rope's hand.
+fn expect_stall(cave: Scene, before: [Frame]) {
+  now = before[before.size - 1]
+  radius = cave.body.radius()
+  expect before.size >= 18
+  if before.last_items(18).any(frame => distance(frame.center, now.center) > 0.15 * radius) {
+    expect before.size >= 120
+    for frame in before.last_items(120) {
+      expect frame.rope == now.rope and distance(frame.center, now.rope[0]) > 0.3 * radius
+    }
+  }
 }
 
 fn expect_drawn_shape(cave: Scene, frame: Frame) {
@@ -204,6 +218,12 @@ test "a coil that's pulled apart in a gap is never left tangled" (extra_length: 
   last = play(cave, 40).last()
   expect last.beat.action == :arrived
   expect_drawn_shape(cave, last)
+}
+
+test "a coil that's snagged on a peg doesn't breathe out in mid swing" {
+  set_time_limit(120s)
+  peg = ball_in("M114 28a6 6 0 0 1 12 0a6 6 0 0 1-12 0Z", "M0 0H480")
+  expect play(Scene { ..peg, body: coil(255, 64) }, 80).story.breath_starts() != []
 }
 
 test "a thin part of any shape comes away from a square edge" (thickness: u8, lean: i8) {

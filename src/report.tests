@@ -9,7 +9,7 @@ fn film_with(limit: Percent) -> Film {
   while not told.is_over() {
     now = told.now()
     is_free = now.progress < 20 and (now.progress != 5 or now.bulk <= 80)
-    told.advance(now.progress + if is_free { 1 } else { 0 }, has_room: false)
+    told.advance(now.progress + if is_free { 1 } else { 0 }, has_room: false, is_at_rest: true)
   }
 
   frames = told.beats.map(beat => Frame {

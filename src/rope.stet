@@ -63,6 +63,9 @@ fn Rope.is_taut(self, center: Point) -> Bool {
 pub fn Rope.walk(edit self, center: Point) {
   claim @goal == old @goal and @paces >= old @paces
 
+  // The hand waits just when the rope is taut, so a stall is never of its own making.
+  claim (@paces > old @paces) == (old @paces < @goal and not (old self).is_taut(center))
+
   for _ in 0..paces_per_frame {
     if @paces < @goal and not @is_taut(center) { @paces += 1 }
   }

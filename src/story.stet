@@ -1,10 +1,12 @@
 // Decides, frame by frame, when the character breathes out, breathes in, arrives or gives up. It
-// knows no physics: it's only told how far the character has got, and whether it has room.
+// knows no physics: it's only told how far the character has got, and whether it has room and is
+// at rest.
 
 pub const frames_per_second = 24
 
-pub const patience = 18   // frames without progress before a breath
-const last_patience = 36  // the same before giving up, when there's no breath left
+pub const patience = 18            // frames without progress before a breath
+const last_patience = 36           // the same before giving up, when there's no breath left
+pub const swinging_patience = 120  // the same before a breath, if it won't come to rest
 pub const breath_frames = 20
 pub const ending_frames = 60
 const breath_size = 10  // percentage points, let out at one a frame
@@ -22,6 +24,8 @@ pub data Beat {
   progress: Size,  // along the route, as the frame begins
   bulk: Percent,
 }
+
+pub fn Beat.begins_breath(self) -> Bool { @action == :exhaling and @age == 0 }
 
 pub type Story {
   pub readonly limit: Percent,
@@ -63,7 +67,7 @@ pub type Story {
   }
 
 // Whether the character got nowhere in the `frames` frames before frame `at`.
-spec fn follows_stall(beats: [Beat], at: Int, frames: Int) -> Bool {
+pub spec fn follows_stall(beats: [Beat], at: Int, frames: Int) -> Bool {
   0 <= frames <= at < beats.size and beats[at - frames].progress == beats[at].progress
 }
 
@@ -95,7 +99,7 @@ pub fn Story.breath_starts(self) -> List<Size> {
       if @beats[earlier].action == :exhaling { starts.has(earlier - @beats[earlier].age) }
     }
 
-    if beat.action == :exhaling and beat.age == 0 { starts.push(at) }
+    if beat.begins_breath() { starts.push(at) }
   }
 
   starts
@@ -104,37 +108,45 @@ pub fn Story.breath_starts(self) -> List<Size> {
 // A bound on the frames to come, which shows that every story ends.
 pub spec fn Story.most_frames_left(self) -> Int {
   now = @beats[@beats.size - 1]
-  in_later_actions = (@goal - now.progress) * 30_000 + now.bulk * 200
+  in_later_actions = (@goal - now.progress) * 40_000 + now.bulk * 300
   match now.action {
-    :exhaling => in_later_actions + max(150 - now.age, 101)
-    :pulling => in_later_actions + max(100 - now.age, 0)
+    :exhaling => in_later_actions + max(250 - now.age, 201)
+    :pulling => in_later_actions + max(200 - now.age, 0)
     :arrived | :stuck => max(ending_frames - now.age, 0)
   }
 }
 
-pub fn Story.advance(edit self, progress: Size, has_room: Bool) {
+pub fn Story.advance(edit self, progress: Size, has_room: Bool, is_at_rest: Bool) {
   require not @is_over(), @now().progress <= progress <= @goal
 
   claim @beats == old @beats + [@now()]
   claim @limit == old @limit and @goal == old @goal
   claim 0 <= @most_frames_left() < old @most_frames_left()
   claim @now().action == :stuck or @now().progress == progress
+  claim if @now().begins_breath() {
+    is_at_rest or follows_stall(@beats, @beats.size - 1, swinging_patience)
+  }
 
-  @beats.push(@next_beat(progress, has_room))
+  @beats.push(@next_beat(progress, has_room, is_at_rest))
 }
 
-fn Story.next_beat(self, progress: Size, has_room: Bool) -> Beat {
+fn Story.next_beat(self, progress: Size, has_room: Bool, is_at_rest: Bool) -> Beat {
   now = @now()
   age = now.age + 1
   refilled = if has_room { min(now.bulk + inhale_rate, 100) } else { now.bulk }
   deflated = max(now.bulk - 1, @limit)
+  is_stalled = age >= if is_at_rest { patience } else { swinging_patience }
   match now.action {
     :pulling if progress == @goal => Beat { ..now, action: :arrived, age: 0, progress }
     :pulling if progress > now.progress => Beat { ..now, age: 0, progress, bulk: refilled }
-    :pulling if age >= patience and now.bulk > @limit => {
+    :pulling if is_stalled and now.bulk > @limit => {
       Beat { ..now, action: :exhaling, age: 0, bulk: deflated }
     }
-    :pulling if age >= last_patience => Beat { ..now, action: :stuck, age: 0 }
+    :pulling if age >= last_patience and now.bulk == @limit => Beat {
+      ..now,
+      action: :stuck,
+      age: 0,
+    }
     :exhaling if age < breath_size => Beat { ..now, age, progress, bulk: deflated }
     :exhaling if age < breath_frames => Beat { ..now, age, progress }
     :exhaling => Beat { ..now, action: :pulling, age: 0, progress }

@@ -4,7 +4,7 @@ fn play_gap(limit: Percent, fits: Int) -> List<Beat> {
   var story = Story(limit, 30), progress = 0
   while not story.is_over() {
     if progress < 30 and (progress != 10 or story.now().bulk <= fits) { progress += 1 }
-    story.advance(progress, has_room: not (10 <= progress <= 15))
+    story.advance(progress, has_room: not (10 <= progress <= 15), is_at_rest: true)
   }
 
   story.beats
@@ -42,8 +42,18 @@ test "it doesn't breathe in while it's pinched" {
 test "slow progress isn't a stall" {
   var story = Story(50, 9)
   while not story.is_over() {
-    story.advance(min(story.beats.size / patience, 9), has_room: false)
+    story.advance(min(story.beats.size / patience, 9), has_room: false, is_at_rest: true)
   }
 
   expect breaths_in(story.beats) == 0
+}
+
+test "a breath waits for the character to come to rest, but for no more than five seconds" {
+  (rests_from, first_breath) = each((0, 18), (50, 50), (999, 120))
+  var story = Story(90, 9)
+  while not story.is_over() {
+    story.advance(0, has_room: false, is_at_rest: story.beats.size >= rests_from)
+  }
+
+  expect story.breath_starts() == [first_breath] and story.now().action == :stuck
 }

@@ -15,13 +15,16 @@ import xml.etree.ElementTree as ElementTree
 EXAMPLES = pathlib.Path(__file__).resolve().parent.parent / "examples"
 
 
-def lines_in(picture, group):
-    """The lines of each path in a group, as lists of complex numbers."""
+def lines_of(path):
+    """Each line is a list of complex numbers."""
     return [
         [complex(*map(float, pair.split(","))) for pair in line.split()]
-        for path in picture.findall(f"*[@class='{group}']/*")
         for line in re.findall("M([^MZ]*)", path.get("d"))
     ]
+
+
+def lines_in(picture, group):
+    return [line for path in picture.findall(f"*[@class='{group}']/*") for line in lines_of(path)]
 
 
 def cross(a, b):
@@ -64,9 +67,13 @@ def check(scene, limit):
 
     assert len(frames) == notes["frames"]
     outlines = [lines_in(frame, "body")[0] for frame in frames]
+    meshes = [lines_in(frame, "mesh") for frame in frames]
+    ropes = [lines_of(frame.find("{*}path"))[0] for frame in frames]
     radius = math.sqrt(area(outlines[0]) / math.pi)
     check_uncrossed(outlines)
     check_bulk(outlines, radius, limit, notes)
+    check_center(meshes, ropes, radius)
+    check_stalls(ropes, radius, notes)
     check_face(frames, radius)
     check_walls(outlines, lines_in(frames[0], "walls"))
 
@@ -105,8 +112,29 @@ def check_bulk(outlines, radius, limit, notes):
         assert abs(bulks[start - 1] - breath["bulk_before"]) < 0.5
         assert abs(bulks[start + 10] - breath["bulk_after"]) < 0.5
         assert abs(mean(outlines[start]) - complex(breath["at"]["x"], breath["at"]["y"])) < radius
-        moved = abs(mean(outlines[start]) - mean(outlines[start - 18])) / radius
-        assert moved < 0.4, f"it exhales in frame {start}, having just moved {moved:.2f} radii"
+
+
+def check_stalls(ropes, radius, notes):
+    """Each rope runs from the body's center to the hand that pulls it, and then along the route."""
+    for breath in notes["breaths"]:
+        start = breath["at"]["frame"]
+        assert start >= 18 and all(rope[1:] == ropes[start][1:] for rope in ropes[start - 18 : start])
+        moved = max(abs(rope[0] - ropes[start - 1][0]) for rope in ropes[start - 18 : start]) / radius
+        has_swung_long = start >= 120 and ropes[start - 120][1:] == ropes[start][1:]
+        assert moved < 0.151 or has_swung_long, f"it exhales in frame {start}, having just moved {moved:.2f} radii"
+
+
+def check_center(meshes, ropes, radius):
+    """The rope is tied to the body's center of mass, so its end shows whether the body is moving.
+
+    Of that mass, 70% is spread over the drawn area, and the rest is shared evenly by the nodes.
+    """
+    areas = [area(triangle) for triangle in meshes[0]]
+    nodes = {corner: (at, which) for at, triangle in enumerate(meshes[0]) for which, corner in enumerate(triangle)}
+    for number, (triangles, rope) in enumerate(zip(meshes, ropes)):
+        by_area = sum(size * mean(triangle) for size, triangle in zip(areas, triangles)) / sum(areas)
+        by_node = mean([triangles[at][which] for at, which in nodes.values()])
+        assert abs(0.7 * by_area + 0.3 * by_node - rope[0]) < 0.002 * radius, f"the rope is loose in frame {number}"
 
 
 def check_face(frames, radius):
