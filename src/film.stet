@@ -58,7 +58,7 @@ pub fn shoot(cave: Scene, limit: Percent) -> Film {
   while not story.is_over() {
     decreases story.most_frames_left()
 
-    if story.now().action != :stuck { rope.walk(body.center()) }
+    rope.walk(body.center())
     story.advance(
       rope.paces,
       has_room: not body.is_pinched(),

@@ -45,7 +45,16 @@ fn play(cave: Scene, limit: Percent) -> Film {
     expect has_exhaled or percent > 99.5
   }
 
+  if reel.last().mood == :stuck { expect_held_by_rock(cave, reel.last()) }
   reel
+}
+
+fn expect_held_by_rock(cave: Scene, frame: Frame) {
+  radius = cave.body.radius()
+  expect distance(frame.center, frame.rope[0]) > 0.3 * radius
+  expect cave.walls.any(
+    wall => not geometry.is_clear_of(cave.body.outline(frame.pose), wall.border(), 0.03 * radius)
+  )
 }
 
 // Before a breath, the body has all but stopped for three quarters of a second. Failing that, it

@@ -48,13 +48,13 @@ pub type Story {
     }
   }
 
-  // It's only called stuck short of the end, with no breath left, after a long stall. It only
-  // arrives at the end.
+  // It's only called stuck short of the end, with no breath left, and for as long as a long stall
+  // lasts. It only arrives at the end.
   claim every at, beat in @beats {
     if beat.action == :stuck {
       beat.progress < @goal
         and beat.bulk == @limit
-        and follows_stall(@beats, at - beat.age, last_patience)
+        and follows_stall(@beats, at, last_patience + beat.age)
     }
   }
   claim every beat in @beats {
@@ -111,8 +111,9 @@ pub spec fn Story.most_frames_left(self) -> Int {
   in_later_actions = (@goal - now.progress) * 40_000 + now.bulk * 300
   match now.action {
     :exhaling => in_later_actions + max(250 - now.age, 201)
-    :pulling => in_later_actions + max(200 - now.age, 0)
-    :arrived | :stuck => max(ending_frames - now.age, 0)
+    :pulling => in_later_actions + max(200 - now.age, 61)
+    :stuck => in_later_actions + max(ending_frames - now.age, 0)
+    :arrived => max(ending_frames - now.age, 0)
   }
 }
 
@@ -122,7 +123,7 @@ pub fn Story.advance(edit self, progress: Size, has_room: Bool, is_at_rest: Bool
   claim @beats == old @beats + [@now()]
   claim @limit == old @limit and @goal == old @goal
   claim 0 <= @most_frames_left() < old @most_frames_left()
-  claim @now().action == :stuck or @now().progress == progress
+  claim @now().progress == progress
   claim if @now().begins_breath() {
     is_at_rest or follows_stall(@beats, @beats.size - 1, swinging_patience)
   }
@@ -138,7 +139,9 @@ fn Story.next_beat(self, progress: Size, has_room: Bool, is_at_rest: Bool) -> Be
   is_stalled = age >= if is_at_rest { patience } else { swinging_patience }
   match now.action {
     :pulling if progress == @goal => Beat { ..now, action: :arrived, age: 0, progress }
-    :pulling if progress > now.progress => Beat { ..now, age: 0, progress, bulk: refilled }
+    :pulling | :stuck if progress > now.progress => {
+      Beat { action: :pulling, age: 0, progress, bulk: refilled }
+    }
     :pulling if is_stalled and now.bulk > @limit => {
       Beat { ..now, action: :exhaling, age: 0, bulk: deflated }
     }

@@ -57,3 +57,13 @@ test "a breath waits for the character to come to rest, but for no more than fiv
 
   expect story.breath_starts() == [first_breath] and story.now().action == :stuck
 }
+
+test "a character that a last heave frees isn't left stuck" {
+  var story = Story(100, 9)
+  while not story.is_over() {
+    progress = (story.beats.size - 95).clamp(0, 9)
+    story.advance(progress, has_room: false, is_at_rest: true)
+  }
+
+  expect story.beats[95].action == :stuck and story.now().action == :arrived
+}

@@ -42,3 +42,15 @@ assert check(scene(clasped, ["M180 0Q280 340 380 0Z", "M180 400Q280 60 380 400Z"
 # A whisker slips off the square edge of a slit.
 whiskered = "M55 245V155H98.5L120 80L101.5 155H145V245Z"
 assert check(scene(whiskered, ["M250 0h20V158h-20Z", "M250 400h20V242h-20Z"]), 60)["ending"] == "arrived"
+
+# This one looks stuck in a slit for a while, and then a last heave frees it.
+starfish = {
+    **scene("", ["M180 300V39h20V300Z", "M180-300V-39h20V-300Z"], "M0 0H200H520"),
+    "body": {
+        "path": "M12 25 39 73 9 82-12 25-20 19-43 31-52 13-28-3-25-13-23-41-6-47-5-27 5-28 34-48 49-32"
+        " 25-14 28-4 58-6 56 16 20 19Z"
+    },
+    "features": [],
+    "mouth": [0, 0],
+}
+assert check(starfish, 85)["ending"] == "arrived"

@@ -47,6 +47,12 @@ def crosses(a, b, c, d):
     return cross(b - a, c - a) * cross(b - a, d - a) < 0 and cross(d - c, a - c) * cross(d - c, b - c) < 0
 
 
+def distance_to(side, point):
+    a, b = side
+    along = 0 if a == b else min(max(((point - a) / (b - a)).real, 0), 1)
+    return abs(a + (b - a) * along - point)
+
+
 def weights(triangle, point):
     a, b, c = (corner - point for corner in triangle)
     return [part / (2 * area(triangle)) for part in (cross(b, c), cross(c, a), cross(a, b))]
@@ -78,7 +84,9 @@ def check(scene, limit):
     check_walls(outlines, lines_in(frames[0], "walls"))
 
     assert (len(lines_in(frames[-1], "stuck")) > 0) == (notes["ending"] == "stuck")
-    if notes["ending"] == "arrived":
+    if notes["ending"] == "stuck":
+        check_held(outlines[-1], ropes, lines_in(frames[0], "walls"), radius)
+    else:
         travel = mean(outlines[-1]) - mean(outlines[0])
         worst = max(abs(last - first - travel) for first, last in zip(outlines[0], outlines[-1]))
         assert worst < 0.06 * radius, f"it ends {worst / radius:.2f} radii out of shape"
@@ -122,6 +130,15 @@ def check_stalls(ropes, radius, notes):
         moved = max(abs(rope[0] - ropes[start - 1][0]) for rope in ropes[start - 18 : start]) / radius
         has_swung_long = start >= 120 and ropes[start - 120][1:] == ropes[start][1:]
         assert moved < 0.151 or has_swung_long, f"it exhales in frame {start}, having just moved {moved:.2f} radii"
+
+
+def check_held(outline, ropes, walls, radius):
+    """A character that ends stuck is against the rock, and has strained there for four seconds."""
+    for rope in ropes[-96:-1]:
+        assert rope[1:] == ropes[-1][1:] and abs(rope[1] - rope[0]) > 0.3 * radius, "it's stuck on a slack rope"
+    pairs = [(one, other) for wall in walls for one, other in [(outline, wall), (wall, outline)]]
+    gap = min(distance_to(side, point) for one, other in pairs for side in sides(one) for point in other)
+    assert gap < 0.03 * radius, f"it's stuck {gap / radius:.2f} radii from the rock"
 
 
 def check_center(meshes, ropes, radius):
