@@ -201,12 +201,23 @@ fn starfish(limbs: Limbs) -> mesh.Mesh {
   mesh.fill(corners + [corners[0]], 0.6)
 }
 
-test "limbs of any shape keep the rules in a gap, and spring back" (limbs: Limbs, is_firm: Bool) {
+fn funnel_for(body: mesh.Mesh, width: Int) -> Scene {
+  walls = "M60-120L150-{width / 2}L180-120ZM60 120L150 {width / 2}L180 120Z"
+  Scene { ..ball_in(walls, "M0 0H320"), body }
+}
+
+test "limbs of any shape keep the rules in a gap, get through and spring back" (
+  limbs: Limbs,
+  is_firm: Bool,
+) {
   set_time_limit(120s)
-  funnel = ball_in("M60-120L150-38L180-120ZM60 120L150 38L180 120Z", "M0 0H320")
-  cave = Scene { ..funnel, body: starfish(limbs) }
-  last = play(cave, if is_firm { 100 } else { 60 }).last()
-  if last.beat.action == :arrived { expect_drawn_shape(cave, last) }
+  cave = funnel_for(starfish(limbs), 76)
+  var last = play(cave, if is_firm { 100 } else { 60 }).last()
+
+  // With no breath to let out, about one in six needs a wider gap.
+  if is_firm and last.mood == :stuck { last = play(funnel_for(cave.body, 96), 100).last() }
+  expect last.beat.action == :arrived
+  expect_drawn_shape(cave, last)
 }
 
 // A worm that's curled up in one to two turns, with a hairline between them.

@@ -27,6 +27,10 @@ def lines_in(picture, group):
     return [line for path in picture.findall(f"*[@class='{group}']/*") for line in lines_of(path)]
 
 
+def path_through(points):
+    return "M" + " ".join(f"{point.real!r},{point.imag!r}" for point in points)
+
+
 def cross(a, b):
     return (a.conjugate() * b).imag
 
