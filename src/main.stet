@@ -29,6 +29,13 @@ Options is cli.Cli {
 type Failure = bad_input(Text) | write_failed(Text)
 
 fn run(options: Options) {
+  // What's saved is the film of the scene that's painted, at the limit that was chosen.
+  claim before publish(_, painter, reel) {
+    any film.shoot(cave, limit) returned shot {
+      limit == options.min_bulk and identical(shot, reel) and identical(painter.scene, cave)
+    }
+  }
+
   source = io.read(options.scene.path()) catch e { fail Failure.bad_input("{e}") }
   cave = scene.read(source) catch e { fail Failure.bad_input(e.message) }
   is_in_the_way = would_replace(options.folder.path(), options.scene.path()) catch e {

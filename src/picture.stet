@@ -3,10 +3,11 @@ import markup
 import ./effects
 import ./film { Frame }
 import ./geometry { Point }
-import ./scene { Paint, Scene, Shape }
+import ./path_data { Line }
+import ./scene { Feature, Paint, Scene, Shape }
 import ./story
 
-pub type Painter { scene: read Scene, shows_mesh: Bool, decimals: Size }
+pub type Painter { pub readonly scene: read Scene, shows_mesh: Bool, decimals: Size }
 
 pub fn Painter.new(scene: Scene, shows_mesh: Bool) -> Painter {
   // Coordinates are written to a ten-thousandth of the character's radius, whatever the scale. A
@@ -67,17 +68,56 @@ fn Painter.marks(self, frame: Frame) -> Html {
 }
 
 fn Painter.character(self, frame: Frame) -> Html {
-  pose = frame.pose
+  // The outline that's drawn is the one that was checked, and the face is drawn on the same pose.
+  claim Painter.layer(name: "body") called and Painter.layer(name: "face") called
+  claim before Painter.layer(_, name, shapes) {
+    if name == "body" { is_body(shapes, @scene, frame) } else { is_face(shapes, @scene, frame) }
+  }
+
   rope = @shape(effects.rope(@scene, frame))
-  body = path(@trace(@scene.body.outline(pose), is_closed: true), @scene.body_paint)
-  face = @scene.features.filter(feature => feature.moods.has(frame.mood)).map(feature => {
-    traces =
-      feature.lines.map(line => @trace(line.pins.map(pin => pin.position(pose)), line.is_closed))
-    path(traces.join(""), feature.paint)
+  outline = Line { points: copy @scene.body.outline(frame.pose), is_closed: true }
+  body = @layer("body", [Shape { lines: [outline], paint: @scene.body_paint }])
+  shown = @scene.features.filter(feature => feature.moods.has(frame.mood))
+  face = @layer("face", shown.map(feature => posed(feature, frame.pose)))
+  mesh: Html = if @shows_mesh { @mesh(frame.pose) } else { "" }
+  "{rope}{body}{face}{mesh}"
+}
+
+spec fn is_body(shapes: [Shape], cave: Scene, frame: Frame) -> Bool {
+  shapes.size == 1
+    and shapes[0].lines.size == 1
+    and shapes[0].lines[0].is_closed
+    and cave.body.outline_size <= frame.pose.size
+    and identical(shapes[0].lines[0].points[..], frame.pose[..cave.body.outline_size])
+}
+
+// Whether these are just the features that the frame's mood shows, in order.
+spec fn is_face(shapes: [Shape], cave: Scene, frame: Frame) -> Bool {
+  shown = cave.features.filter(feature => feature.moods.has(frame.mood))
+  shapes.size == shown.size
+    and every at, shape in shapes { follows_pins(shape, shown[at], frame.pose) }
+}
+
+spec fn follows_pins(shape: Shape, feature: Feature, pose: [Point]) -> Bool {
+  shape.lines.size == feature.lines.size and every at, line in feature.lines {
+    shape.lines[at].points.size == line.pins.size
+      and every index, pin in line.pins { pin.is_at(shape.lines[at].points[index], pose) }
+  }
+}
+
+fn posed(feature: Feature, pose: [Point]) -> Shape {
+  claim follows_pins(result, feature, pose)
+
+  lines = feature.lines.map(line => Line {
+    points: line.pins.map(pin => pin.position(pose)),
+    is_closed: line.is_closed,
   })
 
-  mesh: Html = if @shows_mesh { @mesh(pose) } else { "" }
-  "{rope}<g class=\"body\">{body}</g><g class=\"face\">{face}</g>{mesh}"
+  Shape { lines, paint: feature.paint }
+}
+
+fn Painter.layer(self, name: Str, shapes: [Shape]) -> Html {
+  "<g class=\"{name}\">{shapes.map(shape => @shape(shape))}</g>"
 }
 
 fn Painter.mesh(self, pose: [Point]) -> Html {

@@ -17,7 +17,25 @@ pub data PinnedLine { pins: List<Pin>, is_closed: Bool }
 
 pub data OffTheBody { spot: Point }
 
+// Whether the spot is this pin's place in its own triangle, in this pose.
+pub spec fn Pin.is_at(self, spot: Point, pose: [Point]) -> Bool {
+  [a, b, c] = @triangle
+  max(a, max(b, c)) < pose.size
+    and identical(
+      spot,
+      pose[a] + (pose[b] - pose[a]) * @along_first + (pose[c] - pose[a]) * @along_second,
+    )
+}
+
+pub spec fn Pin.is_on(self, body: Mesh) -> Bool { body.triangles.has(@triangle) }
+
+pub spec fn PinnedLine.is_on(self, body: Mesh) -> Bool {
+  every pinned in @pins { pinned.is_on(body) }
+}
+
 pub fn Pin.position(self, pose: [Point]) -> Point {
+  claim @is_at(result, pose)
+
   [a, b, c] = @triangle
   pose[a] + (pose[b] - pose[a]) * @along_first + (pose[c] - pose[a]) * @along_second
 }
@@ -32,7 +50,7 @@ pub proof fn follows_only_its_triangle(pin: Pin, pose: [Point], other_pose: [Poi
 }
 
 pub fn pin(body: Mesh, spot: Point) -> Pin {
-  claim if succeeds { body.triangles.has(result.triangle) }
+  claim if succeeds { result.is_on(body) }
 
   triangle = body.triangles.min_by(candidate => distance_to(body, candidate, spot))
     else panic("a mesh has triangles")
@@ -44,6 +62,8 @@ pub fn pin(body: Mesh, spot: Point) -> Pin {
 }
 
 pub fn pin_line(body: Mesh, line: Line) -> PinnedLine {
+  claim if succeeds { result.is_on(body) }
+
   // A stray point is refused first, since the line to it could be cut into any number of pieces.
   for spot in line.points { _ = pin(body, spot) }
 

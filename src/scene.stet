@@ -23,6 +23,10 @@ pub data Scene {
 pub data Shape { lines: List<Line>, paint: Paint }
 pub data Feature { lines: List<PinnedLine>, paint: Paint, moods: List<Mood> }
 
+spec fn Feature.is_on(self, body: Mesh) -> Bool {
+  every line in @lines { line.is_on(body) }
+}
+
 pub data Paint {
   fill: Color = "none",
   stroke: Color = "none",
@@ -69,6 +73,11 @@ fn mistake(part: Str, problem: Str) -> BadScene { BadScene { message: "{part}: {
 fn describe(spot: Point) -> Text { "({spot.x.to_fixed(1)}, {spot.y.to_fixed(1)})" }
 
 pub fn read(source: [u8]) -> Scene {
+  claim if succeeds {
+    result.mouth.is_on(result.body)
+      and every feature in result.features { feature.is_on(result.body) }
+  }
+
   file = json.decode_strict<SceneFile>(source) catch e { fail BadScene { message: "{e}" } }
   body = read_body(file.body)
 
@@ -147,6 +156,8 @@ fn read_wall(file: ShapeFile, body: Mesh, part: Str) -> Shape {
 }
 
 fn read_feature(file: FeatureFile, body: Mesh, part: Str) -> Feature {
+  claim if succeeds { result.is_on(body) }
+
   shape = read_shape(file.shape.value, part)
   lines = shape.lines.map(line => pins.pin_line(body, line)) catch e { fail off_body(part, e) }
   Feature { lines, paint: shape.paint, moods: file.when }
