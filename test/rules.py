@@ -13,6 +13,7 @@ import tempfile
 import xml.etree.ElementTree as ElementTree
 
 EXAMPLES = pathlib.Path(__file__).resolve().parent.parent / "examples"
+MOODS = ["happy", "straining", "exhaling", "stuck"]
 
 
 def lines_of(path):
@@ -62,19 +63,28 @@ def weights(triangle, point):
     return [part / (2 * area(triangle)) for part in (cross(b, c), cross(c, a), cross(a, b))]
 
 
-def check(scene, limit):
-    """Animates a scene whose features lie inside the body, and returns its notes."""
-    # With every feature always shown, the same points can be followed through all the frames.
-    features = [{k: v for k, v in part.items() if k != "when"} for part in scene.get("features", [])]
+def animate(scene, limit):
+    """Returns the notes and the frames that the program saves."""
     with tempfile.TemporaryDirectory() as name:
         folder = pathlib.Path(name)
-        (folder / "scene.json").write_text(json.dumps({**scene, "features": features}))
+        (folder / "scene.json").write_text(json.dumps(scene))
         command = [os.environ["PROGRAM"], folder / "scene.json", folder / "out"]
         subprocess.run(command + ["--mesh", "--min-bulk", str(limit)], check=True, stdout=subprocess.PIPE)
         notes = json.loads((folder / "out/breaths.json").read_text())
         frames = [ElementTree.parse(path).getroot() for path in sorted(folder.glob("out/frame-*"))]
         ElementTree.parse(folder / "out/preview.svg")
 
+    return notes, frames
+
+
+def mood_of(frame):
+    [mood] = [group.get("class") for group in frame if group.get("class") in MOODS]
+    return mood
+
+
+def check(scene, limit):
+    """Animates a scene, holds what's saved to the rules and returns its notes."""
+    notes, frames = animate(scene, limit)
     assert len(frames) == notes["frames"]
     outlines = [lines_in(frame, "body")[0] for frame in frames]
     meshes = [lines_in(frame, "mesh") for frame in frames]
@@ -84,7 +94,7 @@ def check(scene, limit):
     check_bulk(outlines, radius, limit, notes)
     check_center(meshes, ropes, radius)
     check_stalls(ropes, radius, notes)
-    check_face(frames, radius)
+    check_face(scene, frames, meshes, radius)
     check_walls(outlines, lines_in(frames[0], "walls"))
 
     assert (len(lines_in(frames[-1], "stuck")) > 0) == (notes["ending"] == "stuck")
@@ -158,19 +168,58 @@ def check_center(meshes, ropes, radius):
         assert abs(0.7 * by_area + 0.3 * by_node - rope[0]) < 0.002 * radius, f"the rope is loose in frame {number}"
 
 
-def check_face(frames, radius):
-    face = lambda frame: [point for line in lines_in(frame, "face") for point in line][::7]
-    triangles = lines_in(frames[0], "mesh")
-    homes = []
-    for point in face(frames[0]):
-        home = max(range(len(triangles)), key=lambda at: min(weights(triangles[at], point)))
-        homes.append((home, weights(triangles[home], point)))
+def features_as_drawn(scene, radius):
+    """The points of each feature, from the first frame of a short film that shows them all."""
+    features = [{**feature, "when": MOODS} for feature in scene["features"]]
+    start = complex(*scene["mouth"])
+    _, frames = animate({**scene, "features": features, "walls": [], "route": path_through([start, start])}, 100)
+    drawn = [sum(lines_of(path), []) for path in frames[0].find("*[@class='face']")]
+    assert len(drawn) == len(features)
+    for feature, points in zip(features, drawn):
+        if "ellipse" in feature:
+            x, y, x_radius, _ = feature["ellipse"]
+            first = complex(x + x_radius, y)
+        else:
+            first = complex(*map(float, re.findall(r"-?[\d.]+(?:e-?\d+)?", feature["path"])[:2]))
+        assert abs(points[0] - first) < 0.0001 * radius, "a feature isn't where it was drawn"
 
-    for number, frame in enumerate(frames):
-        triangles = lines_in(frame, "mesh")
-        for point, (home, shares) in zip(face(frame), homes):
-            expected = sum(share * corner for share, corner in zip(shares, triangles[home]))
-            assert abs(point - expected) < 0.003 * radius, f"the face slips in frame {number}"
+    return drawn
+
+
+def homes_of(points, triangles, radius):
+    """For each point, the triangles that hold it or tie for nearest, with its weights in each."""
+    discs = [(mean(corners), max(abs(corner - mean(corners)) for corner in corners)) for corners in triangles]
+    tie = 0.0003 * radius
+    for point in points:
+        reach = min(abs(middle - point) for middle, _ in discs) + tie
+        near = []
+        for at, (middle, size) in enumerate(discs):
+            if abs(middle - point) - size <= reach:
+                shares = weights(triangles[at], point)
+                gap = 0 if min(shares) >= 0 else min(distance_to(side, point) for side in sides(triangles[at]))
+                near.append((gap, at, shares))
+
+        yield [(at, shares) for gap, at, shares in near if gap <= min(near)[0] + tie]
+
+
+def check_face(scene, frames, meshes, radius):
+    """Each point has one triangle that accounts for its place in every frame that shows it."""
+    features = scene.get("features", [])
+    drawn = features_as_drawn(scene, radius) if features else []
+    homes = [list(homes_of(points, meshes[0], radius)) for points in drawn]
+
+    def is_carried(point, corners, shares):
+        # Rounding is magnified for a point that's far outside a small triangle.
+        rounding = max(0.003, 0.0003 * sum(map(abs, shares))) * radius
+        return abs(point - sum(share * corner for share, corner in zip(shares, corners))) < rounding
+
+    for number, (frame, triangles) in enumerate(zip(frames, meshes)):
+        shown = [at for at, feature in enumerate(features) if mood_of(frame) in feature.get("when", MOODS)]
+        for at, path in zip(shown, frame.find("*[@class='face']"), strict=True):
+            assert all(path.get(paint) == features[at].get(paint, "none") for paint in ["fill", "stroke"])
+            for point, choices in zip(sum(lines_of(path), []), homes[at], strict=True):
+                choices[:] = [(home, shares) for home, shares in choices if is_carried(point, triangles[home], shares)]
+                assert choices, f"features[{at}] slips in frame {number}"
 
 
 def check_walls(outlines, walls):
@@ -185,6 +234,12 @@ def check_walls(outlines, walls):
 
 def main():
     caver = json.loads((EXAMPLES / "caver.json").read_text())
+
+    # A feather and a bag that stick out of the body, one of them only in some moods.
+    caver["features"] += [
+        {"path": "M140 195Q150 170 170 168", "stroke": "red"},
+        {"ellipse": [62, 310, 14, 16], "fill": "brown", "when": ["straining", "exhaling", "stuck"]},
+    ]
     notes = check(caver, 60)
     assert notes["ending"] == "arrived" and len(notes["breaths"]) > 0
     assert all(700 < breath["at"]["x"] < 885 for breath in notes["breaths"])  # at the second gap
