@@ -31,6 +31,9 @@ pub fn shoot(cave: Scene, limit: Percent) -> Film {
   claim result.frames.size == result.story.beats.size
   claim every number, frame in result.frames { frame.beat == result.story.beats[number] }
   claim every frame in result.frames { (frame.mood == :stuck) == (frame.beat.action == :stuck) }
+  claim every frame in result.frames {
+    (frame.mood == :exhaling) == (frame.beat.action == :exhaling)
+  }
 
   // It's the body that stalls before a breath, and not just the rope.
   claim every number, frame in result.frames {

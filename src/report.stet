@@ -20,6 +20,26 @@ pub data Breath { at: Place, bulk_before: Percent, bulk_after: Percent }
 pub data Place { frame: Size, x: F64, y: F64, route_percent: Int }
 
 pub fn Report.of(reel: Film) -> Report {
+  // Each breath has one note, in order, which says where the character was as it began.
+  claim every number, beat in reel.story.beats {
+    if beat.begins_breath() {
+      any breath in result.breaths { breath.at.frame == number }
+    }
+  }
+
+  claim every breath in result.breaths {
+    breath.at.is_in(reel)
+      and reel.story.beats[breath.at.frame].begins_breath()
+      and breath.bulk_before == reel.story.beats[breath.at.frame - 1].bulk
+  }
+
+  claim every at in 1..result.breaths.size {
+    result.breaths[at - 1].at.frame < result.breaths[at].at.frame
+  }
+
+  claim (result.ending == :stuck) == (reel.story.now().action == :stuck)
+  claim result.last.frame == reel.frames.size - 1 and result.last.is_in(reel)
+
   beats = reel.story.beats
   breaths = reel.story.breath_starts().map(start => Breath {
     at: place(reel, start),
@@ -35,6 +55,12 @@ pub fn Report.of(reel: Film) -> Report {
     breaths,
     last: place(reel, reel.frames.size - 1),
   }
+}
+
+spec fn Place.is_in(self, reel: Film) -> Bool {
+  @frame < reel.frames.size
+    and identical(@x, to_hundredths(reel.frames[@frame].center.x))
+    and identical(@y, to_hundredths(reel.frames[@frame].center.y))
 }
 
 fn place(reel: Film, number: Size) -> Place {

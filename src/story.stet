@@ -93,6 +93,14 @@ pub fn Story.breath_starts(self) -> List<Size> {
 
   claim every start in result { follows_stall(@beats, start, patience) }
 
+  // Each breath is listed once, in order, and nothing else is.
+  claim every at, beat in @beats {
+    if beat.begins_breath() { result.has(at) }
+  }
+
+  claim every start in result { @beats[start].begins_breath() }
+  claim every at in 1..result.size { result[at - 1] < result[at] }
+
   var starts = List<Size>()
   for at, beat in @beats {
     invariant every earlier in 0..at {
