@@ -3,6 +3,7 @@
 
 Everything is measured from the pictures, with none of the program's own geometry.
 """
+import cmath
 import json
 import math
 import os
@@ -26,6 +27,10 @@ def lines_of(path):
 
 def lines_in(picture, group):
     return [line for path in picture.findall(f"*[@class='{group}']/*") for line in lines_of(path)]
+
+
+def numbers_in(text):
+    return [float(number) for number in re.findall(r"-?[\d.]+(?:e-?\d+)?", text)]
 
 
 def path_through(points):
@@ -69,11 +74,12 @@ def animate(scene, limit):
         folder = pathlib.Path(name)
         (folder / "scene.json").write_text(json.dumps(scene))
         command = [os.environ["PROGRAM"], folder / "scene.json", folder / "out"]
-        subprocess.run(command + ["--mesh", "--min-bulk", str(limit)], check=True, stdout=subprocess.PIPE)
+        printed = subprocess.check_output(command + ["--mesh", "--min-bulk", str(limit)], text=True)
         notes = json.loads((folder / "out/breaths.json").read_text())
         frames = [ElementTree.parse(path).getroot() for path in sorted(folder.glob("out/frame-*"))]
-        ElementTree.parse(folder / "out/preview.svg")
+        check_preview(ElementTree.parse(folder / "out/preview.svg").getroot(), frames)
 
+    check_printed(printed, notes)
     return notes, frames
 
 
@@ -94,13 +100,16 @@ def check(scene, limit):
     check_bulk(outlines, radius, limit, notes)
     check_center(meshes, ropes, radius)
     check_stalls(ropes, radius, notes)
+    check_notes(frames, ropes, radius, limit, notes)
     check_face(scene, frames, meshes, radius)
-    check_walls(outlines, lines_in(frames[0], "walls"))
+    for wall in frames[0].find("*[@class='walls']"):
+        check_wall(outlines, lines_of(wall))
 
     assert (len(lines_in(frames[-1], "stuck")) > 0) == (notes["ending"] == "stuck")
     if notes["ending"] == "stuck":
         check_held(outlines[-1], ropes, lines_in(frames[0], "walls"), radius)
     else:
+        assert abs(ropes[-1][0] - ropes[0][-1]) < 1.2 * radius, "it's called arrived, far from the route's end"
         travel = mean(outlines[-1]) - mean(outlines[0])
         worst = max(abs(last - first - travel) for first, last in zip(outlines[0], outlines[-1]))
         assert worst < 0.06 * radius, f"it ends {worst / radius:.2f} radii out of shape"
@@ -133,7 +142,40 @@ def check_bulk(outlines, radius, limit, notes):
     for start, breath in zip(starts, notes["breaths"]):
         assert abs(bulks[start - 1] - breath["bulk_before"]) < 0.5
         assert abs(bulks[start + 10] - breath["bulk_after"]) < 0.5
-        assert abs(mean(outlines[start]) - complex(breath["at"]["x"], breath["at"]["y"])) < radius
+
+
+def check_notes(frames, ropes, radius, limit, notes):
+    starts = [breath["at"]["frame"] for breath in notes["breaths"]]
+    exhaling = [number for number, frame in enumerate(frames) if mood_of(frame) == "exhaling"]
+    assert exhaling == [start + age for start in starts for age in range(20)]
+    assert all(lines_in(frames[start], "exhaling") for start in starts), "a breath has no puff"
+    assert notes["min_bulk"] == limit and notes["last"]["frame"] == len(frames) - 1
+
+    # The hand is yet to move in the first frame, and its route begins at the center.
+    ahead = [sum(abs(b - a) for a, b in zip(rope[1:], rope[2:])) for rope in ropes]
+    for place in [breath["at"] for breath in notes["breaths"]] + [notes["last"]]:
+        number = place["frame"]
+        assert abs(complex(place["x"], place["y"]) - ropes[number][0]) < 0.008 + 0.0001 * radius
+        assert abs(place["route_percent"] + 0.5 - 100 * (1 - ahead[number] / ahead[0])) < 1.5
+
+
+def check_printed(printed, notes):
+    """Each line has the same numbers as its note."""
+    place = lambda at: [at["x"], at["y"], at["route_percent"]]
+    expected = [
+        [count, breath["at"]["frame"], *place(breath["at"]), breath["bulk_before"], breath["bulk_after"]]
+        for count, breath in enumerate(notes["breaths"], 1)
+    ]
+    expected.append([*place(notes["last"]), len(notes["breaths"]), notes["frames"]])
+    assert [numbers_in(line) for line in printed.splitlines()] == expected
+    assert printed.splitlines()[-1].startswith(notes["ending"])
+
+
+def check_preview(preview, frames):
+    """It draws what the frames do, in the same order."""
+    for group in ["body", "face", "mesh", "exhaling", "stuck"]:
+        paths = lambda picture: [path.attrib for path in picture.findall(f".//*[@class='{group}']/*")]
+        assert paths(preview) == [path for frame in frames for path in paths(frame)], f"the preview's {group} differs"
 
 
 def check_stalls(ropes, radius, notes):
@@ -180,7 +222,7 @@ def features_as_drawn(scene, radius):
             x, y, x_radius, _ = feature["ellipse"]
             first = complex(x + x_radius, y)
         else:
-            first = complex(*map(float, re.findall(r"-?[\d.]+(?:e-?\d+)?", feature["path"])[:2]))
+            first = complex(*numbers_in(feature["path"])[:2])
         assert abs(points[0] - first) < 0.0001 * radius, "a feature isn't where it was drawn"
 
     return drawn
@@ -222,9 +264,16 @@ def check_face(scene, frames, meshes, radius):
                 assert choices, f"features[{at}] slips in frame {number}"
 
 
-def check_walls(outlines, walls):
-    faces = [face for wall in walls for face in sides(wall)]
+def encloses(border, point):
+    """Whether the border winds around the point an odd number of times."""
+    return round(sum(cmath.phase((b - point) / (a - point)) for a, b in border) / math.tau) % 2 == 1
+
+
+def check_wall(outlines, lines):
+    faces = [face for line in lines for face in sides(line)]
     for number, outline in enumerate(outlines):
+        assert not encloses(faces, outline[0]), f"it's inside rock in frame {number}"
+        assert not any(encloses(sides(outline), line[0]) for line in lines), f"it holds rock in frame {number}"
         center = mean(outline)
         reach = max(abs(point - center) for point in outline)
         for c, d in faces:
