@@ -2,6 +2,8 @@
 
 ## Open questions about the spec
 - **What if the scene ends before a tangle is undone?** It ends on time, as it always has. A long coil that a gap has pulled straight can only wind up again where there's room for its whole length, so it can end tangled if the route stops near rock. The scene could instead play on, or warn of it.
+- **May a character that never comes to rest breathe out?** A long one that's snagged on rock can swing about for ever. It's taken to have stalled after five seconds with no progress, so that the scene ends.
+- **How long may a film be?** The spec sets no limit, but a tiny body on a long route would run until memory ran out. The limit is a route of 5,000 radii, which is about 70 minutes.
 
 ## Rules that must always hold
 1. What I see of my character never covers less than the limit that I chose.
@@ -28,6 +30,7 @@
 - Coordinates are saved to a ten-thousandth of a radius, or more finely if a hairline slot or a fine point needs it.
 - Only the outline meets the rock. A feature may stick out by up to half a radius, and goes behind the walls. One that's further out is refused.
 - The edge of the picture isn't a wall.
-- Numbers in a scene are at most 1,000,000 in size, and the radius is at least 0.01, or rounding would swamp the physics. An unknown field is refused.
+- Numbers in a scene are at most 1,000,000 in size, and the radius is from 0.01 to 1,000,000, or rounding would swamp the physics. An unknown field is refused.
 - A body whose mean width is under a five-hundredth of its radius is refused. That's a strip some 800,000 times as long as it's wide.
+- A route that's over 5,000 radii long, counting the way to its start, is refused.
 - A run replaces the film in its folder, and removes a longer film's leftover frames. `breaths.json` is missing if a run was cut short while saving.

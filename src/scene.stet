@@ -5,6 +5,10 @@ import ./geometry { Point, Segment, point }
 import ./mesh { Mesh }
 import ./path_data { Line, max_number }
 import ./pins { Pin, PinnedLine }
+import ./springs { Flesh }
+
+// In radii. This takes 100,000 frames, or over an hour, and a film is held in memory.
+const longest_route = 5000.0
 
 pub data Scene {
   width: F64,
@@ -93,7 +97,7 @@ pub fn read(source: [u8]) -> Scene {
   }
 
   mouth = pins.pin(body, point(file.mouth[0], file.mouth[1])) catch e { fail off_body("mouth", e) }
-  [route] = read_path(file.route, "route") else fail mistake("route", "must be one unbroken line")
+  route = read_route(file.route, body)
   Scene {
     width: file.width,
     height: file.height,
@@ -104,7 +108,7 @@ pub fn read(source: [u8]) -> Scene {
     body_paint: file.body.paint.value,
     features,
     mouth,
-    route: route.points,
+    route,
     rope: file.rope,
   }
 }
@@ -136,13 +140,30 @@ fn read_body(file: ShapeFile) -> Mesh {
   [Line { points, is_closed: true }] =
     read_shape(file, "body").lines else fail mistake("body", "must be one outline, closed with Z")
 
-  mesh.fill(points) catch e {
+  body = mesh.fill(points) catch e {
     fail mistake("body", match e {
       :no_area => "the outline encloses next to no area"
       :too_thin => "the outline is too thin for its length"
       :touches_itself(near) => "the outline crosses or touches itself near {describe(near)}"
     })
   }
+
+  // Relative commands can add up to more than any one number may be.
+  if body.radius() > max_number { fail mistake("body", "its radius must be at most 1000000") }
+  body
+}
+
+fn read_route(text: Str, body: Mesh) -> List<Point> {
+  [route] = read_path(text, "route") else fail mistake("route", "must be one unbroken line")
+
+  // The character is first pulled to where the route begins.
+  var from = Flesh(body).mean(body.nodes), length = 0.0
+  for to in route.points { length += geometry.distance(replace(edit from, to), to) }
+  if length > longest_route * body.radius() {
+    fail mistake("route", "is over {longest_route} times as long as the body's radius")
+  }
+
+  route.points
 }
 
 fn read_wall(file: ShapeFile, body: Mesh, part: Str) -> Shape {

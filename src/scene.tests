@@ -53,3 +53,17 @@ test "bad colors, numbers and names are refused" {
   expect complaint("happy", "sad").contains("when")
   expect complaint(`"fill": "gray"`, `"fil": "gray"`).contains("fil")
 }
+
+// The sample's radius is 55.85, and its center is at (99.5, 99.5).
+test "a route that would take over an hour is refused" {
+  expect complaint("H300", "H279000") == "accepted"
+  expect complaint(
+    "M100 100H300",
+    each("M100 100H280000", "M100 100H150000H100", "M280000 100h1", "M0 0A1e-9 1e6 0 0 0 9 0"),
+  ) == "route: is over 5000 times as long as the body's radius"
+}
+
+test "a body that relative commands make huge is refused" {
+  huge = "h1e6".repeat(45) + "v1e6".repeat(45) + "h-1e6".repeat(45)
+  expect complaint("h99v99h-99", huge) == "body: its radius must be at most 1000000"
+}
