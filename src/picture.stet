@@ -17,7 +17,14 @@ pub fn Painter.new(scene: Scene, shows_mesh: Bool) -> Painter {
   Painter { scene, shows_mesh, decimals }
 }
 
-pub fn Painter.still(self, frame: Frame) -> Text { @document(@character(frame), @marks(frame)) }
+pub fn Painter.still(self, frame: Frame) -> Text {
+  claim Painter.character called
+  claim before Painter.character(painter, drawn) {
+    identical(painter.scene, @scene) and identical(drawn, frame)
+  }
+
+  @document(@character(frame), @marks(frame))
+}
 
 // One SVG that plays all the frames in a loop. A viewer that can't animate shows the first.
 pub fn Painter.flipbook(self, frames: [Frame]) -> Text {
