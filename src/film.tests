@@ -214,10 +214,18 @@ test "limbs of any shape keep the rules in a gap, get through and spring back" (
   cave = funnel_for(starfish(limbs), 76)
   var last = play(cave, if is_firm { 100 } else { 60 }).last()
 
-  // With no breath to let out, about one in six needs a wider gap.
-  if is_firm and last.mood == :stuck { last = play(funnel_for(cave.body, 96), 100).last() }
+  // With no breath to let out, about one in six needs more room. A gap of 120 is 70% of the
+  // widest starfish, which is what README.md says that a round character passes.
+  if is_firm and last.mood == :stuck { last = play(funnel_for(cave.body, 120), 100).last() }
   expect last.beat.action == :arrived
   expect_drawn_shape(cave, last)
+}
+
+test "limbs that brace against a funnel hold a firm character, but not one that can breathe out" {
+  set_time_limit(120s)
+  cave = funnel_for(starfish([(113, 0), (0, -43), (50, 0), (0, 25)]), 96)
+  expect play(cave, 100).last().mood == :stuck
+  expect play(cave, 60).last().beat.action == :arrived
 }
 
 // A worm that's curled up in one to two turns, with a hairline between them.
