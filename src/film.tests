@@ -152,6 +152,12 @@ test "a route that runs too near a wall doesn't cost a breath" {
   expect reel.last().beat.action == :arrived and reel.frames.all(frame => frame.beat.bulk == 100)
 }
 
+test "a slit that the route takes at a slant isn't passed by sliding along outside it" {
+  set_time_limit(120s)
+  last = play(ball_in("M-99 52H245v2H-99ZM265 52H400v2H265Z", "M0 0L300 62"), 90).last()
+  expect last.mood == :stuck and last.center.y < 52.0
+}
+
 test "a character drawn all but touching the floor gets away, even with no bulk to spare" {
   set_time_limit(120s)
   cave = ball_in("M-99 50.01H300V99H-99Z", "M0 0H100")
