@@ -43,6 +43,14 @@ pub fn shoot(cave: Scene, limit: Percent) -> Film {
     }
   }
 
+  // Nor does the rope reach the end of the route on the other side of a wall from the body.
+  claim every number in 1..result.frames.size {
+    if result.frames[number - 1].beat.progress < result.story.goal
+        and result.frames[number].beat.progress == result.story.goal {
+      not is_walled_off(cave, result.frames[number - 1].center)
+    }
+  }
+
   // These are about the outline that's drawn, and not just the bulk that it's aiming for. The first
   // makes its area the area that it covers, with each spot counted once.
   claim every frame in result.frames { is_uncrossed(frame.pose, cave.body.outline_size) }
@@ -60,6 +68,13 @@ pub fn shoot(cave: Scene, limit: Percent) -> Film {
   var frames: List<Frame> = [snapshot(cave, body, rope, story.now())]
   while not story.is_over() {
     decreases story.most_frames_left()
+    invariant story.goal == rope.goal and frames[frames.size - 1].beat.progress == rope.paces
+    invariant every number in 1..frames.size {
+      if frames[number - 1].beat.progress < story.goal
+          and frames[number].beat.progress == story.goal {
+        not is_walled_off(cave, frames[number - 1].center)
+      }
+    }
 
     rope.walk(body.center())
     story.advance(
@@ -102,8 +117,19 @@ fn effort(beat: Beat) -> F64 {
 }
 
 // This looks at the walls that are drawn, and not at the ones that the physics found nearby.
+fn is_in_the_open(cave: Scene, polygon: [Point]) -> Bool {
+  cave.walls.all(wall => geometry.is_clear_of(polygon, wall.border(), 0.0))
+}
+
 fn is_out_of_rock(cave: Scene, pose: [Point]) -> Bool {
-  cave.walls.all(wall => geometry.is_clear_of(cave.body.outline(pose), wall.border(), 0.0))
+  is_in_the_open(cave, cave.body.outline(pose))
+}
+
+// Whether the route ends beyond some rock, as seen from `center`. One that ends on or in the rock,
+// as it does if it's drawn along the floor, has no gap left to pass.
+fn is_walled_off(cave: Scene, center: Point) -> Bool {
+  end = cave.route.last() else panic("a route has points")
+  is_in_the_open(cave, [end]) and not is_in_the_open(cave, [end, center])
 }
 
 fn snapshot(cave: Scene, body: SoftBody, rope: Rope, beat: Beat) -> Frame {
