@@ -22,7 +22,7 @@
 - The emptier the character, the floppier it is. There's no gravity and no friction.
 - Speed, softness and strength go by the character's size, so a scene plays the same at any scale. Its *radius* is that of a disc with its area.
 - If the route doesn't begin at the body's center, the character is first pulled straight to where it does.
-- It has arrived once its center is within about a third of a radius of the route's end, or up to 1.2 radii to one side of it. If that's inside a gap, it stays squeezed there.
+- It has arrived once its center is within about a third of a radius of the route's end, or up to 1.2 radii to one side of it, with no rock in between. An end that's on or in the rock needs no such clear line. If the end is inside a gap, it stays squeezed there.
 - Either ending plays for two and a half seconds more. If a stuck character's last heaves move it on in that time, it stops looking stuck and the scene goes on.
 - Parts that lie against each other stay about a hundredth of a radius apart, or as close as they were drawn. Parts that are drawn close together don't hinder a character in the open.
 - A character that's clear of the rock, but is tangled and has stopped springing back, wriggles back through the shapes that got it there. It then holds its drawn shape, with no wobble, until it next meets rock. The wriggle needs room for those shapes, and time before the scene ends.

@@ -76,7 +76,8 @@ pub fn shoot(cave: Scene, limit: Percent) -> Film {
       }
     }
 
-    rope.walk(body.center())
+    center = frames[frames.size - 1].center
+    rope.walk(center, may_finish: not is_walled_off(cave, center))
     story.advance(
       rope.paces,
       has_room: not body.is_pinched(),
@@ -84,7 +85,7 @@ pub fn shoot(cave: Scene, limit: Percent) -> Film {
     )
     beat = story.now()
     body.advance(
-      rope.pull(body.center()) * effort(beat),
+      rope.pull(center) * effort(beat),
       beat.bulk,
       walls,
       has_arrived: beat.action == :arrived,

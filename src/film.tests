@@ -152,6 +152,12 @@ test "a route that runs too near a wall doesn't cost a breath" {
   expect reel.last().beat.action == :arrived and reel.frames.all(frame => frame.beat.bulk == 100)
 }
 
+test "a route may end on the floor, or a little way into it" {
+  set_time_limit(120s)
+  reel = play(ball_in("M-99 51H400V99H-99Z", "M0 0L300 {each(51, 56)}"), 60)
+  expect reel.last().beat.action == :arrived and reel.frames.all(frame => frame.beat.bulk == 100)
+}
+
 test "a slit that the route takes at a slant isn't passed by sliding along outside it" {
   set_time_limit(120s)
   last = play(ball_in("M-99 52H245v2H-99ZM265 52H400v2H265Z", "M0 0L300 62"), 90).last()

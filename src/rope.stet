@@ -59,15 +59,20 @@ fn Rope.is_taut(self, center: Point) -> Bool {
   rope.dot(forward) >= taut * @radius or rope.length() >= longest_reach * @radius
 }
 
-// Walks on for one frame, as far as a character whose center is here allows.
-pub fn Rope.walk(edit self, center: Point) {
+// Walks on for one frame, as far as a character whose center is here allows. The last pace ends the
+// scene, so it's only taken if the character `may_finish`.
+pub fn Rope.walk(edit self, center: Point, may_finish: Bool) {
   claim @goal == old @goal and @paces >= old @paces
+  claim if old @paces < @goal and not may_finish { @paces < @goal }
 
-  // The hand waits just when the rope is taut, so a stall is never of its own making.
-  claim (@paces > old @paces) == (old @paces < @goal and not (old self).is_taut(center))
+  // The hand waits only at its last pace or on a taut rope, so a stall is never of its own making.
+  claim (@paces > old @paces)
+    == (old @paces < (if may_finish { @goal } else { @goal - 1 })
+      and not (old self).is_taut(center))
 
+  furthest = if may_finish { @goal } else { @goal - 1 }
   for _ in 0..paces_per_frame {
-    if @paces < @goal and not @is_taut(center) { @paces += 1 }
+    if @paces < furthest and not @is_taut(center) { @paces += 1 }
   }
 }
 
