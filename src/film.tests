@@ -2,6 +2,7 @@ import math { tau }
 import ./geometry { distance, heading, point }
 import ./mesh
 import ./path_data
+import ./pins
 
 // A ball 100 across, made of few triangles so that the tests are quick.
 fn ball_in(walls: Str, route: Str) -> Scene {
@@ -275,4 +276,16 @@ test "a thin part of any shape comes away from a square edge" (thickness: u8, le
   last = play(cave, 60).last()
   expect last.beat.action == :arrived
   expect_drawn_shape(cave, last)
+}
+
+test "a bobble stays on the tip of a fine whisker that's dragged through a gap" {
+  set_time_limit(120s)
+  whiskered = mesh.fill(path_data.parse("M-45 45V-45H-.1L0-95L.1-45H45V45Z")[0].points, 0.3)
+  bobble = path_data.ellipse(point(0.0, -95.0), point(10.0, 10.0))
+  pinned = pins.pin_line(whiskered, bobble).pins
+  for frame in play(funnel_for(whiskered, 76), 60).frames {
+    for spot in pinned.map(each_pin => each_pin.position(frame.pose)) {
+      expect frame.pose.any(node => distance(node, spot) < 20.0)
+    }
+  }
 }
