@@ -1,3 +1,4 @@
+import random
 import ./geometry { distance, point }
 
 fn square_body() -> Mesh { mesh.fill(path_data.parse("M0 0H255V255H0Z")[0].points, 0.5) }
@@ -30,4 +31,30 @@ test "a straight line bends with the body" {
   arched = body.nodes.map(node => point(node.x, node.y + (node.x - 125.0).abs()))
   heights = line.pins.map(pinned => pinned.position(arched).y)
   expect heights[0] - heights[heights.size / 2] > 50.0
+}
+
+// The spike is from a pinpoint to a stump, and from 100 down to 0.02 wide. The body's radius is at
+// least 144, so no node is jostled by more than a hundredth of that.
+test "a point that sticks out from any part stays near it, however the body is jostled" (
+  thinness: u8,
+  height: u8,
+  aim: (i8, i8),
+  seed: u32,
+) {
+  half = 50.0 * F64(0.5).pow(F64(thinness) / 21.0)
+  tip = point(128.0, -1.0 - F64(height))
+  drawn = path_data.parse("M0 0H{tip.x - half}L{tip.x} {tip.y}L{tip.x + half} 0H255V255H0Z")
+  body = mesh.fill(drawn[0].points, 0.5)
+  spot = tip + point(F64(aim.0), F64(aim.1)) / 3.0
+  pinned = pin(body, spot)
+  expect distance(pinned.position(body.nodes), spot) < 1e-6
+
+  var rng = random.new(seed)
+  pose = body.nodes.map(node => node + point(rng.float() - 0.5, rng.float() - 0.5) * 2.0)
+  expect gap_to(body.outline(pose), pinned.position(pose))
+    < 2.0 * gap_to(body.outline(body.nodes), spot) + 3.0
+}
+
+fn gap_to(outline: [Point], spot: Point) -> F64 {
+  geometry.sides(outline).map(side => side.distance_to(spot)).min() else panic("it has sides")
 }
