@@ -25,6 +25,14 @@ test "a hat may stick out, but a point far from the body is refused" {
   }
 }
 
+test "a bobble on a whisker turns with it" (angle: u8) {
+  body = mesh.fill(path_data.parse("M0 0H127.9L128-99L128.1 0H255V255H0Z")[0].points, 0.5)
+  way = geometry.heading(F64(angle) / 40.0)
+  spot = point(140.0, -110.0)
+  turned = pin(body, spot).position(body.nodes.map(node => node.rotate(way)))
+  expect distance(turned, spot.rotate(way)) < 1e-6
+}
+
 test "a straight line bends with the body" {
   body = square_body()
   line = pin_line(body, path_data.parse("M20 100H230")[0])

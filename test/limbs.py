@@ -39,9 +39,10 @@ for body in ["M50 150H99.8V200H100.2V150H150V250H50Z", "M50 150H99.996V200H100.0
 clasped = "M50 250V150H150V199H135V184H140V170H118V184H123V199L75 180V220L124 200V183H119V171H139V183H134V200H150V250Z"
 assert check(scene(clasped, ["M180 0Q280 340 380 0Z", "M180 400Q280 60 380 400Z"]), 60)["ending"] == "arrived"
 
-# A whisker slips off the square edge of a slit.
-whiskered = "M55 245V155H98.5L120 80L101.5 155H145V245Z"
-assert check(scene(whiskered, ["M250 0h20V158h-20Z", "M250 400h20V242h-20Z"]), 60)["ending"] == "arrived"
+# A whisker slips off the square edge of a slit, and keeps its bobble.
+whiskered = scene("M55 245V155H98.5L120 80L101.5 155H145V245Z", ["M250 0h20V158h-20Z", "M250 400h20V242h-20Z"])
+whiskered["features"].append({"ellipse": [120, 80, 10, 10], "fill": "red"})
+assert check(whiskered, 60)["ending"] == "arrived"
 
 # This one looks stuck in a slit for a while, and then a last heave frees it.
 starfish = {

@@ -57,10 +57,14 @@ def crosses(a, b, c, d):
     return cross(b - a, c - a) * cross(b - a, d - a) < 0 and cross(d - c, a - c) * cross(d - c, b - c) < 0
 
 
-def distance_to(side, point):
+def nearest_on(side, point):
     a, b = side
     along = 0 if a == b else min(max(((point - a) / (b - a)).real, 0), 1)
-    return abs(a + (b - a) * along - point)
+    return a + (b - a) * along
+
+
+def distance_to(side, point):
+    return abs(nearest_on(side, point) - point)
 
 
 def weights(triangle, point):
@@ -229,7 +233,7 @@ def features_as_drawn(scene, radius):
 
 
 def homes_of(points, triangles, radius):
-    """For each point, the triangles that hold it or tie for nearest, with its weights in each."""
+    """For each point, the triangles that hold it or tie for nearest, with its hold on each."""
     discs = [(mean(corners), max(abs(corner - mean(corners)) for corner in corners)) for corners in triangles]
     tie = 0.0003 * radius
     for point in points:
@@ -237,11 +241,30 @@ def homes_of(points, triangles, radius):
         near = []
         for at, (middle, size) in enumerate(discs):
             if abs(middle - point) - size <= reach:
-                shares = weights(triangles[at], point)
-                gap = 0 if min(shares) >= 0 else min(distance_to(side, point) for side in sides(triangles[at]))
-                near.append((gap, at, shares))
+                on_sides = [nearest_on(side, point) for side in sides(triangles[at])]
+                is_inside = min(weights(triangles[at], point)) >= 0
+                nearest = point if is_inside else min(on_sides, key=lambda spot: abs(spot - point))
+                near.append((abs(nearest - point), at, nearest))
 
-        yield [(at, shares) for gap, at, shares in near if gap <= min(near)[0] + tie]
+        least = min(gap for gap, _, _ in near)
+        yield [
+            (at, weights(triangles[at], foot), point - foot)
+            for gap, at, nearest in near
+            if gap <= least + tie
+            for foot in feet_on(triangles[at], point, nearest, radius)
+        ]
+
+
+def feet_on(corners, point, nearest, radius):
+    """A point stretches with its triangle, unless that's narrow. Then it stands on a stalk at the nearest spot."""
+    width = 2 * area(corners) / max(abs(b - a) for a, b in sides(corners)) / radius
+    return [point] * (width > 0.0298) + [nearest] * (width < 0.0302)  # Rounding may hide which it is.
+
+
+def turning(drawn, corners):
+    """The rotation that best takes a triangle's first two edges from how they were drawn to how they are."""
+    turn = sum((now - corners[0]) * (then - drawn[0]).conjugate() for then, now in zip(drawn, corners))
+    return turn / abs(turn)
 
 
 def check_face(scene, frames, meshes, radius):
@@ -250,17 +273,18 @@ def check_face(scene, frames, meshes, radius):
     drawn = features_as_drawn(scene, radius) if features else []
     homes = [list(homes_of(points, meshes[0], radius)) for points in drawn]
 
-    def is_carried(point, corners, shares):
+    def is_carried(point, triangles, home, shares, stalk):
         # Rounding is magnified for a point that's far outside a small triangle.
         rounding = max(0.003, 0.0003 * sum(map(abs, shares))) * radius
-        return abs(point - sum(share * corner for share, corner in zip(shares, corners))) < rounding
+        foot = sum(share * corner for share, corner in zip(shares, triangles[home]))
+        return abs(point - foot - stalk * turning(meshes[0][home], triangles[home])) < rounding
 
     for number, (frame, triangles) in enumerate(zip(frames, meshes)):
         shown = [at for at, feature in enumerate(features) if mood_of(frame) in feature.get("when", MOODS)]
         for at, path in zip(shown, frame.find("*[@class='face']"), strict=True):
             assert all(path.get(paint) == features[at].get(paint, "none") for paint in ["fill", "stroke"])
             for point, choices in zip(sum(lines_of(path), []), homes[at], strict=True):
-                choices[:] = [(home, shares) for home, shares in choices if is_carried(point, triangles[home], shares)]
+                choices[:] = [hold for hold in choices if is_carried(point, triangles, *hold)]
                 assert choices, f"features[{at}] slips in frame {number}"
 
 
