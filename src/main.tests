@@ -108,6 +108,18 @@ test "a ball with nowhere to go arrives at once" with scenarios {
   })
 }
 
+test "a wall that's drawn as a line doesn't stop a character between the line's ends"
+    with scenarios {
+  set_time_limit(120s)
+  with_tool(() => {
+    roof = `"M175 20H400V300", "stroke": "gray"`
+    scene_text =
+      stroll.replace(`"M300 0h50v60z", "fill": "gray"`, roof).replace("100h20\"", "100h190\"")
+    write_file("scene.json", scene_text)
+    expect run_command("scene.json out --min-bulk 100").stdout.starts_with("arrived at (30")
+  })
+}
+
 test "a character that's drawn crossing itself is refused" with scenarios {
   with_tool(() => {
     crossed = `{"path": "M50 150H150V250H90V120H70V250H50Z"}`
