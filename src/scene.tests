@@ -67,3 +67,24 @@ test "a body that relative commands make huge is refused" {
   huge = "h1e6".repeat(45) + "v1e6".repeat(45) + "h-1e6".repeat(45)
   expect complaint("h99v99h-99", huge) == "body: its radius must be at most 1000000"
 }
+
+type Scribble = List<(u8, u8)> where 2 <= it.size <= 6
+
+test "a wall that's only a line is solid just where it's drawn" (scribble: Scribble) {
+  body = mesh.fill(path_data.parse("M110 110h30v30h-30z")[0].points, 2.0)
+  edges = geometry.sides(body.outline(body.nodes))
+  points = scribble.map(((x, y)) => point(F64(x), F64(y)))
+  pieces = geometry.sides(points)[..points.size - 1]
+  touches = geometry.encloses(edges, points[0]) or pieces.any(piece => {
+    edges.any(edge => edge.gap_to(piece) <= mesh.touching_distance * body.radius())
+  })
+
+  path = "M" + scribble.map(((x, y)) => "{x},{y}").join(" ")
+  file = ShapeFile { path, ellipse: none, paint: format.Flat { value: Paint { stroke: "gray" } } }
+  _ = read_wall(file, body, "wall") catch _ {
+    expect touches
+    return
+  }
+
+  expect not touches
+}
