@@ -140,6 +140,15 @@ test "a dead end stops it, however small it may get" {
   expect last.mood == :stuck and last.beat.bulk == 1 and last.center.x < 70.0
 }
 
+test "a wall that's only a line is a dead end too" {
+  set_time_limit(120s)
+  cave = ball_in("M900 0h1v1Z", "M0 0H200")
+  ink = scene.Paint { stroke: "gray" }
+  wall = scene.Shape { lines: path_data.parse("M-30-150L120 0L-30 150"), paint: ink }
+  last = play(Scene { ..cave, walls: [wall] }, 90).last()
+  expect last.mood == :stuck and 0.0 < last.center.x < 120.0
+}
+
 test "it follows a route that turns back, loops or goes nowhere" {
   set_time_limit(120s)
   reel = play(ball_in("M900 0h1v1Z", each("M0 0H90H0", "M0 0h60v60h-60Z", "M0 0H0")), 60)

@@ -114,8 +114,17 @@ pub fn read(source: [u8]) -> Scene {
 }
 
 // The sides of the solid that a shape fills. As in SVG, an open line is filled as if it were
-// closed.
-pub fn Shape.border(self) -> List<Segment> { @lines.flat_map(line => geometry.sides(line.points)) }
+// closed. If only its stroke shows, it's traced there and back, and so encloses nothing.
+pub fn Shape.border(self) -> List<Segment> {
+  is_line_art = @paint.fill == "none" and @paint.stroke != "none"
+  @lines.flat_map(line => {
+    if is_line_art and not line.is_closed {
+      geometry.sides(line.points + line.points.reversed())
+    } else {
+      geometry.sides(line.points)
+    }
+  })
+}
 
 fn read_path(text: Str, part: Str) -> List<Line> {
   path_data.parse(text) catch e {

@@ -47,6 +47,11 @@ test "a wall may surround the body, but not cut it, hold it or lie inside it" {
   ) == "walls[0]: overlaps or touches the body, which must start clear"
 }
 
+test "an open line is closed if it's filled or unpainted" {
+  expect complaint(`M200 0h50v60z", "fill": "gray"`, `M0 0H250V250"` + each(`, "fill": "gray"`, ""))
+    == "walls[0]: overlaps or touches the body, which must start clear"
+}
+
 test "bad colors, numbers and names are refused" {
   expect complaint("gray", each("url(x)", "#12", "#ggg", "")).contains("must be a color's name")
   expect complaint("400", each("0", "1e7")).contains("must be above 0")
