@@ -120,6 +120,17 @@ test "a wall that's drawn as a line doesn't stop a character between the line's 
   })
 }
 
+test "the notes say where a tiny character is" with scenarios {
+  set_time_limit(120s)
+  with_tool(() => {
+    write_file(
+      "scene.json",
+      `{"width": 1, "height": 1, "body": {"path": "M0 0h.049v.049h-.049z"}, "mouth": [0, 0], "walls": [], "route": "M.0245 .0245h0"}`,
+    )
+    expect run_command("scene.json out").stdout.starts_with("arrived at (0.0245, 0.0245)")
+  })
+}
+
 test "a character that's drawn crossing itself is refused" with scenarios {
   with_tool(() => {
     crossed = `{"path": "M50 150H150V250H90V120H70V250H50Z"}`
