@@ -159,7 +159,8 @@ def check_notes(frames, ropes, radius, limit, notes):
     ahead = [sum(abs(b - a) for a, b in zip(rope[1:], rope[2:])) for rope in ropes]
     for place in [breath["at"] for breath in notes["breaths"]] + [notes["last"]]:
         number = place["frame"]
-        assert abs(complex(place["x"], place["y"]) - ropes[number][0]) < 0.008 + 0.0001 * radius
+        error = abs(complex(place["x"], place["y"]) - ropes[number][0])
+        assert error < min(0.008, 0.001 * radius) + 0.0001 * radius, f"a note is {error / radius:.3f} radii out"
         assert abs(place["route_percent"] + 0.5 - 100 * (1 - ahead[number] / ahead[0])) < 1.5
 
 
