@@ -27,7 +27,7 @@
 - Parts that lie against each other stay about a hundredth of a radius apart, or as close as they were drawn. Parts that are drawn close together don't hinder a character in the open.
 - A character that's clear of the rock, but is tangled and has stopped springing back, wriggles back through the shapes that got it there. It then holds its drawn shape, with no wobble, until it next meets rock. The wriggle needs room for those shapes, and time before the scene ends.
 - A whisker or another thin part stretches by about half at most. One that's still bent when the character has arrived is put straight.
-- Coordinates are saved to a ten-thousandth of a radius, or more finely if a hairline slot or a fine point needs it.
+- Coordinates are saved to a ten-thousandth of a radius, or more finely if a hairline slot or a fine point needs it. The notes give places to a hundredth, or to a thousandth of a radius if that's finer.
 - Only the outline meets the rock. A feature may stick out by up to half a radius, and goes behind the walls. One that's further out is refused. What sticks out from a whisker or another thin part turns with it, but doesn't stretch.
 - The edge of the picture isn't a wall.
 - Numbers in a scene are at most 1,000,000 in size, and the radius is from 0.01 to 1,000,000, or rounding would swamp the physics. An unknown field is refused.

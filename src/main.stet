@@ -76,7 +76,7 @@ fn publish(folder: Path, painter: Painter, reel: Film) {
 
   io.save("{folder}/{preview_name}", painter.flipbook(reel.frames), durable: false)
 
-  notes = Report.of(reel)
+  notes = Report.of(reel, painter.scene.body.radius())
   io.save("{folder}/{notes_name}", notes.to_json(), durable: false)
   io.write_stdout(notes.summary())
 }

@@ -127,7 +127,11 @@ test "the notes say where a tiny character is" with scenarios {
       "scene.json",
       `{"width": 1, "height": 1, "body": {"path": "M0 0h.049v.049h-.049z"}, "mouth": [0, 0], "walls": [], "route": "M.0245 .0245h0"}`,
     )
-    expect run_command("scene.json out").stdout.starts_with("arrived at (0.0245, 0.0245)")
+    expect run_command("scene.json out").exit_code == 0
+    last = json.decode<Report>(read_file("out/breaths.json") else "").last
+
+    // This is a thousandth of its radius.
+    expect max((last.x - 0.0245).abs(), (last.y - 0.0245).abs()) < 0.000028
   })
 }
 

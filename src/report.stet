@@ -19,7 +19,7 @@ pub data Breath { at: Place, bulk_before: Percent, bulk_after: Percent }
 // Where the character's center is in one frame.
 pub data Place { frame: Size, x: F64, y: F64, route_percent: Int }
 
-pub fn Report.of(reel: Film) -> Report {
+pub fn Report.of(reel: Film, radius: F64) -> Report {
   // Each breath has one note, in order, which says where the character was as it began.
   claim every number, beat in reel.story.beats {
     if beat.begins_breath() {
@@ -28,7 +28,7 @@ pub fn Report.of(reel: Film) -> Report {
   }
 
   claim every breath in result.breaths {
-    breath.at.is_in(reel)
+    breath.at.is_in(reel, radius)
       and reel.story.beats[breath.at.frame].begins_breath()
       and breath.bulk_before == reel.story.beats[breath.at.frame - 1].bulk
   }
@@ -38,11 +38,11 @@ pub fn Report.of(reel: Film) -> Report {
   }
 
   claim (result.ending == :stuck) == (reel.story.now().action == :stuck)
-  claim result.last.frame == reel.frames.size - 1 and result.last.is_in(reel)
+  claim result.last.frame == reel.frames.size - 1 and result.last.is_in(reel, radius)
 
   beats = reel.story.beats
   breaths = reel.story.breath_starts().map(start => Breath {
-    at: place(reel, start),
+    at: place(reel, radius, start),
     bulk_before: beats[start - 1].bulk,
     bulk_after: beats[start + breath_frames - 1].bulk,
   })
@@ -53,29 +53,33 @@ pub fn Report.of(reel: Film) -> Report {
     frames_per_second,
     min_bulk: reel.story.limit,
     breaths,
-    last: place(reel, reel.frames.size - 1),
+    last: place(reel, radius, reel.frames.size - 1),
   }
 }
 
-spec fn Place.is_in(self, reel: Film) -> Bool {
+spec fn Place.is_in(self, reel: Film, radius: F64) -> Bool {
   @frame < reel.frames.size
-    and identical(@x, to_hundredths(reel.frames[@frame].center.x))
-    and identical(@y, to_hundredths(reel.frames[@frame].center.y))
+    and identical(@x, rounded(reel.frames[@frame].center.x, radius))
+    and identical(@y, rounded(reel.frames[@frame].center.y, radius))
 }
 
-fn place(reel: Film, number: Size) -> Place {
+fn place(reel: Film, radius: F64, number: Size) -> Place {
   frame = reel.frames[number]
   goal = reel.story.goal
   Place {
     frame: number,
-    x: to_hundredths(frame.center.x),
-    y: to_hundredths(frame.center.y),
+    x: rounded(frame.center.x, radius),
+    y: rounded(frame.center.y, radius),
     route_percent: if goal == 0 { 100 } else { 100 * frame.beat.progress / goal },
   }
 }
 
-// Adding 0 turns -0 into 0.
-fn to_hundredths(value: F64) -> F64 { (value * 100.0).round() / 100.0 + 0.0 }
+// To a hundredth, or more finely if that's over a thousandth of the character's radius.
+fn rounded(value: F64, radius: F64) -> F64 {
+  decimals = max((-(0.001 * radius).log10()).ceil(), 2.0)
+  scale = F64(10.0).pow(decimals).round()
+  (value * scale).round() / scale + 0.0  // Adding 0 turns -0 into 0.
+}
 
 fn Place.describe(self) -> Text { "at ({@x}, {@y}), {@route_percent}% of the way" }
 

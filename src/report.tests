@@ -25,7 +25,7 @@ fn film_with(limit: Percent) -> Film {
 }
 
 test "each breath is noted with its frame, its place and its size" {
-  expect Report.of(film_with(60)).summary() == """
+  expect Report.of(film_with(60), radius: 50.0).summary() == """
     breath 1 in frame 23 at (50, 7.13), 25% of the way: bulk 100% to 90%
     breath 2 in frame 61 at (50, 7.13), 25% of the way: bulk 90% to 80%
     arrived at (200, 7.13), 100% of the way, after 2 breaths and 146 frames
@@ -34,7 +34,7 @@ test "each breath is noted with its frame, its place and its size" {
 }
 
 test "a scene that ends stuck says where" {
-  report = Report.of(film_with(97))
+  report = Report.of(film_with(97), radius: 50.0)
   expect json.decode<Report>(report.to_json()) == report
   expect json.encode(report)
     == `{"ending":"stuck","frames":140,"frames_per_second":24,"min_bulk":97,`
