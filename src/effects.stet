@@ -12,7 +12,7 @@ const drop_frames = 16  // how long a drop of sweat flies
 // The rope runs from behind the character to a ring at the end of the route.
 pub fn rope(cave: Scene, frame: Frame) -> Shape {
   radius = cave.body.radius()
-  ring = circle(frame.rope.last() else frame.center, 0.07 * radius)
+  ring = circle(frame.rope.last() else panic("a rope has its hand"), 0.07 * radius)
   lines: List<Line> = [Line { points: [frame.center] + frame.rope, is_closed: false }, ring]
   Shape { lines, paint: pen(cave, cave.rope, 0.045) }
 }
@@ -67,7 +67,8 @@ fn flush(cave: Scene, frame: Frame) -> Shape {
 // The place that's this many radii beyond the body, at this angle from straight behind it.
 fn behind(cave: Scene, frame: Frame, angle: F64, radii: F64) -> Point {
   direction = (-frame.forward).rotate(heading(angle))
-  extent = frame.pose.map(node => (node - frame.center).dot(direction)).max() else 0.0
+  extent = frame.pose.map(node => (node - frame.center).dot(direction)).max()
+    else panic("a body has nodes")
   frame.center + direction * (extent + radii * cave.body.radius())
 }
 
