@@ -1,9 +1,10 @@
 # Notes
 
 ## Open questions about the spec
-- **What if the scene ends before a tangle is undone?** It ends on time, as it always has. A long coil that a gap has pulled straight can only wind up again where there's room for its whole length, so it can end tangled if the route stops near rock. The scene could instead play on, or warn of it.
+- **Has it arrived if its center gets there, but part of it is still behind a gap?** It has, since only the center is measured. A snowman whose belly won't pass a slit ends happy if the route stops just beyond the slit, and stuck if it goes further. A long, thin hoop can arrive while draped around the rock. Either could instead be called stuck, but so then would a character whose route is meant to end inside a gap.
+- **What if the scene ends before a tangle is undone?** It ends on time, as it always has. A long coil that a gap has pulled straight can only wind up again where there's room for its whole length, so it can end tangled if the route stops near rock. Of 500 coils on such routes, 25 did. The scene could instead warn of it, or play on, though ten more seconds still left 13 out of shape.
 - **May a character that never comes to rest breathe out?** A long one that's snagged on rock can swing about for ever. It's taken to have stalled after five seconds with no progress, so that the scene ends.
-- **How long may a film be?** The spec sets no limit, but a tiny body on a long route would run until memory ran out. The limit is a route of 5,000 radii, which is about 70 minutes.
+- **How long may a film be?** The spec sets no limit, but a tiny body on a long route would run until memory ran out. The limit is a route of 5,000 radii, which is about 70 minutes. That doesn't keep every film within memory: at a tenth of that length, the caver takes 0.8 GB, and a ball on a route of 240 curves takes 2 GB. Each frame draws all the rope ahead, so on a winding route the cost goes by the square of the length. A limit on the size of the output would close this.
 
 ## Rules that must always hold
 1. What I see of my character never covers less than the limit that I chose.
@@ -29,7 +30,9 @@
 - A whisker or another thin part stretches by about half at most. One that's still bent when the character has arrived is put straight.
 - Coordinates are saved to a ten-thousandth of a radius, or more finely if a hairline slot or a fine point needs it. The notes give places to a hundredth, or to a thousandth of a radius if that's finer.
 - Only the outline meets the rock. A feature may stick out by up to half a radius, and goes behind the walls. One that's further out is refused. What sticks out from a whisker or another thin part turns with it, but doesn't stretch.
-- The edge of the picture isn't a wall.
+- The edge of the picture isn't a wall. A wall with neither `fill` nor `stroke` is unseen, but solid.
+- A piece of a path that only moves and closes, such as `M5 5Z`, draws nothing. `M5 5h0` draws a dot.
+- Any word is taken as a color's name, so a misspelled one is left to the viewer.
 - Numbers in a scene are at most 1,000,000 in size, and the radius is from 0.01 to 1,000,000, or rounding would swamp the physics. An unknown field is refused.
 - A body whose mean width is under a five-hundredth of its radius is refused. That's a strip some 800,000 times as long as it's wide.
 - A route that's over 5,000 radii long, counting the way to its start, is refused.
