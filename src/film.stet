@@ -69,12 +69,6 @@ pub fn shoot(cave: Scene, limit: Percent) -> Film {
   while not story.is_over() {
     decreases story.most_frames_left()
     invariant story.goal == rope.goal and frames[frames.size - 1].beat.progress == rope.paces
-    invariant every number in 1..frames.size {
-      if frames[number - 1].beat.progress < story.goal
-          and frames[number].beat.progress == story.goal {
-        not is_walled_off(cave, frames[number - 1].center)
-      }
-    }
 
     center = frames[frames.size - 1].center
     rope.walk(center, may_finish: not is_walled_off(cave, center))
