@@ -1,10 +1,7 @@
 # Notes
 
 ## Open questions about the spec
-- **Has it arrived if its center gets there, but part of it is still behind a gap?** It has, since only the center is measured. A snowman whose belly won't pass a slit ends happy if the route stops just beyond the slit, and stuck if it goes further. A long, thin hoop can arrive while draped around the rock. Either could instead be called stuck, but so then would a character whose route is meant to end inside a gap.
-- **What if the scene ends before a tangle is undone?** It ends on time, as it always has. A long coil that a gap has pulled straight can only wind up again where there's room for its whole length, so it can end tangled if the route stops near rock. Of 500 coils on such routes, 25 did. The scene could instead warn of it, or play on, though ten more seconds still left 13 out of shape.
-- **May a character that never comes to rest breathe out?** A long one that's snagged on rock can swing about for ever. It's taken to have stalled after five seconds with no progress, so that the scene ends.
-- **How long may a film be?** The spec sets no limit, but a tiny body on a long route would run until memory ran out. The limit is a route of 5,000 radii, which is about 70 minutes. That doesn't keep every film within memory: at a tenth of that length, the caver takes 0.8 GB, and a ball on a route of 240 curves takes 2 GB. Each frame draws all the rope ahead, so on a winding route the cost goes by the square of the length. A limit on the size of the output would close this.
+None.
 
 ## Rules that must always hold
 1. What I see of my character never covers less than the limit that I chose.
@@ -23,7 +20,7 @@
 - The emptier the character, the floppier it is. There's no gravity and no friction.
 - Speed, softness and strength go by the character's size, so a scene plays the same at any scale. Its *radius* is that of a disc with its area.
 - If the route doesn't begin at the body's center, the character is first pulled straight to where it does.
-- It has arrived once its center is within about a third of a radius of the route's end, or up to 1.2 radii to one side of it, with no rock in between. An end that's on or in the rock needs no such clear line. If the end is inside a gap, it stays squeezed there.
+- It has arrived once its center is within about a third of a radius of the route's end, or up to 1.2 radii to one side of it, with no rock in between. Only the center counts, since a route may be meant to end inside a gap. An end that's on or in the rock needs no such clear line. If the end is inside a gap, it stays squeezed there.
 - Either ending plays for two and a half seconds more. If a stuck character's last heaves move it on in that time, it stops looking stuck and the scene goes on.
 - Parts that lie against each other stay about a hundredth of a radius apart, or as close as they were drawn. Parts that are drawn close together don't hinder a character in the open.
 - A character that's clear of the rock, but is tangled and has stopped springing back, wriggles back through the shapes that got it there. It then holds its drawn shape, with no wobble, until it next meets rock. The wriggle needs room for those shapes, and time before the scene ends.
@@ -35,5 +32,5 @@
 - Any word is taken as a color's name, so a misspelled one is left to the viewer.
 - Numbers in a scene are at most 1,000,000 in size, and the radius is from 0.01 to 1,000,000, or rounding would swamp the physics. An unknown field is refused.
 - A body whose mean width is under a five-hundredth of its radius is refused. That's a strip some 800,000 times as long as it's wide.
-- A route that's over 5,000 radii long, counting the way to its start, is refused.
+- A route that's over 500 radii long, counting the way to its start, is refused.
 - A run replaces the film in its folder, and removes a longer film's leftover frames. `breaths.json` is missing if a run was cut short while saving.
