@@ -96,10 +96,21 @@ fn in_the_open(body: Str, route: Str) -> Text {
     """
 }
 
+const ball = `{"ellipse": [100, 200, 50, 50], "fill": "orange", "stroke": "black"}`
+
+test "a route that's too long is refused" with scenarios {
+  with_tool(() => {
+    write_file("scene.json", in_the_open(ball, "M100 200H25300"))
+    expect run_command("scene.json out") == CommandResult {
+      exit_code: 2,
+      stderr: "squeeze: route: is over 500 times as long as the body's radius\n",
+    }
+  })
+}
+
 test "a ball with nowhere to go arrives at once" with scenarios {
   set_time_limit(120s)
   with_tool(() => {
-    ball = `{"ellipse": [100, 200, 50, 50], "fill": "orange", "stroke": "black"}`
     write_file("scene.json", in_the_open(ball, "M100 200H100"))
     expect run_command("scene.json out") == CommandResult {
       exit_code: 0,

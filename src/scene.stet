@@ -7,8 +7,8 @@ import ./path_data { Line, max_number }
 import ./pins { Pin, PinnedLine }
 import ./springs { Flesh }
 
-// In radii. This takes 100,000 frames, or over an hour, and a film is held in memory.
-const longest_route = 5000.0
+// In radii. This takes 10,000 frames, or some seven minutes, and a film is held in memory.
+const longest_route = 500.0
 
 pub data Scene {
   width: F64,

@@ -60,12 +60,12 @@ test "bad colors, numbers and names are refused" {
 }
 
 // The sample's radius is 55.85, and its center is at (99.5, 99.5).
-test "a route that would take over an hour is refused" {
-  expect complaint("H300", "H279000") == "accepted"
+test "a route that's over 500 radii long is refused" {
+  expect complaint("H300", "H28020") == "accepted"
   expect complaint(
     "M100 100H300",
-    each("M100 100H280000", "M100 100H150000H100", "M280000 100h1", "M0 0A1e-9 1e6 0 0 0 9 0"),
-  ) == "route: is over 5000 times as long as the body's radius"
+    each("M100 100H28030", "M100 100H15000H100", "M28030 100h1", "M0 0A1e-9 1e6 0 0 0 9 0"),
+  ) == "route: is over 500 times as long as the body's radius"
 }
 
 test "a body that relative commands make huge is refused" {
