@@ -10,6 +10,16 @@ CHILD = (
     "M100 130C130 130 132 160 122 172L175 185L172 200L135 195Q145 225 135 245L140 290H118L108 255"
     "H92L82 290H60L65 245Q55 225 65 195L28 200L25 185L78 172C68 160 70 130 100 130Z"
 )
+COIL = (
+    "M100.000 208.000L94.122 208.090L88.587 203.708L86.685 195.674L90.595 187.056L100.000 182.000"
+    "L111.756 183.820L120.923 193.202L122.825 207.416L115.282 221.034L100.000 228.000L82.366 224.271"
+    "L69.566 209.889L67.664 189.493L78.840 170.875L100.000 162.000L123.511 167.639L139.944 187.021"
+    "L141.846 213.597L127.038 237.215L100.000 248.000L70.611 240.451L60.031 255.013L100.000 266.000"
+    "L137.618 251.777L158.966 219.159L157.063 181.459L134.092 153.077L100.000 144.000L68.260 156.313"
+    "L50.545 183.931L52.447 215.451L71.786 238.833L100.000 246.000L125.863 235.597L139.944 212.979"
+    "L138.042 187.639L122.336 169.257L100.000 164.000L80.015 172.493L69.566 190.111L71.468 209.271"
+    "L83.542 222.652L100.000 226.000Z"
+)
 
 
 def scene(body, walls, route="M100 200L520 200"):
@@ -55,3 +65,8 @@ starfish = {
     "mouth": [0, 0],
 }
 assert check(starfish, 85)["ending"] == "arrived"
+
+# This one is still wriggling out of a tangle two and a half seconds after it arrives, in frame 209.
+coil = scene(COIL, ["M180 0Q280 348 380 0Z", "M180 400Q280 52 380 400Z"], "M100 200L450 200")
+notes = check({**coil, "width": 900, "features": [], "mouth": [100, 200]}, 40)
+assert notes["ending"] == "arrived" and notes["frames"] > 210
