@@ -12,6 +12,9 @@ const frames_before_straining = 5
 // In radii. A body that's at rest may still creep or quiver this far.
 const most_stir = 0.15
 
+// In radii. A character that's in shape may have a point this far from where it was drawn.
+const most_misshape = 0.15
+
 pub data Frame {
   pose: List<Point>,
   center: Point,
@@ -60,6 +63,23 @@ pub fn shoot(cave: Scene, limit: Percent) -> Film {
 
   claim every frame in result.frames { is_out_of_rock(cave, frame.pose) }
 
+  // The film plays on only for an arrival that's out of shape, and only until it has been in shape
+  // for a second. If it ends out of shape, ten more seconds were tried, and none of them kept.
+  spec added = result.story.overtime()
+  claim if added > 0 {
+    not ends_in_shape(cave, result.frames, result.frames.size - added, 1)
+      and ends_in_shape(cave, result.frames, result.frames.size, 24)
+  }
+
+  claim every end in result.frames.size - added..result.frames.size {
+    not ends_in_shape(cave, result.frames, end, 24)
+  }
+
+  claim if result.story.now().action == :arrived
+      and not ends_in_shape(cave, result.frames, result.frames.size, 1) {
+    SoftBody.advance.calls.size == result.frames.size - 1 + 240
+  }
+
   radius = cave.body.radius()
   walls = Rock(cave.walls.flat_map(wall => wall.border()), radius)
   var body = SoftBody(cave.body, limit)
@@ -69,6 +89,7 @@ pub fn shoot(cave: Scene, limit: Percent) -> Film {
   while not story.is_over() {
     decreases story.most_frames_left()
     invariant story.goal == rope.goal and frames[frames.size - 1].beat.progress == rope.paces
+    invariant SoftBody.advance.calls.size == frames.size - 1
 
     center = frames[frames.size - 1].center
     rope.walk(center, may_finish: not is_walled_off(cave, center))
@@ -88,6 +109,24 @@ pub fn shoot(cave: Scene, limit: Percent) -> Film {
   }
 
   Film { frames, story }
+}
+
+// Whether the outline is where it was in the first frame, once the two centers are put together.
+fn is_in_shape(cave: Scene, first: Frame, frame: Frame) -> Bool {
+  travel = frame.center - first.center
+  for node, drawn in cave.body.outline(first.pose) {
+    if not (distance(frame.pose[node] - travel, drawn) <= most_misshape * cave.body.radius()) {
+      return false
+    }
+  }
+
+  true
+}
+
+// Whether the character is in shape in each of the `count` frames before frame `end`.
+spec fn ends_in_shape(cave: Scene, frames: [Frame], end: Int, count: Int) -> Bool {
+  0 < count <= end <= frames.size
+    and every at in end - count..end { is_in_shape(cave, frames[0], frames[at]) }
 }
 
 // Whether the center stayed near one spot for all of a stall, which ends as frame `number` begins.

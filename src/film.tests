@@ -93,6 +93,22 @@ test "the check on each frame sees rock that the body cuts, touches, holds or is
   expect is_out_of_rock(two_walls, cave.body.nodes.map(node => node + point(x, y))) == is_out
 }
 
+test "it's in shape if each point of its outline is within 0.15 radii, wherever its center is" {
+  cave = ball_in("M900 0h1v1Z", "M0 0H9")
+  first =
+    snapshot(cave, SoftBody(cave.body, 100), Rope(point(0.0, 0.0), [], 1.0), Story(100, 0).now())
+  travel = point(300.0, -70.0)
+  var frame = Frame {
+    ..first,
+    center: first.center + travel,
+    pose: first.pose.map(node => node + travel),
+  }
+
+  (node, radii) = (each(0..first.pose.size), each(0.149, 0.151))
+  frame.pose[node] += heading(F64(node)) * (radii * cave.body.radius())
+  expect is_in_shape(cave, first, frame) == (radii < 0.15 or node >= cave.body.outline_size)
+}
+
 test "it squeezes through an easy gap without a breath, and gets its shape back" {
   set_time_limit(120s)
   cave = ball_at_gap(82)

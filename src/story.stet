@@ -84,6 +84,12 @@ pub fn Story.is_over(self) -> Bool {
   now.action is :arrived | :stuck and now.age >= ending_frames
 }
 
+// How many frames an arrival has played on for, since it was over.
+pub fn Story.overtime(self) -> Size {
+  now = @now()
+  if now.action == :arrived { max(now.age - ending_frames, 0) } else { 0 }
+}
+
 // The frames in which a breath begins.
 pub fn Story.breath_starts(self) -> List<Size> {
   // No bulk is lost outside a listed breath, and each listed breath came after a stall.

@@ -92,8 +92,11 @@ def mood_of(frame):
     return mood
 
 
-def check(scene, limit):
-    """Animates a scene, holds what's saved to the rules and returns its notes."""
+def check(scene, limit, has_room=True):
+    """Animates a scene, holds what's saved to the rules and returns its notes.
+
+    A character that arrives has to get its shape back if it `has_room` at the end of its route.
+    """
     notes, frames = animate(scene, limit)
     assert len(frames) == notes["frames"]
     outlines = [lines_in(frame, "body")[0] for frame in frames]
@@ -106,6 +109,7 @@ def check(scene, limit):
     check_stalls(ropes, radius, notes)
     check_notes(frames, ropes, radius, limit, notes)
     check_face(scene, frames, meshes, radius)
+    check_ending(frames, outlines, ropes, radius, notes)
     for wall in frames[0].find("*[@class='walls']"):
         check_wall(outlines, lines_of(wall))
 
@@ -116,7 +120,7 @@ def check(scene, limit):
         assert abs(ropes[-1][0] - ropes[0][-1]) < 1.2 * radius, "it's called arrived, far from the route's end"
         travel = mean(outlines[-1]) - mean(outlines[0])
         worst = max(abs(last - first - travel) for first, last in zip(outlines[0], outlines[-1]))
-        assert worst < 0.06 * radius, f"it ends {worst / radius:.2f} radii out of shape"
+        assert worst < 0.06 * radius or not has_room, f"it ends {worst / radius:.2f} radii out of shape"
 
     return notes
 
@@ -162,6 +166,26 @@ def check_notes(frames, ropes, radius, limit, notes):
         error = abs(complex(place["x"], place["y"]) - ropes[number][0])
         assert error < min(0.008, 0.001 * radius) + 0.0001 * radius, f"a note is {error / radius:.3f} radii out"
         assert abs(place["route_percent"] + 0.5 - 100 * (1 - ahead[number] / ahead[0])) < 1.5
+
+
+def check_ending(frames, outlines, ropes, radius, notes):
+    """An arrival plays for 60 frames, and for more only to get back into shape."""
+    in_shape = [
+        all(abs((now - rope[0]) - (first - ropes[0][0])) <= 0.15 * radius for first, now in zip(outlines[0], outline))
+        for outline, rope in zip(outlines, ropes)
+    ]
+    if notes["ending"] == "stuck":
+        return
+
+    # It arrives once the hand has no route left, and any breath is over.
+    is_pulling = lambda number: mood_of(frames[number]) in ["happy", "straining"]
+    arrival = next(at for at in range(1, len(frames)) if len(ropes[at]) == 2 and is_pulling(at - 1))
+    added = in_shape[arrival + 61 :]
+    assert arrival + 61 <= len(frames) and len(added) <= 240
+    if added:
+        assert not in_shape[arrival + 60], "it plays on, though it was in shape"
+        settled = [end for end in range(24, len(added) + 1) if all(added[end - 24 : end])]
+        assert settled == [len(added)], f"it plays on for {len(added)} frames, and has settled after {settled}"
 
 
 def check_printed(printed, notes):

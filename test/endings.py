@@ -1,0 +1,37 @@
+#!/usr/bin/env python3
+"""Holds routes that end near rock to the rules, as test/rules.py measures them.
+
+For a longer search, set PROGRAM and run `test/endings.py FIRST_SEED END_SEED`.
+"""
+import cmath
+import random
+import sys
+from math import tau
+
+from random_scenes import blob, coil, funnel, slit, starfish
+from rules import check, path_through
+
+
+def cramped_scene(seed):
+    rng = random.Random(seed)
+    tilt = cmath.rect(1, rng.uniform(0, tau))
+    outline = [corner * tilt for corner in [coil, starfish, coil, blob][seed % 4](rng)]
+    walls = [funnel, slit][seed // 4 % 2](0, rng.uniform(22, 40))
+    return {
+        "width": 999,
+        "height": 999,
+        "body": {"path": path_through(outline) + "Z"},
+        "mouth": [outline[0].real, outline[0].imag],
+        "walls": [{"path": path_through(wall) + "Z"} for wall in walls],
+        "route": path_through([0, rng.uniform(220, 380)]),
+    }
+
+
+for seed in range(*map(int, sys.argv[1:] or [8])):
+    print("seed", seed, flush=True)
+    check(cramped_scene(seed), 40, has_room=False)
+
+# Few need to play on. These take from one to nearly eight seconds more to get back into shape.
+for seed, frames_on_time in [(281, 169), (450, 316), (324, 303), (144, 259)]:
+    notes = check(cramped_scene(seed), 40, has_room=False)
+    assert notes["ending"] == "arrived" and notes["frames"] > frames_on_time
