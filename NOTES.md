@@ -8,7 +8,7 @@ None.
 2. It breathes out only after it has stopped getting anywhere, and keeps its bulk until then.
 3. Its face stays on: every facial point rides the same triangle in every frame.
 4. It never passes through itself or through rock.
-5. Every scene ends, and a gap that it can't pass ends the scene with it visibly stuck.
+5. Every scene ends, and playing on adds 240 frames at most. A gap that it can't pass ends the scene with it visibly stuck.
 6. Every breath is noted, with where it was needed.
 7. Once it's through and has room, it wobbles back to the shape that I drew, and is never left tangled.
 
@@ -22,8 +22,9 @@ None.
 - If the route doesn't begin at the body's center, the character is first pulled straight to where it does.
 - It has arrived once its center is within about a third of a radius of the route's end, or up to 1.2 radii to one side of it, with no rock in between. Only the center counts, since a route may be meant to end inside a gap. An end that's on or in the rock needs no such clear line. If the end is inside a gap, it stays squeezed there.
 - Either ending plays for two and a half seconds more. If a stuck character's last heaves move it on in that time, it stops looking stuck and the scene goes on.
+- If an arrived character is then out of shape, the film plays on, and ends as soon as it has been in shape for 24 frames running. If 240 added frames wouldn't achieve that, none are added.
 - Parts that lie against each other stay about a hundredth of a radius apart, or as close as they were drawn. Parts that are drawn close together don't hinder a character in the open.
-- A character that's clear of the rock, but is tangled and has stopped springing back, wriggles back through the shapes that got it there. It then holds its drawn shape, with no wobble, until it next meets rock. The wriggle needs room for those shapes, and time before the scene ends.
+- A character that's clear of the rock, but is tangled and has stopped springing back, wriggles back through the shapes that got it there. It then holds its drawn shape, with no wobble, until it next meets rock. The wriggle needs room for those shapes.
 - A whisker or another thin part stretches by about half at most. One that's still bent when the character has arrived is put straight.
 - Coordinates are saved to a ten-thousandth of a radius, or more finely if a hairline slot or a fine point needs it. The notes give places to a hundredth, or to a thousandth of a radius if that's finer.
 - Only the outline meets the rock. A feature may stick out by up to half a radius, and goes behind the walls. One that's further out is refused. What sticks out from a whisker or another thin part turns with it, but doesn't stretch.

@@ -15,6 +15,9 @@ const most_stir = 0.15
 // In radii. A character that's in shape may have a point this far from where it was drawn.
 const most_misshape = 0.15
 
+// A film that plays on ends once the character has been in shape for this many frames running.
+const settling_frames = 24
+
 pub data Frame {
   pose: List<Point>,
   center: Point,
@@ -86,10 +89,16 @@ pub fn shoot(cave: Scene, limit: Percent) -> Film {
   var rope = Rope(body.center(), cave.route, radius)
   var story = Story(limit, rope.goal)
   var frames: List<Frame> = [snapshot(cave, body, rope, story.now())]
-  while not story.is_over() {
+  while not story.is_over() or (story.may_play_on() and not has_settled(cave, frames, story)) {
     decreases story.most_frames_left()
     invariant story.goal == rope.goal and frames[frames.size - 1].beat.progress == rope.paces
     invariant SoftBody.advance.calls.size == frames.size - 1
+    invariant every number, frame in frames {
+      if frame.beat.begins_breath() {
+        has_come_to_rest(frames, number, radius)
+          or follows_stall(story.beats, number, swinging_patience)
+      }
+    }
 
     center = frames[frames.size - 1].center
     rope.walk(center, may_finish: not is_walled_off(cave, center))
@@ -106,6 +115,12 @@ pub fn shoot(cave: Scene, limit: Percent) -> Film {
       has_arrived: beat.action == :arrived,
     )
     frames.push(snapshot(cave, body, rope, beat))
+  }
+
+  // Frames that didn't get it back into shape aren't kept.
+  if not has_settled(cave, frames, story) {
+    frames.truncate(frames.size - story.overtime())
+    story.drop_overtime()
   }
 
   Film { frames, story }
@@ -127,6 +142,12 @@ fn is_in_shape(cave: Scene, first: Frame, frame: Frame) -> Bool {
 spec fn ends_in_shape(cave: Scene, frames: [Frame], end: Int, count: Int) -> Bool {
   0 < count <= end <= frames.size
     and every at in end - count..end { is_in_shape(cave, frames[0], frames[at]) }
+}
+
+// One frame in shape will do for a film that ends on time.
+fn has_settled(cave: Scene, frames: [Frame], story: Story) -> Bool {
+  count = if story.overtime() == 0 { 1 } else { settling_frames }
+  frames.last_items(count).all(frame => is_in_shape(cave, frames[0], frame))
 }
 
 // Whether the center stayed near one spot for all of a stall, which ends as frame `number` begins.

@@ -12,6 +12,9 @@ pub const ending_frames = 60
 const breath_size = 10  // percentage points, let out at one a frame
 const inhale_rate = 4   // percentage points a frame
 
+// An arrival may play on for this many frames after its ending.
+const most_overtime = 240
+
 // Of the area that the character was drawn with.
 pub type Percent = Int where 1 <= it <= 100, "must be a percentage from 1 to 100"
 
@@ -61,6 +64,21 @@ pub type Story {
     if beat.action == :arrived { beat.progress == @goal }
   }
 
+  // An arrival lasts to the end, and for no longer than its ending and its overtime.
+  claim every at, beat in @beats {
+    if beat.action == :arrived {
+      every later in at..@beats.size {
+        @beats[later].action == :arrived and @beats[later].age == beat.age + later - at
+      }
+    }
+  }
+  claim every at, beat in @beats {
+    if beat.action == :arrived {
+      beat.age <= min(at, ending_frames + most_overtime)
+        and @beats[at - beat.age].action == :arrived
+    }
+  }
+
   claim every at in 1..@beats.size { @beats[at - 1].progress <= @beats[at].progress }
   claim every at, beat in @beats {
     if beat.action == :pulling { follows_stall(@beats, at, beat.age) }
@@ -88,6 +106,19 @@ pub fn Story.is_over(self) -> Bool {
 pub fn Story.overtime(self) -> Size {
   now = @now()
   if now.action == :arrived { max(now.age - ending_frames, 0) } else { 0 }
+}
+
+pub fn Story.may_play_on(self) -> Bool { @now().action == :arrived and @overtime() < most_overtime }
+
+// Goes back to where it would have ended if it hadn't played on.
+pub fn Story.drop_overtime(edit self) {
+  claim @beats == (old @beats)[..(old @beats).size - (old self).overtime()]
+  claim @limit == old @limit and @goal == old @goal
+  claim @overtime() == 0
+    and @is_over() == (old self).is_over()
+    and @now().action == (old self).now().action
+
+  @beats.truncate(@beats.size - @overtime())
 }
 
 // The frames in which a breath begins.
@@ -127,12 +158,12 @@ pub spec fn Story.most_frames_left(self) -> Int {
     :exhaling => in_later_actions + max(250 - now.age, 201)
     :pulling => in_later_actions + max(200 - now.age, 61)
     :stuck => in_later_actions + max(ending_frames - now.age, 0)
-    :arrived => max(ending_frames - now.age, 0)
+    :arrived => ending_frames + most_overtime - now.age
   }
 }
 
 pub fn Story.advance(edit self, progress: Size, has_room: Bool, is_at_rest: Bool) {
-  require not @is_over(), @now().progress <= progress <= @goal
+  require not @is_over() or @may_play_on(), @now().progress <= progress <= @goal
 
   claim @beats == old @beats + [@now()]
   claim @limit == old @limit and @goal == old @goal

@@ -67,3 +67,16 @@ test "a character that a last heave frees isn't left stuck" {
 
   expect story.beats[95].action == :stuck and story.now().action == :arrived
 }
+
+test "only an arrival may play on, for 240 frames, which can be dropped again" {
+  (progress, most_added) = each((9, 240), (0, 0))
+  var story = Story(100, 9)
+  while not story.is_over() { story.advance(progress, has_room: true, is_at_rest: true) }
+
+  on_time = story.beats
+  while story.may_play_on() { story.advance(progress, has_room: true, is_at_rest: true) }
+  expect story.overtime() == most_added and story.beats.size == on_time.size + most_added
+
+  story.drop_overtime()
+  expect story.beats == on_time
+}
