@@ -86,11 +86,11 @@ test "the scene's file is never overwritten" with scenarios {
   })
 }
 
-// A scene in the open, for a character with a simple face.
-fn in_the_open(body: Str, route: Str) -> Text {
+// A scene for a character with a simple face.
+fn scene_with(body: Str, route: Str, walls: Str = "") -> Text {
   """
     \{
-      "width": 600, "height": 400, "body": {body}, "mouth": [100, 215], "walls": [], "route": "{route}",
+      "width": 600, "height": 400, "body": {body}, "mouth": [100, 215], "walls": [{walls}], "route": "{route}",
       "features": [\{"path": "M88 185v8M112 185v8M85 212q15 12 30 0", "stroke": "black", "stroke_width": 4}]
     }
     """
@@ -100,7 +100,7 @@ const ball = `{"ellipse": [100, 200, 50, 50], "fill": "orange", "stroke": "black
 
 test "a route that's too long is refused" with scenarios {
   with_tool(() => {
-    write_file("scene.json", in_the_open(ball, "M100 200H25300"))
+    write_file("scene.json", scene_with(ball, "M100 200H25300"))
     expect run_command("scene.json out") == CommandResult {
       exit_code: 2,
       stderr: "squeeze: route: is over 500 times as long as the body's radius\n",
@@ -111,11 +111,66 @@ test "a route that's too long is refused" with scenarios {
 test "a ball with nowhere to go arrives at once" with scenarios {
   set_time_limit(120s)
   with_tool(() => {
-    write_file("scene.json", in_the_open(ball, "M100 200H100"))
+    write_file("scene.json", scene_with(ball, "M100 200H100"))
     expect run_command("scene.json out") == CommandResult {
       exit_code: 0,
       stdout: "arrived at (100, 200), 100% of the way, after 0 breaths and 62 frames\n",
     }
+  })
+}
+
+const snowman = `{"path": "M148.5 188A50 50 0 1 0 148.5 212H172.5A30 30 0 1 0 172.5 188Z"}`
+const bunny = `{"path": "M60 180C50 140 50 80 65 75C80 80 82 130 85 158Q100 152 115 158C118 130 120 80 135 75C150 80 150 140 140 180C165 230 135 255 100 255C65 255 35 230 60 180Z"}`
+
+fn slit(width: Int) -> Text {
+  `{"path": "M340 0h20V`
+    + "{200 - width / 2}"
+    + `h-20Z"}, {"path": "M340 400h20V`
+    + "{200 + width / 2}"
+    + `h-20Z"}`
+}
+
+test "a snowman that arrives with its belly behind a slit is still out of shape" with scenarios {
+  set_time_limit(120s)
+  with_tool(() => {
+    write_file("scene.json", scene_with(snowman, "M130 200H380", slit(60)))
+    expect run_command("scene.json out --min-bulk 100") == CommandResult {
+      exit_code: 0,
+      stdout: "arrived at (354.83, 199.8), 100% of the way, after 0 breaths and 158 frames, still out of shape\n",
+    }
+
+    expect (read_file("out/breaths.json") else "").contains(`"in_shape": false`)
+  })
+}
+
+test "one that ends stuck there is out of shape only in its notes" with scenarios {
+  set_time_limit(120s)
+  with_tool(() => {
+    write_file("scene.json", scene_with(snowman, "M130 200H400", slit(60)))
+    expect run_command("scene.json out --min-bulk 100") == CommandResult {
+      exit_code: 0,
+      stdout: "stuck at (350.91, 199.75), 92% of the way, after 0 breaths and 194 frames\n",
+    }
+
+    expect (read_file("out/breaths.json") else "").contains(`"in_shape": false`)
+  })
+}
+
+test "a bunny that arrives with an ear hooked in a slit is still out of shape" with scenarios {
+  set_time_limit(120s)
+  with_tool(() => {
+    write_file("scene.json", scene_with(bunny, "M100 200H415", slit(90)))
+    expect run_command("scene.json out --min-bulk 80") == CommandResult {
+      exit_code: 0,
+      stdout: """
+        breath 1 in frame 103 at (303.77, 196.5), 74% of the way: bulk 100% to 90%
+        breath 2 in frame 141 at (308.85, 195.8), 75% of the way: bulk 90% to 80%
+        arrived at (413.78, 210.91), 100% of the way, after 2 breaths and 271 frames, still out of shape
+
+        """,
+    }
+
+    expect (read_file("out/breaths.json") else "").contains(`"in_shape": false`)
   })
 }
 
@@ -149,7 +204,7 @@ test "the notes say where a tiny character is" with scenarios {
 test "a character that's drawn crossing itself is refused" with scenarios {
   with_tool(() => {
     crossed = `{"path": "M50 150H150V250H90V120H70V250H50Z"}`
-    write_file("scene.json", in_the_open(crossed, "M100 200L500 200"))
+    write_file("scene.json", scene_with(crossed, "M100 200L500 200"))
     expect run_command("scene.json out") == CommandResult {
       exit_code: 2,
       stderr: "squeeze: body: the outline crosses or touches itself near (90.0, 250.0)\n",
