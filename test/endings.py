@@ -27,9 +27,18 @@ def cramped_scene(seed):
     }
 
 
+outcomes = set()
 for seed in range(*map(int, sys.argv[1:] or [8])):
     print("seed", seed, flush=True)
-    check(cramped_scene(seed), 40, has_room=False)
+    notes = check(cramped_scene(seed), 40, has_room=False)
+    outcomes.add((notes["ending"], notes["in_shape"]))
+
+assert outcomes >= {("arrived", True), ("arrived", False)}, outcomes
+
+# A stuck character may be in shape, as a box is against a flat wall.
+box = {"body": {"path": "M-50-50h100v100h-100Z"}, "mouth": [0, 0], "walls": [{"path": "M80-300h20V300h-20Z"}]}
+notes = check({**cramped_scene(0), **box}, 100)
+assert notes["ending"] == "stuck" and notes["in_shape"]
 
 # Few need to play on. These take from one to nearly eight seconds more to get back into shape.
 for seed, frames_on_time in [(281, 169), (450, 316), (324, 303), (144, 259)]:

@@ -169,11 +169,12 @@ def check_notes(frames, ropes, radius, limit, notes):
 
 
 def check_ending(frames, outlines, ropes, radius, notes):
-    """An arrival plays for 60 frames, and for more only to get back into shape."""
+    """The notes say if it ends in shape. An arrival plays for 60 frames, and for more only to get there."""
     in_shape = [
         all(abs((now - rope[0]) - (first - ropes[0][0])) <= 0.15 * radius for first, now in zip(outlines[0], outline))
         for outline, rope in zip(outlines, ropes)
     ]
+    assert notes["in_shape"] is in_shape[-1], "the notes are wrong about its last shape"
     if notes["ending"] == "stuck":
         return
 
@@ -197,7 +198,10 @@ def check_printed(printed, notes):
     ]
     expected.append([*place(notes["last"]), len(notes["breaths"]), notes["frames"]])
     assert [numbers_in(line) for line in printed.splitlines()] == expected
-    assert printed.splitlines()[-1].startswith(notes["ending"])
+    last = printed.splitlines()[-1]
+    is_warned = notes["ending"] == "arrived" and not notes["in_shape"]
+    assert last.startswith(notes["ending"])
+    assert last.endswith(" frames, still out of shape" if is_warned else " frames")
 
 
 def check_preview(preview, frames):
