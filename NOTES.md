@@ -10,7 +10,8 @@ None.
 4. It never passes through itself or through rock.
 5. Every scene ends, and playing on adds 240 frames at most. A gap that it can't pass ends the scene with it visibly stuck.
 6. Every breath is noted, with where it was needed.
-7. Once it's through and has room, it wobbles back to the shape that I drew, and is never left tangled.
+7. Once it's through and has room, it wobbles back to the shape that I drew, and is never left tangled without my being told.
+8. A film that says only "arrived" ends with my character in shape, and one that says "still out of shape" doesn't.
 
 ## Other rules that a user would notice
 - Bulk is measured to the outline itself, so a stroke adds nothing to it, and a wall's stroke takes nothing away. 100% is the first frame's outline, whose straight pieces stand in for the drawn curves.

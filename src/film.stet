@@ -27,7 +27,7 @@ pub data Frame {
   mood: Mood,
 }
 
-pub data Film { frames: List<Frame>, story: Story }
+pub data Film { frames: List<Frame>, story: Story, ends_in_shape: Bool }
 
 pub fn shoot(cave: Scene, limit: Percent) -> Film {
   claim terminates
@@ -66,20 +66,21 @@ pub fn shoot(cave: Scene, limit: Percent) -> Film {
 
   claim every frame in result.frames { is_out_of_rock(cave, frame.pose) }
 
+  claim result.ends_in_shape == was_in_shape(cave, result.frames, result.frames.size, 1)
+
   // The film plays on only for an arrival that's out of shape, and only until it has been in shape
   // for a second. If it ends out of shape, ten more seconds were tried, and none of them kept.
   spec added = result.story.overtime()
   claim if added > 0 {
-    not ends_in_shape(cave, result.frames, result.frames.size - added, 1)
-      and ends_in_shape(cave, result.frames, result.frames.size, 24)
+    not was_in_shape(cave, result.frames, result.frames.size - added, 1)
+      and was_in_shape(cave, result.frames, result.frames.size, 24)
   }
 
   claim every end in result.frames.size - added..result.frames.size {
-    not ends_in_shape(cave, result.frames, end, 24)
+    not was_in_shape(cave, result.frames, end, 24)
   }
 
-  claim if result.story.now().action == :arrived
-      and not ends_in_shape(cave, result.frames, result.frames.size, 1) {
+  claim if result.story.now().action == :arrived and not result.ends_in_shape {
     SoftBody.advance.calls.size == result.frames.size - 1 + 240
   }
 
@@ -123,7 +124,8 @@ pub fn shoot(cave: Scene, limit: Percent) -> Film {
     story.drop_overtime()
   }
 
-  Film { frames, story }
+  ends_in_shape = is_in_shape(cave, frames[0], frames[frames.size - 1])
+  Film { frames, story, ends_in_shape }
 }
 
 // Whether the outline is where it was in the first frame, once the two centers are put together.
@@ -139,7 +141,7 @@ fn is_in_shape(cave: Scene, first: Frame, frame: Frame) -> Bool {
 }
 
 // Whether the character is in shape in each of the `count` frames before frame `end`.
-spec fn ends_in_shape(cave: Scene, frames: [Frame], end: Int, count: Int) -> Bool {
+spec fn was_in_shape(cave: Scene, frames: [Frame], end: Int, count: Int) -> Bool {
   0 < count <= end <= frames.size
     and every at in end - count..end { is_in_shape(cave, frames[0], frames[at]) }
 }

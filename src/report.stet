@@ -5,6 +5,7 @@ import ./story { Percent, breath_frames, frames_per_second }
 
 pub data Report is Json {
   ending: Ending,
+  in_shape: Bool,  // in the last frame
   frames: Int,
   frames_per_second: Int,
   min_bulk: Percent,
@@ -38,6 +39,7 @@ pub fn Report.of(reel: Film, radius: F64) -> Report {
   }
 
   claim (result.ending == :stuck) == (reel.story.now().action == :stuck)
+  claim result.in_shape == reel.ends_in_shape
   claim result.last.frame == reel.frames.size - 1 and result.last.is_in(reel, radius)
 
   beats = reel.story.beats
@@ -49,6 +51,7 @@ pub fn Report.of(reel: Film, radius: F64) -> Report {
 
   Report {
     ending: if reel.story.now().action == :stuck { :stuck } else { :arrived },
+    in_shape: reel.ends_in_shape,
     frames: reel.frames.size,
     frames_per_second,
     min_bulk: reel.story.limit,
@@ -92,7 +95,8 @@ pub fn Report.summary(self) -> Text {
   }
 
   breaths = @breaths.size.with_noun("breath", "breaths")
-  text + "{@ending} {@last.describe()}, after {breaths} and {@frames} frames\n"
+  warning = if @ending == :arrived and not @in_shape { ", still out of shape" } else { "" }
+  text + "{@ending} {@last.describe()}, after {breaths} and {@frames} frames{warning}\n"
 }
 
 pub fn Report.to_json(self) -> Text { json.pretty(json.encode(self)) + "\n" }

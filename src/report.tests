@@ -21,7 +21,7 @@ fn film_with(limit: Percent) -> Film {
     mood: :happy,
   })
 
-  Film { frames, story: told }
+  Film { frames, story: told, ends_in_shape: true }
 }
 
 test "each breath is noted with its frame, its place and its size" {
@@ -37,7 +37,7 @@ test "a scene that ends stuck says where" {
   report = Report.of(film_with(97), radius: 50.0)
   expect json.decode<Report>(report.to_json()) == report
   expect json.encode(report)
-    == `{"ending":"stuck","frames":140,"frames_per_second":24,"min_bulk":97,`
+    == `{"ending":"stuck","in_shape":true,"frames":140,"frames_per_second":24,"min_bulk":97,`
       + `"breaths":[{"at":{"frame":23,"x":50,"y":7.13,"route_percent":25},`
       + `"bulk_before":100,"bulk_after":97}],`
       + `"last":{"frame":139,"x":50,"y":7.13,"route_percent":25}}`

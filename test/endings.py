@@ -28,7 +28,7 @@ def cramped_scene(seed):
 
 
 outcomes = set()
-for seed in range(*map(int, sys.argv[1:] or [8])):
+for seed in range(*map(int, sys.argv[1:] or [12])):
     print("seed", seed, flush=True)
     notes = check(cramped_scene(seed), 40, has_room=False)
     outcomes.add((notes["ending"], notes["in_shape"]))

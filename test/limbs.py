@@ -69,4 +69,4 @@ assert check(starfish, 85)["ending"] == "arrived"
 # This one is still wriggling out of a tangle two and a half seconds after it arrives, in frame 209.
 coil = scene(COIL, ["M180 0Q280 348 380 0Z", "M180 400Q280 52 380 400Z"], "M100 200L450 200")
 notes = check({**coil, "width": 900, "features": [], "mouth": [100, 200]}, 40)
-assert notes["ending"] == "arrived" and notes["frames"] > 210
+assert notes["ending"] == "arrived" and notes["in_shape"] and notes["frames"] > 210
