@@ -123,11 +123,9 @@ const snowman = `{"path": "M148.5 188A50 50 0 1 0 148.5 212H172.5A30 30 0 1 0 17
 const bunny = `{"path": "M60 180C50 140 50 80 65 75C80 80 82 130 85 158Q100 152 115 158C118 130 120 80 135 75C150 80 150 140 140 180C165 230 135 255 100 255C65 255 35 230 60 180Z"}`
 
 fn slit(width: Int) -> Text {
-  `{"path": "M340 0h20V`
-    + "{200 - width / 2}"
-    + `h-20Z"}, {"path": "M340 400h20V`
-    + "{200 + width / 2}"
-    + `h-20Z"}`
+  """
+    \{"path": "M340 0h20V{200 - width / 2}h-20Z"}, \{"path": "M340 400h20V{200 + width / 2}h-20Z"}
+    """
 }
 
 test "a snowman that arrives with its belly behind a slit is still out of shape" with scenarios {
@@ -171,6 +169,36 @@ test "a bunny that arrives with an ear hooked in a slit is still out of shape" w
     }
 
     expect (read_file("out/breaths.json") else "").contains(`"in_shape": false`)
+  })
+}
+
+// Curved walls, with a gap of 400 less `depth` between them.
+fn funnel(depth: Int) -> Text {
+  """
+    \{"path": "M180 0Q280 {depth} 380 0Z"}, \{"path": "M180 400Q280 {400 - depth} 380 400Z"}
+    """
+}
+
+test "the preview shows the puffs just while the character breathes out" with scenarios {
+  set_time_limit(120s)
+  with_tool(() => {
+    write_file("scene.json", scene_with(ball, "M100 200H500", funnel(360)))
+    expect run_command("scene.json out").stdout == """
+      breath 1 in frame 78 at (221.2, 199.92), 36% of the way: bulk 100% to 90%
+      breath 2 in frame 116 at (227.21, 199.97), 36% of the way: bulk 90% to 80%
+      breath 3 in frame 156 at (235.42, 199.91), 38% of the way: bulk 80% to 70%
+      arrived at (500.97, 200), 100% of the way, after 3 breaths and 411 frames
+
+      """
+
+    expect (read_file("out/breaths.json") else "").contains(`"in_shape": true`)
+
+    // Each group begins with its timing, as a fraction of the film.
+    groups = (read_file("out/preview.svg") else "").split_text(`keyTimes="0;`)
+    puffs = groups.filter(group => group.contains(`class="exhaling"`))
+    starts =
+      puffs.map(group => ((group.cut(';').0.to_float() else panic("it's timed")) * 411.0).round())
+    expect starts == [78, 116, 156].flat_map(first => List.filled_by(20, age => F64(first + age)))
   })
 }
 

@@ -28,6 +28,14 @@ pub fn Painter.still(self, frame: Frame) -> Text {
 
 // One SVG that plays all the frames in a loop. A viewer that can't animate shows the first.
 pub fn Painter.flipbook(self, frames: [Frame]) -> Text {
+  // A frame's body and its marks are both timed by that frame's own number.
+  claim before shown_in_turn(drawing, number, count) {
+    count == frames.size
+      and 0 <= number < count
+      and (identical(drawing, @character(frames[number]))
+        or identical(drawing, @marks(frames[number])))
+  }
+
   var behind_walls = List<Html>(), in_front = List<Html>()
   for number, frame in frames {
     behind_walls.push(shown_in_turn(@character(frame), number, frames.size))

@@ -205,10 +205,41 @@ def check_printed(printed, notes):
 
 
 def check_preview(preview, frames):
-    """It draws what the frames do, in the same order."""
-    for group in ["body", "face", "mesh", "exhaling", "stuck"]:
-        paths = lambda picture: [path.attrib for path in picture.findall(f".//*[@class='{group}']/*")]
-        assert paths(preview) == [path for frame in frames for path in paths(frame)], f"the preview's {group} differs"
+    """From n/24 seconds to (n+1)/24, it shows all that frame n does, in the same order, and nothing else."""
+    contents = lambda part: [(inner.tag, inner.attrib) for inner in part.iter()]
+    shown = [[] for _ in frames]
+    for part in preview:
+        if part.find("{*}animate") is None:
+            drawings, numbers = [part], range(len(frames))
+        else:
+            timing, *drawings = part
+            numbers = [turn_of(timing.attrib, len(frames))]
+            assert part.attrib == {"display": "inline" if numbers == [0] else "none"}
+
+        drawn = [contents(drawing) for drawing in drawings]
+        for number in numbers:
+            shown[number] += drawn
+
+    for number, frame in enumerate(frames):
+        assert preview.attrib == frame.attrib
+        assert shown[number] == [contents(part) for part in frame], f"the preview differs in frame {number}"
+
+
+def turn_of(timing, count):
+    """The one frame during which this animation shows its group. Times are saved to a millisecond."""
+    seconds = float(timing["dur"].removesuffix("s"))
+    zero, start, end = (float(share) * seconds for share in timing["keyTimes"].split(";"))
+    number = round(start * 24)
+    assert zero == 0 and abs(seconds - count / 24) < 0.001
+    assert abs(start - number / 24) < 0.001 and abs(end - (number + 1) / 24) < 0.001
+    how = {name: value for name, value in timing.items() if name not in ["dur", "keyTimes"]}
+    assert how == {
+        "attributeName": "display",
+        "values": "none;inline;none",
+        "calcMode": "discrete",
+        "repeatCount": "indefinite",
+    }
+    return number
 
 
 def check_stalls(ropes, radius, notes):
