@@ -13,6 +13,7 @@ None.
 7. Once it's through and has room, it wobbles back to the shape that I drew, and is never left tangled without my being told.
 8. A film that says only "arrived" ends with my character in shape, and one that says "still out of shape" doesn't.
 9. The preview and the notes describe exactly the frames beside them. The preview shows every part of frame n from n/24 seconds to (n+1)/24, and only then.
+10. A folder that has `breaths.json` holds one whole film.
 
 ## Other rules that a user would notice
 - Bulk is measured to the outline itself, so a stroke adds nothing to it, and a wall's stroke takes nothing away. 100% is the first frame's outline, whose straight pieces stand in for the drawn curves.

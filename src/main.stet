@@ -62,8 +62,18 @@ fn would_replace(folder: Path, input: Path) -> Bool {
 
 // The notes are removed first and saved last, so a folder that has them holds one whole film.
 fn publish(folder: Path, painter: Painter, reel: Film) {
+  claim before io.save(_, _, _) { io.remove(notes_path(folder), _) returned _ }
+  claim before io.remove(path, _) {
+    path == notes_path(folder) or io.remove(notes_path(folder), _) returned _
+  }
+
+  // The notes aren't written until every frame and the preview have been saved.
+  claim before Report.to_json(_) {
+    io.save.calls.size == reel.frames.size + 1 and io.save never failed and io.remove never failed
+  }
+
   io.make_folders(folder)
-  io.remove("{folder}/{notes_name}", durable: false)
+  io.remove(notes_path(folder), durable: false)
   for name in io.list_names(folder) {
     if frame_number(name) is some(number) and number >= reel.frames.size {
       io.remove("{folder}/{name}", durable: false)
@@ -77,9 +87,11 @@ fn publish(folder: Path, painter: Painter, reel: Film) {
   io.save("{folder}/{preview_name}", painter.flipbook(reel.frames), durable: false)
 
   notes = Report.of(reel, painter.scene.body.radius())
-  io.save("{folder}/{notes_name}", notes.to_json(), durable: false)
+  io.save(notes_path(folder), notes.to_json(), durable: false)
   io.write_stdout(notes.summary())
 }
+
+fn notes_path(folder: Path) -> Path { "{folder}/{notes_name}" }
 
 fn frame_name(number: Int) -> Text { "frame-{number.zero_pad(5)}.svg" }
 

@@ -74,6 +74,22 @@ test "a longer film's leftover frames are removed, and nothing else" with scenar
   })
 }
 
+test "a save that fails leaves no notes" with scenarios {
+  set_time_limit(120s)
+  with_tool(() => {
+    write_file("scene.json", scene_with(ball, "M100 200H280", funnel(330)))
+    write_file("out/breaths.json", "\{}")
+    write_file("out/frame-00010.svg/keep.txt", "A folder is in the way of this frame.")
+    expect run_command("scene.json out")
+      == CommandResult { exit_code: 3, stderr: "squeeze: \"out/frame-00010.svg\": it's a folder\n" }
+
+    expect run_command("out/breaths.json again") == CommandResult {
+      exit_code: 2,
+      stderr: "squeeze: \"out/breaths.json\": no such file or folder\n",
+    }
+  })
+}
+
 test "the scene's file is never overwritten" with scenarios {
   with_tool(() => {
     write_file("breaths.json", stroll)
