@@ -90,6 +90,17 @@ test "a save that fails leaves no notes" with scenarios {
   })
 }
 
+test "a save that fails leaves no preview of the earlier film" with scenarios {
+  with_tool(() => {
+    expect run_command("stroll.json out --mesh").exit_code == 0
+    blocked = "out/{frame_name(each(0, 10, 900))}"
+    if read_file(blocked) is not none { scenarios.remove_file(blocked) }
+    write_file("{blocked}/keep.txt", "A folder is in the way of this frame.")
+    expect run_command("stroll.json out").exit_code == 3
+    expect read_file("out/preview.svg") is none and read_file("out/breaths.json") is none
+  })
+}
+
 test "the scene's file is never overwritten" with scenarios {
   with_tool(() => {
     write_file("breaths.json", stroll)
