@@ -62,9 +62,12 @@ fn would_replace(folder: Path, input: Path) -> Bool {
 
 // The notes are removed first and saved last, so a folder that has them holds one whole film.
 fn publish(folder: Path, painter: Painter, reel: Film) {
-  claim before io.save(_, _, _) { io.remove(notes_path(folder), _) returned _ }
+  // No frame is replaced or removed while an earlier film's notes or preview are there.
+  claim before io.save(_, _, _) { has_cleared(folder) }
   claim before io.remove(path, _) {
-    path == notes_path(folder) or io.remove(notes_path(folder), _) returned _
+    path == notes_path(folder)
+      or (path == preview_path(folder) and io.remove(notes_path(folder), _) returned _)
+      or has_cleared(folder)
   }
 
   // The notes aren't written until every frame and the preview have been saved.
@@ -84,12 +87,18 @@ fn publish(folder: Path, painter: Painter, reel: Film) {
     io.save("{folder}/{frame_name(number)}", painter.still(frame), durable: false)
   }
 
-  io.save("{folder}/{preview_name}", painter.flipbook(reel.frames), durable: false)
+  io.save(preview_path(folder), painter.flipbook(reel.frames), durable: false)
 
   notes = Report.of(reel, painter.scene.body.radius())
   io.save(notes_path(folder), notes.to_json(), durable: false)
   io.write_stdout(notes.summary())
 }
+
+spec fn has_cleared(folder: Path) -> Bool {
+  io.remove(notes_path(folder), _) returned _ and io.remove(preview_path(folder), _) returned _
+}
+
+fn preview_path(folder: Path) -> Path { "{folder}/{preview_name}" }
 
 fn notes_path(folder: Path) -> Path { "{folder}/{notes_name}" }
 
