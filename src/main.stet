@@ -77,6 +77,7 @@ fn publish(folder: Path, painter: Painter, reel: Film) {
 
   io.make_folders(folder)
   io.remove(notes_path(folder), durable: false)
+  io.remove(preview_path(folder), durable: false)
   for name in io.list_names(folder) {
     if frame_number(name) is some(number) and number >= reel.frames.size {
       io.remove("{folder}/{name}", durable: false)
