@@ -37,4 +37,4 @@ None.
 - Numbers in a scene are at most 1,000,000 in size, and the radius is from 0.01 to 1,000,000, or rounding would swamp the physics. An unknown field is refused.
 - A body whose mean width is under a five-hundredth of its radius is refused. That's a strip some 800,000 times as long as it's wide.
 - A route that's over 500 radii long, counting the way to its start, is refused.
-- A run replaces the film in its folder, and removes a longer film's leftover frames. `breaths.json` is missing if a run was cut short while saving, and so is `preview.svg` unless every frame was saved.
+- A run replaces the film in its folder, and removes a longer film's leftover frames. Runs that share a folder take turns to save. `breaths.json` is missing if a run was cut short while saving, and so is `preview.svg` unless every frame was saved.

@@ -76,6 +76,7 @@ fn publish(folder: Path, painter: Painter, reel: Film) {
   }
 
   io.make_folders(folder)
+  _lock = io.lock("{folder}/")  // Two runs at once would mix their frames.
   io.remove(notes_path(folder), durable: false)
   io.remove(preview_path(folder), durable: false)
   for name in io.list_names(folder) {
