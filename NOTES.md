@@ -1,7 +1,7 @@
 # Notes
 
 ## Open questions about the spec
-None.
+- **Must a folder with `breaths.json` hold one whole film even after a power cut?** It does after a failed save, a killed run or two runs at once. Nothing is synced to disk, since a film can be made again, so a power cut just after a run may leave the notes beside frames that are old or empty. Syncing every frame would close this, and slow each run.
 
 ## Rules that must always hold
 1. What I see of my character never covers less than the limit that I chose.
