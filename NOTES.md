@@ -1,7 +1,7 @@
 # Notes
 
 ## Open questions about the spec
-- **Must a folder with `breaths.json` hold one whole film even after a power cut?** It does after a failed save, a killed run or two runs at once. Nothing is synced to disk, since a film can be made again, so a power cut just after a run may leave the notes beside frames that are old or empty. Syncing every frame would close this, and slow each run.
+- **Should a stop be reached a frame sooner after a breath than the route's end is?** A stop is meant to be reached in the frame that would count as arriving if the route ended there. But with a breath in frames 78 to 97, the ticket's case 19 reaches its stop in frame 98, and a route that ends there arrives in frame 99. The program follows the case. To make them agree, either the stop would come a frame later, or some films without stops would lose a frame.
 
 ## Rules that must always hold
 1. What I see of my character never covers less than the limit that I chose.
@@ -13,17 +13,24 @@
 7. Once it's through and has room, it wobbles back to the shape that I drew, and is never left tangled without my being told.
 8. A film that says only "arrived" ends with my character in shape, and one that says "still out of shape" doesn't.
 9. The preview and the notes describe exactly the frames beside them. The preview shows every part of frame n from n/24 seconds to (n+1)/24, and only then.
-10. A folder that has `breaths.json` holds one whole film.
+10. A folder that has `breaths.json` holds one whole film. It needn't survive a power cut, so nothing is synced.
+11. Waiting never costs my character a breath, and never counts toward a stall.
+12. It never goes past a stop before its time. Stops are reached in order, once each, and wait exactly as the notes say.
+13. All of these hold in the waiting frames too.
 
 ## Other rules that a user would notice
 - Bulk is measured to the outline itself, so a stroke adds nothing to it, and a wall's stroke takes nothing away. 100% is the first frame's outline, whose straight pieces stand in for the drawn curves.
-- The character breathes in again as soon as it's moving and no longer pinched.
+- The character breathes in again as soon as it's moving or waiting, and no longer pinched.
 - Before a breath it has to come to rest, with its center within 0.15 radii of one spot for 18 frames. One that swings about on a snag breathes out anyway, after five seconds with no progress.
 - A breath lets out 10 points of bulk, or what's left above the limit, and is never cut short.
 - The emptier the character, the floppier it is. There's no gravity and no friction.
 - Speed, softness and strength go by the character's size, so a scene plays the same at any scale. Its *radius* is that of a disc with its area.
 - If the route doesn't begin at the body's center, the character is first pulled straight to where it does.
 - It has arrived once its center is within about a third of a radius of the route's end, or up to 1.2 radii to one side of it, with no rock in between. Only the center counts, since a route may be meant to end inside a gap. An end that's on or in the rock needs no such clear line. If the end is inside a gap, it stays squeezed there.
+- It's the pull that halts at a stop. The body swings a little past the place and back, as it does at the route's end.
+- The pull moves in steps of a fortieth of a radius. Stops within one step are reached together, so none of them is while another is behind rock. The route's end counts among them.
+- A stop that waits no frames and isn't late prints "waits 0 frames". It too begins the counts toward a stall afresh.
+- Points of the route tie for a stop's place if their distances from `at` are within a millionth of a radius. The limit of 300 seconds is on the times as they're written, to a billionth of a second.
 - Either ending plays for two and a half seconds more. If a stuck character's last heaves move it on in that time, it stops looking stuck and the scene goes on.
 - If an arrived character is then out of shape, the film plays on, and ends as soon as it has been in shape for 24 frames running. If 240 added frames wouldn't achieve that, none are added.
 - Parts that lie against each other stay about a hundredth of a radius apart, or as close as they were drawn. Parts that are drawn close together don't hinder a character in the open.
