@@ -75,7 +75,7 @@ fn publish(folder: Path, painter: Painter, reel: Film) {
     io.save.calls.size == reel.frames.size + 1 and io.save never failed and io.remove never failed
   }
 
-  io.make_folders(folder)
+  io.make_folders(folder, durable: false)
   _lock = io.lock("{folder}/")  // Two runs at once would mix their frames.
   io.remove(notes_path(folder), durable: false)
   io.remove(preview_path(folder), durable: false)
