@@ -91,7 +91,7 @@ pub fn shoot(cave: Scene, limit: Percent) -> Film {
   var story = Story(limit, rope.goal)
   var frames: List<Frame> = [snapshot(cave, body, rope, story.now())]
   while not story.is_over() or (story.may_play_on() and not has_settled(cave, frames, story)) {
-    decreases story.most_frames_left()
+    decreases (story.stops.size - story.reached.size, story.most_frames_left())
     invariant story.goal == rope.goal and frames[frames.size - 1].beat.progress == rope.paces
     invariant SoftBody.advance.calls.size == frames.size - 1
     invariant every number, frame in frames {
@@ -200,7 +200,8 @@ fn snapshot(cave: Scene, body: SoftBody, rope: Rope, beat: Beat) -> Frame {
 
   mood: Mood = match beat.action {
     :pulling if body.is_pinched() or beat.age >= frames_before_straining => :straining
-    :pulling | :arrived => :happy
+    :waiting if body.is_pinched() => :straining
+    :pulling | :waiting | :arrived => :happy
     :exhaling => :exhaling
     :stuck => :stuck
   }

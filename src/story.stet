@@ -1,5 +1,6 @@
-// Decides, frame by frame, when the character breathes out, breathes in, arrives or gives up. It
-// knows no physics: it's only told how far the character has got, and whether it has room and is
+// Decides, frame by frame, when the character breathes out, breathes in, waits, arrives or gives
+// up.
+// It knows no physics: it's only told how far the character has got, and whether it has room and is
 // at rest.
 
 pub const frames_per_second = 24
@@ -18,24 +19,56 @@ const most_overtime = 240
 // Of the area that the character was drawn with.
 pub type Percent = Int where 1 <= it <= 100, "must be a percentage from 1 to 100"
 
-pub type Action = pulling | exhaling | arrived | stuck
+// In frames. `until` counts from the film's start.
+pub type Timing = wait(Size) | until(Size)
+
+// A stop, as the story sees it: the pull halts at this progress.
+pub data Halt { progress: Size, timing: Timing }
+
+// The frame in which the character goes on, if it reaches the stop in frame `reached`.
+pub fn Halt.departure(self, reached: Size) -> Int {
+  match @timing {
+    :wait(frames) => reached + frames
+    :until(frame) => max(frame, reached)
+  }
+}
+
+pub type Action = pulling | exhaling | waiting | arrived | stuck
 
 // What the character does in one frame.
 pub data Beat {
   action: Action,
-  age: Size,       // frames since the action began. Any progress begins `pulling` again.
+  age: Size,       // frames since the action began. Any progress or stop begins `pulling` again.
   progress: Size,  // along the route, as the frame begins
   bulk: Percent,
+  stops_passed: Size,  // which is also the index of the stop that it's waiting at
 }
 
+const first_beat = Beat { action: :pulling, age: 0, progress: 0, bulk: 100, stops_passed: 0 }
+
 pub fn Beat.begins_breath(self) -> Bool { @action == :exhaling and @age == 0 }
+
+fn Beat.stops_reached(self) -> Int {
+  @stops_passed + if @action == :waiting { 1 } else { 0 }
+}
+
+// Whether it's free to reach a stop in the next frame.
+fn Beat.may_stop(self) -> Bool {
+  match @action {
+    :pulling | :waiting => true
+    :exhaling => @age + 1 >= breath_frames
+    :arrived | :stuck => false
+  }
+}
 
 pub type Story {
   pub readonly limit: Percent,
   pub readonly goal: Size,  // the progress at the end of the route
+  pub readonly stops: List<Halt>,
   pub readonly beats: List<Beat>,
+  pub readonly reached: List<Size> = [],  // the frame in which each stop so far was reached
 }
-  claim @beats.size > 0 and @beats[0] == Beat { action: :pulling, age: 0, progress: 0, bulk: 100 }
+  claim @beats.size > 0 and @beats[0] == first_beat
   claim every beat in @beats { @limit <= beat.bulk and beat.progress <= @goal }
 
   // Bulk is only lost in a breath, and a breath only begins after a stall.
@@ -89,10 +122,12 @@ pub spec fn follows_stall(beats: [Beat], at: Int, frames: Int) -> Bool {
   0 <= frames <= at < beats.size and beats[at - frames].progress == beats[at].progress
 }
 
-pub fn Story.new(limit: Percent, goal: Size) -> Story {
+pub fn Story.new(limit: Percent, goal: Size, take stops: List<Halt> = []) -> Story {
+  require stops.map(stop => stop.progress).is_sorted(), stops.all(stop => stop.progress <= goal)
+
   claim result.limit == limit and result.goal == goal
 
-  Story { limit, goal, beats: [Beat { action: :pulling, age: 0, progress: 0, bulk: 100 }] }
+  Story { limit, goal, stops, beats: [first_beat] }
 }
 
 pub fn Story.now(self) -> Beat { @beats[@beats.size - 1] }
@@ -150,11 +185,33 @@ pub fn Story.breath_starts(self) -> List<Size> {
   starts
 }
 
-// A bound on the frames to come, which shows that every story ends.
+// The frame in which it goes on from a stop that it has reached.
+pub fn Story.departure(self, index: Size) -> Int { @stops[index].departure(@reached[index]) }
+
+// The most progress that the next frame may have.
+pub fn Story.furthest(self) -> Size { @stops.get(@next_stop(@now().progress))?.progress else @goal }
+
+// The first stop that the next frame won't have passed, if it has this much progress.
+fn Story.next_stop(self, progress: Size) -> Size {
+  now = @now()
+  if not now.may_stop() { return now.stops_passed }
+
+  for index in now.stops_passed..@stops.size {
+    stop = @stops[index]
+    reached = @reached.get(index) else @beats.size
+    if progress < stop.progress or @beats.size < stop.departure(reached) { return index }
+  }
+
+  @stops.size
+}
+
+// A bound on the frames to come before the end or the next stop, which shows that every story ends.
 pub spec fn Story.most_frames_left(self) -> Int {
   now = @beats[@beats.size - 1]
   in_later_actions = (@goal - now.progress) * 40_000 + now.bulk * 300
   match now.action {
+    :waiting =>
+      in_later_actions + 201 + @departure(now.stops_passed) - @beats.size + (100 - now.bulk) * 300
     :exhaling => in_later_actions + max(250 - now.age, 201)
     :pulling => in_later_actions + max(200 - now.age, 61)
     :stuck => in_later_actions + max(ending_frames - now.age, 0)
@@ -163,29 +220,44 @@ pub spec fn Story.most_frames_left(self) -> Int {
 }
 
 pub fn Story.advance(edit self, progress: Size, has_room: Bool, is_at_rest: Bool) {
-  require not @is_over() or @may_play_on(), @now().progress <= progress <= @goal
+  require not @is_over() or @may_play_on(), @now().progress <= progress <= @furthest()
 
   claim @beats == old @beats + [@now()]
   claim @limit == old @limit and @goal == old @goal
-  claim 0 <= @most_frames_left() < old @most_frames_left()
+  claim 0 <= @most_frames_left() and old @reached.size <= @reached.size
+  claim @most_frames_left() < old @most_frames_left() or old @reached.size < @reached.size
   claim @now().progress == progress
   claim if @now().begins_breath() {
     is_at_rest or follows_stall(@beats, @beats.size - 1, swinging_patience)
   }
 
-  @beats.push(@next_beat(progress, has_room, is_at_rest))
+  beat = @next_beat(progress, has_room, is_at_rest)
+  @reached.grow_to(beat.stops_reached(), @beats.size)
+  @beats.push(beat)
+}
+
+// The last beat as it goes into the next frame: a frame older, or begun afresh by a stop.
+fn Story.carried_over(self, progress: Size) -> Beat {
+  now = @now()
+  stops_passed = @next_stop(progress)
+  is_waiting = now.may_stop() and @stops.get(stops_passed)?.progress == progress
+  if stops_passed > now.stops_passed or (is_waiting and now.action != :waiting) {
+    Beat { ..now, action: if is_waiting { :waiting } else { :pulling }, age: 0, stops_passed }
+  } else {
+    Beat { ..now, age: now.age + 1 }
+  }
 }
 
 fn Story.next_beat(self, progress: Size, has_room: Bool, is_at_rest: Bool) -> Beat {
-  now = @now()
-  age = now.age + 1
+  now = @carried_over(progress)
+  age = now.age
   refilled = if has_room { min(now.bulk + inhale_rate, 100) } else { now.bulk }
   deflated = max(now.bulk - 1, @limit)
   is_stalled = age >= if is_at_rest { patience } else { swinging_patience }
   match now.action {
     :pulling if progress == @goal => Beat { ..now, action: :arrived, age: 0, progress }
     :pulling | :stuck if progress > now.progress => {
-      Beat { action: :pulling, age: 0, progress, bulk: refilled }
+      Beat { ..now, action: :pulling, age: 0, progress, bulk: refilled }
     }
     :pulling if is_stalled and now.bulk > @limit => {
       Beat { ..now, action: :exhaling, age: 0, bulk: deflated }
@@ -195,10 +267,10 @@ fn Story.next_beat(self, progress: Size, has_room: Bool, is_at_rest: Bool) -> Be
       action: :stuck,
       age: 0,
     }
-    :exhaling if age < breath_size => Beat { ..now, age, progress, bulk: deflated }
-    :exhaling if age < breath_frames => Beat { ..now, age, progress }
+    :exhaling if age < breath_size => Beat { ..now, progress, bulk: deflated }
+    :exhaling if age < breath_frames => Beat { ..now, progress }
     :exhaling => Beat { ..now, action: :pulling, age: 0, progress }
-    :arrived => Beat { ..now, age, bulk: refilled }
-    :pulling | :stuck => Beat { ..now, age }
+    :waiting | :arrived => Beat { ..now, progress, bulk: refilled }
+    :pulling | :stuck => now
   }
 }

@@ -1,14 +1,19 @@
 // Plays a route of 30 steps with a gap at step 10, which the character passes once its bulk is at
 // most `fits`. It's pinched from there to step 15.
-fn play_gap(limit: Percent, fits: Int) -> List<Beat> {
-  var story = Story(limit, 30), progress = 0
+fn tell_gap(limit: Percent, fits: Int, stops: [Halt]) -> Story {
+  var story = Story(limit, 30, stops), progress = 0
   while not story.is_over() {
-    if progress < 30 and (progress != 10 or story.now().bulk <= fits) { progress += 1 }
+    if progress < story.furthest() and (progress != 10 or story.now().bulk <= fits) {
+      progress += 1
+    }
+
     story.advance(progress, has_room: not (10 <= progress <= 15), is_at_rest: true)
   }
 
-  story.beats
+  story
 }
+
+fn play_gap(limit: Percent, fits: Int) -> List<Beat> { tell_gap(limit, fits, []).beats }
 
 fn breaths_in(beats: [Beat]) -> Int {
   beats.count(beat => beat.action == :exhaling and beat.age == 0)
@@ -79,4 +84,69 @@ test "only an arrival may play on, for 240 frames, which can be dropped again" {
 
   story.drop_overtime()
   expect story.beats == on_time
+}
+
+fn halt(progress: Size, timing: Timing) -> Halt { Halt { progress, timing } }
+
+test "a stop holds the character for just its wait" {
+  story = tell_gap(50, 100, [halt(5, each(:wait(200), :until(205)))])
+  expect story.reached == [5] and breaths_in(story.beats) == 0
+  expect story.beats[5..205].all(beat => beat.action == :waiting and beat.progress == 5)
+  expect story.beats[205].action == :pulling and story.beats[205].progress == 6
+}
+
+test "a stop with no time to wait takes no frame" {
+  stop = halt(each(0, 5, 30), each(:wait(0), :until(0), :until(1)))
+  expect tell_gap(50, 100, [stop, stop]).beats.size == play_gap(50, 100).size
+}
+
+test "a stall is counted from the end of a wait" {
+  (limit, is_at_rest, stall) = each((90, true, 18), (90, false, 120), (100, true, 36))
+  wait: Size = each(0, 1, 500)
+  var story = Story(limit, 9, [halt(0, :wait(wait))])
+  while not story.is_over() { story.advance(0, has_room: false, is_at_rest) }
+  expect story.beats.find_where(beat => beat.action is :exhaling | :stuck) == 1 + wait + stall
+}
+
+test "it breathes in while it waits, if it has room" {
+  (progress, bulk) = each((15, 80), (16, 100))
+  beats = tell_gap(50, 80, [halt(progress, :wait(9))]).beats
+  expect beats.last_where(beat => beat.action == :waiting)?.bulk == bulk
+}
+
+test "a stop that the pull gets to during a breath is reached once that's over" {
+  gets_there = each(19, 37, 38)
+  var story = Story(90, 9, [halt(1, :wait(each(0, 5)))])
+  while not story.is_over() {
+    progress = if story.beats.size < gets_there { 0 } else { story.furthest() }
+    story.advance(progress, has_room: false, is_at_rest: true)
+  }
+
+  expect story.beats[18..38].all(beat => beat.action == :exhaling) and story.reached == [38]
+}
+
+test "a last heave reaches a stop in the frame in which it would arrive" {
+  var story = Story(100, 1, each([], [halt(1, :wait(5))]))
+  while not story.is_over() {
+    story.advance(if story.beats.size < 50 { 0 } else { 1 }, has_room: false, is_at_rest: true)
+  }
+
+  expect story.beats[49].action == :stuck
+  expect story.beats.find_where(beat => beat.action is :waiting | :arrived) == 51
+}
+
+test "stops change neither the breaths that a gap takes nor the ending" (
+  limit: Percent,
+  fits: Percent,
+  drawn: List<(u8, u8, Bool)>,
+) {
+  stops = drawn
+    .map(
+      ((place, time, is_wait)) => halt(place % 31, if is_wait { :wait(time) } else { :until(time) })
+    )
+    .sorted_by(stop => stop.progress)
+  (story, plain) = (tell_gap(limit, fits, stops), tell_gap(limit, fits, []))
+  expect breaths_in(story.beats) == breaths_in(plain.beats)
+  expect story.now().action == plain.now().action
+  expect story.reached.size == stops.count(stop => stop.progress <= plain.now().progress)
 }
