@@ -6,12 +6,18 @@ import ./geometry { Point, Segment, distance }
 const pace = 0.025
 const taut = 0.35          // The rope pulls its hardest from this length on.
 const longest_reach = 1.2  // Walls may hold the character this far to one side of the route.
+const negligible = 1e-6
 
 const paces_per_frame = 2
 const strength = 4.5  // the hardest pull, in radii a second squared
 
 // A straight piece of the route, which ends `end` along it.
 data Leg { segment: Segment, end: F64 }
+
+fn Leg.at(self, along: F64) -> Point { @segment.at(1.0 - (@end - along) / @segment.length()) }
+
+// A spot on the route, with how far along that is, and the paces that get the hand there.
+pub data Waypoint { spot: Point, along: F64, paces: Size }
 
 pub type Rope {
   legs: List<Leg>,
@@ -28,26 +34,51 @@ pub fn Rope.new(start: Point, route: [Point], radius: F64) -> Rope {
 
   var legs = List<Leg>(), from = start, end = 0.0
   for to in route {
-    if distance(from, to) > 1e-6 * radius {
+    if distance(from, to) > negligible * radius {
       end += distance(from, to)
       legs.push(Leg { segment: Segment { from, to }, end })
       from = to
     }
   }
 
-  goal = (end / (pace * radius)).ceil().to_int() else panic("a route has a finite length")
-  Rope { legs, start, radius, goal }
+  Rope { legs, start, radius, goal: paces_in(end, radius) }
+}
+
+fn paces_in(length: F64, radius: F64) -> Size {
+  if length <= negligible * radius { return 0 }
+  (length / (pace * radius)).ceil().to_int() else panic("a route has a finite length")
+}
+
+// The spot that's nearest to `target`, from `from` along the route onward. The earliest wins a tie,
+// even one that rounding has broken, as it may where a route doubles back.
+pub fn Rope.nearest(self, target: Point, from: F64) -> Waypoint {
+  var along = from, spot = @spot_at(from)
+  for leg in @legs_after(from) {
+    short_of_end = (1.0 - leg.segment.nearest_fraction(target)) * leg.segment.length()
+    candidate = max(leg.end - short_of_end, from)
+    if distance(leg.at(candidate), target) < distance(spot, target) - negligible * @radius {
+      (along, spot) = (candidate, leg.at(candidate))
+    }
+  }
+
+  Waypoint { spot, along, paces: paces_in(along, @radius) }
 }
 
 // How far along the route the hand is.
 fn Rope.walked(self) -> F64 { F64(@paces) * pace * @radius }
 
-fn Rope.legs_ahead(self) -> [Leg] { @legs[@legs.partition_point(leg => leg.end <= @walked())..] }
-
-fn Rope.hand(self) -> Point {
-  leg = @legs_ahead().first() else return (@legs.last()?.segment.to else @start)
-  leg.segment.at(1.0 - (leg.end - @walked()) / leg.segment.length())
+fn Rope.legs_after(self, along: F64) -> [Leg] {
+  @legs[@legs.partition_point(leg => leg.end <= along)..]
 }
+
+fn Rope.spot_at(self, along: F64) -> Point {
+  leg = @legs_after(along).first() else return (@legs.last()?.segment.to else @start)
+  leg.at(along)
+}
+
+fn Rope.legs_ahead(self) -> [Leg] { @legs_after(@walked()) }
+
+fn Rope.hand(self) -> Point { @spot_at(@walked()) }
 
 // The hand, and the corners of the route that it has yet to reach.
 pub fn Rope.path_ahead(self) -> List<Point> { [@hand()] + @legs_ahead().map(leg => leg.segment.to) }

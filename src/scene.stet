@@ -5,10 +5,16 @@ import ./geometry { Point, Segment, point }
 import ./mesh { Mesh }
 import ./path_data { Line, max_number }
 import ./pins { Pin, PinnedLine }
+import ./rope { Rope, Waypoint }
 import ./springs { Flesh }
+import ./story { Timing, frames_per_second }
 
 // In radii. This takes 10,000 frames, or some seven minutes, and a film is held in memory.
 const longest_route = 500.0
+
+// In seconds, for all of a scene's stops. Times such as 0.1 aren't exact, so their sum gets leeway.
+const longest_waiting = 300.0
+const waiting_leeway = 1e-9
 
 pub data Scene {
   width: F64,
@@ -21,9 +27,11 @@ pub data Scene {
   features: List<Feature>,
   mouth: Pin,
   route: List<Point>,
+  stops: List<Stop>,
   rope: Color,
 }
 
+pub data Stop { name: Text, place: Waypoint, timing: Timing }
 pub data Shape { lines: List<Line>, paint: Paint }
 pub data Feature { lines: List<PinnedLine>, paint: Paint, moods: List<Mood> }
 
@@ -44,6 +52,12 @@ pub type Color = Text where is_color(it), "must be a color's name, or # and hex 
 pub type Opacity = F64 where 0.0 <= it <= 1.0, "must be from 0 to 1"
 pub type Length = F64 where 0.0 < it <= max_number, "must be above 0 and at most 1000000"
 type Number = F64 where it.abs() <= max_number, "must be from -1000000 to 1000000"
+type Seconds = F64 where it >= 0.0, "can't be negative"
+type StopName = Text where is_stop_name(it), "must be 1 to 30 of a-z, 0-9 and -"
+
+fn is_stop_name(text: Str) -> Bool {
+  1 <= text.size <= 30 and text.bytes.all(letter => letter is 'a'..='z' | '0'..='9' | '-')
+}
 
 fn is_color(text: Str) -> Bool {
   match text.bytes {
@@ -63,11 +77,13 @@ data SceneFile is Json {
   features: List<FeatureFile> = [],
   mouth: [Number; 2],
   route: Text,
+  stops: List<StopFile> = [],
   rope: Color = "tan",
 }
 
 data ShapeFile { path: Text?, ellipse: [Number; 4]?, paint: format.Flat<Paint> }
 data FeatureFile { shape: format.Flat<ShapeFile>, when: List<Mood> = Mood.all }
+data StopFile { name: StopName, at: [Number; 2], wait: Seconds?, until: Seconds? }
 
 // The message names the part of the file that's wrong.
 pub data BadScene { message: Text }
@@ -98,6 +114,7 @@ pub fn read(source: [u8]) -> Scene {
 
   mouth = pins.pin(body, point(file.mouth[0], file.mouth[1])) catch e { fail off_body("mouth", e) }
   route = read_route(file.route, body)
+  stops = read_stops(file.stops, body, route)
   Scene {
     width: file.width,
     height: file.height,
@@ -109,6 +126,7 @@ pub fn read(source: [u8]) -> Scene {
     features,
     mouth,
     route,
+    stops,
     rope: file.rope,
   }
 }
@@ -162,17 +180,62 @@ fn read_body(file: ShapeFile) -> Mesh {
   body
 }
 
+fn center_of(body: Mesh) -> Point { Flesh(body).mean(body.nodes) }
+
 fn read_route(text: Str, body: Mesh) -> List<Point> {
   [route] = read_path(text, "route") else fail mistake("route", "must be one unbroken line")
 
   // The character is first pulled to where the route begins.
-  var from = Flesh(body).mean(body.nodes), length = 0.0
+  var from = center_of(body), length = 0.0
   for to in route.points { length += geometry.distance(replace(edit from, to), to) }
   if length > longest_route * body.radius() {
     fail mistake("route", "is over {longest_route} times as long as the body's radius")
   }
 
   route.points
+}
+
+fn read_stops(files: [StopFile], body: Mesh, route: [Point]) -> List<Stop> {
+  way = Rope(center_of(body), route, body.radius())
+  var stops = List<Stop>(), names = Set<Text>(), schedule = Schedule {}
+  for index, file in files {
+    part = "stops[{index}]"
+    name = file.name
+    if Mood.from_name(name) is not none { fail mistake(part, "{name} is a mood's name") }
+    if names.has(name) { fail mistake(part, "{name} is an earlier stop's name") }
+    names.add(name)
+
+    timing = schedule.add(file, part)
+    at = point(file.at[0], file.at[1])
+    place = way.nearest(at, from: stops.last()?.place.along else 0.0)
+    if geometry.distance(at, place.spot) > body.radius() {
+      stretch = if index == 0 { "the route" } else { "the rest of the route" }
+      fail mistake(part, "the point {describe(at)} is over one radius from {stretch}")
+    }
+
+    stops.push(Stop { name, place, timing })
+  }
+
+  stops
+}
+
+// The times of the stops so far, in seconds.
+data Schedule { all_waits: F64 = 0.0, largest_until: F64 = 0.0 }
+
+fn Schedule.add(edit self, file: StopFile, part: Str) -> Timing {
+  seconds = match (file.wait, file.until) {
+    (some(time), none) | (none, some(time)) => time
+    else => fail mistake(part, "needs either a wait or an until, and not both")
+  }
+
+  is_wait = file.wait is not none
+  if is_wait { @all_waits += seconds } else { @largest_until = max(@largest_until, seconds) }
+  if @all_waits + @largest_until > longest_waiting + waiting_leeway {
+    fail mistake(part, "the waits and the largest until add up to over {longest_waiting} seconds")
+  }
+
+  frames = (seconds * F64(frames_per_second)).round().to_int() else panic("it's within the limit")
+  if is_wait { :wait(frames) } else { :until(frames) }
 }
 
 fn read_wall(file: ShapeFile, body: Mesh, part: Str) -> Shape {

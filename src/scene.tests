@@ -93,3 +93,86 @@ test "a wall that's only a line is solid just where it's drawn" (scribble: Scrib
 
   expect not touches
 }
+
+fn stop_text(name: Str, time: Str, at: Str = "200, 100") -> Text {
+  "\{\"name\": \"{name}\", \"at\": [{at}], {time}}"
+}
+
+const sample_route = "M100 100H300"
+
+fn route_with(stops: [Text], route: Str = sample_route) -> Text {
+  "{route}\", \"stops\": [{stops.join(", ")}]"
+}
+
+fn stops_read(stops: [Text], route: Str = sample_route) -> List<Stop> {
+  read(sample.replace(sample_route + `"`, route_with(stops, route))).stops
+}
+
+fn complaint_about(stops: [Text]) -> Text { complaint(sample_route + `"`, route_with(stops)) }
+
+const one_second = `"wait": 1`
+
+test "a time is rounded to the nearest frame, halves up" {
+  (seconds, frames) = each((0.0, 0), (0.02, 0), (0.03, 1), (0.0625, 2), (0.1875, 5), (14.5, 348))
+  stops =
+    stops_read([stop_text("a", "\"wait\": {seconds}"), stop_text("b", "\"until\": {seconds}")])
+  expect stops.map(stop => stop.timing) == [:wait(frames), :until(frames)]
+}
+
+test "a stop's place is the nearest from the previous stop's onward" {
+  ats = ["90, 90", "120, 90", "200, 130", "200, 70", "150, 100", "160, 100", "50, 100"]
+  files = List.filled_by(ats.size, index => stop_text("{index}", one_second, ats[index]))
+
+  // The first two are on the way to the route's start, and the last is at its end.
+  stops = stops_read(files, "M150 100H300H100")
+  expect stops.map(stop => (stops[6].place.along - stop.place.along).round())
+    == [400.0, 380.0, 300.0, 300.0, 50.0, 50.0, 0.0]
+}
+
+test "a stop's name is its own, and is plainly spelled" {
+  expect complaint_about([stop_text(each("a", "line-1", "z9".repeat(15)), one_second)])
+    == "accepted"
+  expect complaint_about([stop_text("a", one_second), stop_text("a", one_second)])
+    == "stops[1]: a is an earlier stop's name"
+  for mood in ["happy", "straining", "exhaling", "stuck"] {
+    expect complaint_about([stop_text(mood, one_second)]) == "stops[0]: {mood} is a mood's name"
+  }
+
+  for name in ["", "Hello", "a b", "a_b", "é", "a".repeat(31)] {
+    expect complaint_about([stop_text(name, one_second)])
+      == `"stops[0].name": must be 1 to 30 of a-z, 0-9 and -`
+  }
+}
+
+test "a stop has one time, which isn't negative" {
+  expect complaint_about([stop_text("a", each(`"wait": 1, "until": 5`, `"wait": null`))])
+    == "stops[0]: needs either a wait or an until, and not both"
+  field = each("wait", "until")
+  expect complaint_about([stop_text("a", "\"{field}\": -0.001")])
+    == "\"stops[0].{field}\": can't be negative"
+}
+
+test "a stop that's over one radius from its place is refused" {
+  expect complaint_about([stop_text("a", one_second, "200, 155.8")]) == "accepted"
+  expect complaint_about([stop_text("a", one_second, "200, 155.9")])
+    == "stops[0]: the point (200.0, 155.9) is over one radius from the route"
+  expect complaint_about([stop_text("a", one_second), stop_text("b", one_second, "144, 100")])
+    == "stops[1]: the point (144.0, 100.0) is over one radius from the rest of the route"
+}
+
+test "the waits and the largest until may add up to 300 seconds" {
+  (times, refused): (Str, Int?) = each(
+    (`"wait": 299.8, "wait": 0.1, "wait": 0.1`, none),
+    (`"until": 200, "until": 290, "until": 9, "wait": 10`, none),
+    (`"until": 290, "until": 9, "wait": 10.001, "wait": 0`, 2),
+    (`"wait": 101, "until": 200`, 1),
+    (`"wait": 1e300`, 0),
+  )
+
+  parts = times.split(',').list()
+  expect complaint_about(List.filled_by(parts.size, at => stop_text("{at}", parts[at])))
+    == match refused {
+      some(at) => "stops[{at}]: the waits and the largest until add up to over 300 seconds"
+      none => "accepted"
+    }
+}
