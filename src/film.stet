@@ -4,7 +4,7 @@ import ./rock { Rock }
 import ./rope { Rope }
 import ./scene { Mood, Scene }
 import ./soft_body { SoftBody, holds_area, is_uncrossed }
-import ./story { Beat, Percent, Story, follows_stall, patience, swinging_patience }
+import ./story { Beat, Halt, Percent, Story, follows_stall, patience, swinging_patience }
 
 // A short hesitation shows on the face, well before it counts as a stall.
 const frames_before_straining = 5
@@ -53,7 +53,7 @@ pub fn shoot(cave: Scene, limit: Percent) -> Film {
   claim every number in 1..result.frames.size {
     if result.frames[number - 1].beat.progress < result.story.goal
         and result.frames[number].beat.progress == result.story.goal {
-      not is_walled_off(cave, result.frames[number - 1].center)
+      not is_walled_off(cave, route_end(cave), result.frames[number - 1].center)
     }
   }
 
@@ -88,7 +88,8 @@ pub fn shoot(cave: Scene, limit: Percent) -> Film {
   walls = Rock(cave.walls.flat_map(wall => wall.border()), radius)
   var body = SoftBody(cave.body, limit)
   var rope = Rope(body.center(), cave.route, radius)
-  var story = Story(limit, rope.goal)
+  halts = cave.stops.map(stop => Halt { progress: stop.place.paces, timing: stop.timing })
+  var story = Story(limit, rope.goal, halts)
   var frames: List<Frame> = [snapshot(cave, body, rope, story.now())]
   while not story.is_over() or (story.may_play_on() and not has_settled(cave, frames, story)) {
     decreases (story.stops.size - story.reached.size, story.most_frames_left())
@@ -102,13 +103,19 @@ pub fn shoot(cave: Scene, limit: Percent) -> Film {
     }
 
     center = frames[frames.size - 1].center
-    rope.walk(center, may_finish: not is_walled_off(cave, center))
+    halt = story.furthest()
+    rope.walk(
+      center,
+      halt,
+      is_barred: rope.is_about_to_reach(halt) and is_barred(cave, halt, rope.goal, center),
+    )
     story.advance(
       rope.paces,
       has_room: not body.is_pinched(),
       is_at_rest: is_at_rest(frames, radius),
     )
     beat = story.now()
+    rope.next_stop = cave.stops.get(beat.stops_passed)?.place.along
     body.advance(
       rope.pull(center) * effort(beat),
       beat.bulk,
@@ -182,11 +189,20 @@ fn is_out_of_rock(cave: Scene, pose: [Point]) -> Bool {
   is_in_the_open(cave, cave.body.outline(pose))
 }
 
-// Whether the route ends beyond some rock, as seen from `center`. One that ends on or in the rock,
-// as it does if it's drawn along the floor, has no gap left to pass.
-fn is_walled_off(cave: Scene, center: Point) -> Bool {
-  end = cave.route.last() else panic("a route has points")
-  is_in_the_open(cave, [end]) and not is_in_the_open(cave, [end, center])
+fn route_end(cave: Scene) -> Point { cave.route.last() else panic("a route has points") }
+
+// Whether a spot is beyond some rock, as seen from `center`. One that's on or in the rock, as it is
+// if the route is drawn along the floor, has no gap left to pass.
+fn is_walled_off(cave: Scene, spot: Point, center: Point) -> Bool {
+  is_in_the_open(cave, [spot]) and not is_in_the_open(cave, [spot, center])
+}
+
+// Whether this many paces would reach a stop or the route's end from behind rock.
+fn is_barred(cave: Scene, paces: Size, goal: Size, center: Point) -> Bool {
+  (paces == goal and is_walled_off(cave, route_end(cave), center))
+    or cave.stops.any(
+      stop => stop.place.paces == paces and is_walled_off(cave, stop.place.spot, center)
+    )
 }
 
 fn snapshot(cave: Scene, body: SoftBody, rope: Rope, beat: Beat) -> Frame {

@@ -314,3 +314,59 @@ test "a bobble stays on the tip of a fine whisker that's dragged through a gap" 
     }
   }
 }
+
+// Adds a stop at the route's nearest point to (x, y).
+fn with_stop(cave: Scene, x: F64, y: F64, wait: Size) -> Scene {
+  way = Rope(SoftBody(cave.body, 100).center(), cave.route, cave.body.radius())
+  stop = scene.Stop {
+    name: "rest",
+    place: way.nearest(point(x, y), from: 0.0),
+    timing: :wait(wait),
+  }
+
+  Scene { ..cave, stops: cave.stops + [stop] }
+}
+
+fn Film.waiting(self) -> List<Frame> { @frames.filter(frame => frame.beat.action == :waiting) }
+
+test "the rope holds it at a stop, where it fills out and settles" {
+  set_time_limit(120s)
+  cave = with_stop(ball_at_gap(56), 180.3, 20.0, wait: 130)
+  reel = play(cave, 50)
+  waiting = reel.waiting()
+  expect waiting.size == 130 and reel.last().beat.action == :arrived
+  expect waiting.all(frame => distance(frame.rope[0], point(180.3, 0.0)) < 1e-9)
+  expect distance(waiting[129].center, point(180.3, 0.0)) < 0.5
+  expect waiting[129].mood == :happy and waiting[129].beat.bulk == 100
+  expect_drawn_shape(cave, waiting[129])
+}
+
+test "wedged at a stop, it strains, but neither breathes out nor looks stuck" {
+  set_time_limit(120s)
+  waiting = play(with_stop(ball_at_gap(56), 65.0, 0.0, wait: 130), each(100, 90)).waiting()
+  expect waiting.size == 130 and waiting.all(frame => frame.beat.bulk == 100)
+  expect waiting[30..].all(frame => frame.mood == :straining)
+}
+
+test "a stop is reached in the frame in which a route that ended there would arrive" (x: u8) {
+  set_time_limit(120s)
+  cave = Scene { ..ball_at_gap(82), route: [point(0.0, 0.0), point(260.0, 0.0)] }
+  stopping = with_stop(cave, F64(x), 0.0, wait: 3)
+  ended = shoot(Scene { ..cave, route: [point(0.0, 0.0), point(F64(x), 0.0)] }, 100)
+  expect play(stopping, 100).story.reached.first()
+    == ended.frames.find_where(frame => frame.beat.action == :arrived)
+}
+
+test "a stop isn't reached from behind rock, but one that's in the rock is" {
+  set_time_limit(120s)
+  floor = ball_in("M-99 52H400v2H-99Z", "M0 0L300 62")
+  (x, y, reached) = each((290.0, 60.0, 0), (256.0, 53.0, 1))
+  reel = play(with_stop(floor, x, y, wait: each(0, 9)), 100)
+  expect reel.story.reached.size == reached and reel.last().mood == :stuck
+}
+
+test "a stop that isn't reached changes no frame" {
+  set_time_limit(120s)
+  cave = ball_at_gap(56)
+  expect play(with_stop(cave, 180.0, 0.0, wait: 48), 93).frames == shoot(cave, 93).frames
+}

@@ -25,6 +25,7 @@ pub type Rope {
   radius: F64,
   pub readonly goal: Size,  // the paces in the whole route
   pub readonly paces: Size = 0,
+  pub next_stop: F64? = none,  // how far along the route it is
 }
   claim @paces <= @goal
 
@@ -64,7 +65,6 @@ pub fn Rope.nearest(self, target: Point, from: F64) -> Waypoint {
   Waypoint { spot, along, paces: paces_in(along, @radius) }
 }
 
-// How far along the route the hand is.
 fn Rope.walked(self) -> F64 { F64(@paces) * pace * @radius }
 
 fn Rope.legs_after(self, along: F64) -> [Leg] {
@@ -76,35 +76,45 @@ fn Rope.spot_at(self, along: F64) -> Point {
   leg.at(along)
 }
 
-fn Rope.legs_ahead(self) -> [Leg] { @legs_after(@walked()) }
+// How far along the route the hand is. The pace that gets it to a stop is cut short there.
+fn Rope.along(self) -> F64 { min(@walked(), @next_stop else F64.infinity()) }
 
-fn Rope.hand(self) -> Point { @spot_at(@walked()) }
+fn Rope.hand(self) -> Point { @spot_at(@along()) }
 
 // The hand, and the corners of the route that it has yet to reach.
-pub fn Rope.path_ahead(self) -> List<Point> { [@hand()] + @legs_ahead().map(leg => leg.segment.to) }
+pub fn Rope.path_ahead(self) -> List<Point> {
+  [@hand()] + @legs_after(@along()).map(leg => leg.segment.to)
+}
 
 fn Rope.is_taut(self, center: Point) -> Bool {
-  leg = @legs_ahead().first() else return false
-  rope = @hand() - center
+  leg = @legs_after(@walked()).first() else return false
+  rope = leg.at(@walked()) - center
   forward = (leg.segment.to - leg.segment.from) / leg.segment.length()
   rope.dot(forward) >= taut * @radius or rope.length() >= longest_reach * @radius
 }
 
-// Walks on for one frame, as far as a character whose center is here allows. The last pace ends the
-// scene, so it's only taken if the character `may_finish`.
-pub fn Rope.walk(edit self, center: Point, may_finish: Bool) {
-  claim @goal == old @goal and @paces >= old @paces
-  claim if old @paces < @goal and not may_finish { @paces < @goal }
+// Walks on for one frame, as far as a character whose center is here allows, and no further than
+// `halt`. The pace that gets there reaches a stop or ends the scene, so `is_barred` may forbid it.
+pub fn Rope.walk(edit self, center: Point, halt: Size, is_barred: Bool) {
+  require @paces <= halt <= @goal
 
-  // The hand waits only at its last pace or on a taut rope, so a stall is never of its own making.
+  claim @goal == old @goal and old @paces <= @paces <= halt
+  claim if old @paces < halt and (is_barred or not (old self).is_about_to_reach(halt)) {
+    @paces < halt
+  }
+
+  // The hand waits only at a halt or on a taut rope, so a stall is never of its own making.
   claim (@paces > old @paces)
-    == (old @paces < (if may_finish { @goal } else { @goal - 1 })
-      and not (old self).is_taut(center))
+    == (old @paces < (if is_barred { halt - 1 } else { halt }) and not (old self).is_taut(center))
 
-  furthest = if may_finish { @goal } else { @goal - 1 }
+  furthest = if is_barred { halt - 1 } else { halt }
   for _ in 0..paces_per_frame {
     if @paces < furthest and not @is_taut(center) { @paces += 1 }
   }
+}
+
+pub fn Rope.is_about_to_reach(self, halt: Size) -> Bool {
+  @paces < halt <= @paces + paces_per_frame
 }
 
 pub fn Rope.pull(self, center: Point) -> Point {
