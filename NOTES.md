@@ -1,6 +1,7 @@
 # Notes
 
 ## Open questions about the spec
+- **May the first lines of the ticket's cases 15 and 16 say (99.92, 199.9)?** They expect a stop in frame 1 "at (100, 200)". But a stop's line gives the center's place, and in that frame the ball's center is at (99.92, 199.9), with or without stops. Its triangles aren't quite symmetrical, and the rope takes a while to bring it to (100, 200). Rule 9 says that the notes describe the frames exactly, so the program prints where it really is. The rest of both cases matches.
 - **Should a stop be reached a frame sooner after a breath than the route's end is?** A stop is meant to be reached in the frame that would count as arriving if the route ended there. But with a breath in frames 78 to 97, the ticket's case 19 reaches its stop in frame 98, and a route that ends there arrives in frame 99. The program follows the case. To make them agree, either the stop would come a frame later, or some films without stops would lose a frame.
 
 ## Rules that must always hold

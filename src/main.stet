@@ -91,7 +91,7 @@ fn publish(folder: Path, painter: Painter, reel: Film) {
 
   io.save(preview_path(folder), painter.flipbook(reel.frames), durable: false)
 
-  notes = Report.of(reel, painter.scene.body.radius())
+  notes = Report.of(reel, painter.scene.stops, painter.scene.body.radius())
   io.save(notes_path(folder), notes.to_json(), durable: false)
   io.write_stdout(notes.summary())
 }

@@ -281,3 +281,123 @@ test "each kind of failure has its exit code" with scenarios {
     expect run_command("--help").stdout.contains("usage")
   })
 }
+
+// The ball's scene, with these stops.
+fn narrated(stops: [Str], route: Str, walls: Str = "") -> Text {
+  scene_with(ball, route, walls)
+    .replace(`"features"`, "\"stops\": [{stops.join(", ")}], \"features\"")
+}
+
+fn saved_notes() -> Report { json.decode<Report>(read_file("out/breaths.json") else "") }
+
+fn saved_frame(number: Int, folder: Str = "out") -> Text {
+  read_file("{folder}/{frame_name(number)}") else panic("the frame is saved")
+}
+
+// The ball's center starts a hair from (100, 200), and has hardly moved by frame 1. See NOTES.md.
+test "a ball with nowhere to go waits, and then arrives" with scenarios {
+  set_time_limit(120s)
+  with_tool(() => {
+    write_file(
+      "scene.json",
+      narrated([`{"name": "hello", "at": [100, 200], "wait": 2}`], "M100 200H100"),
+    )
+    expect run_command("scene.json out") == CommandResult {
+      exit_code: 0,
+      stdout: """
+        stop hello in frame 1 at (99.92, 199.9), 100% of the way: waits 48 frames
+        arrived at (100, 200), 100% of the way, after 0 breaths and 110 frames
+
+        """,
+    }
+  })
+}
+
+test "stops that share a place take their turns, on time or late" with scenarios {
+  set_time_limit(120s)
+  with_tool(() => {
+    stops = [
+      `{"name": "line-1", "at": [100, 200], "until": 3}`,
+      `{"name": "line-2", "at": [100, 200], "until": 1}`,
+      `{"name": "blink", "at": [120, 200], "wait": 0.03}`,
+    ]
+
+    write_file("scene.json", narrated(stops, "M100 200H100"))
+    expect run_command("scene.json out") == CommandResult {
+      exit_code: 0,
+      stdout: """
+        stop line-1 in frame 1 at (99.92, 199.9), 100% of the way: waits 71 frames
+        stop line-2 in frame 72 at (100, 200), 100% of the way: 48 frames late
+        stop blink in frame 72 at (100, 200), 100% of the way: waits 1 frame
+        arrived at (100, 200), 100% of the way, after 0 breaths and 134 frames
+
+        """,
+    }
+
+    expect saved_notes().stops.map(stop => (stop.wait_frames, stop.late_frames))
+      == [(71, 0), (0, 48), (1, 0)]
+  })
+}
+
+test "a stop beyond the gap that it's stuck in isn't reached" with scenarios {
+  set_time_limit(120s)
+  with_tool(() => {
+    home = `{"name": "home", "at": [430, 200], "wait": 2}`
+    write_file("scene.json", narrated([home], "M100 200H500", funnel(360)))
+    expect run_command("scene.json out --min-bulk 90") == CommandResult {
+      exit_code: 0,
+      stdout: """
+        breath 1 in frame 78 at (221.2, 199.92), 36% of the way: bulk 100% to 90%
+        stop home not reached
+        stuck at (225.94, 200.04), 36% of the way, after 1 breath and 195 frames
+
+        """,
+    }
+
+    expect (read_file("out/breaths.json") else "").contains(`"at": null`)
+
+    write_file("plain.json", scene_with(ball, "M100 200H500", funnel(360)))
+    expect run_command("plain.json plain --min-bulk 90").exit_code == 0
+    for number in 0..195 { expect saved_frame(number) == saved_frame(number, "plain") }
+  })
+}
+
+test "a stop doesn't cut a breath short, or hasten the next" with scenarios {
+  set_time_limit(120s)
+  with_tool(() => {
+    puffed = `{"name": "puffed", "at": [245.7, 200], "wait": 1}`
+    write_file("scene.json", narrated([puffed], "M100 200H500", funnel(360)))
+    lines = run_command("scene.json out").stdout.lines()
+    expect lines[0].starts_with("breath 1 in frame 78 ") and lines[2].starts_with("breath 2 ")
+    expect lines[1].starts_with("stop puffed in frame 98 ")
+      and lines[1].ends_with("waits 24 frames")
+    expect saved_notes().breaths[1].at.frame >= 140
+    for number in 0..140 {
+      expect saved_frame(number).contains(`class="exhaling"`) == (78 <= number <= 97)
+    }
+  })
+}
+
+test "a bad stop is refused by its number, and nothing is saved" with scenarios {
+  (stops, message) = each(
+    (
+      `{"name": "far", "at": [400, 200], "wait": 1}, {"name": "near", "at": [200, 200], "wait": 1}`,
+      "stops[1]: the point (200.0, 200.0) is over one radius from the rest of the route",
+    ),
+    (
+      `{"name": "both", "at": [200, 200], "wait": 1, "until": 5}`,
+      "stops[0]: needs either a wait or an until, and not both",
+    ),
+    (
+      `{"name": "long", "at": [200, 200], "until": 200}, {"name": "longer", "at": [400, 200], "wait": 101}`,
+      "stops[1]: the waits and the largest until add up to over 300 seconds",
+    ),
+  )
+
+  with_tool(() => {
+    write_file("scene.json", narrated([stops], "M100 200H500"))
+    expect run_command("scene.json out")
+      == CommandResult { exit_code: 2, stderr: "squeeze: {message}\n" }
+    expect read_file("out/frame-00000.svg") is none and read_file("out/breaths.json") is none
+  })
+}

@@ -1,6 +1,7 @@
-// Notes where each breath was needed, and how the scene ended.
+// Notes where each breath was needed, when each stop was reached, and how the scene ended.
 import json { Json }
 import ./film { Film }
+import ./scene { Stop }
 import ./story { Percent, breath_frames, frames_per_second }
 
 pub data Report is Json {
@@ -10,6 +11,7 @@ pub data Report is Json {
   frames_per_second: Int,
   min_bulk: Percent,
   breaths: List<Breath>,
+  stops: List<Visit>,
   last: Place,
 }
 
@@ -17,10 +19,15 @@ pub type Ending = arrived | stuck
 
 pub data Breath { at: Place, bulk_before: Percent, bulk_after: Percent }
 
+// What became of a stop. `at` is none if it wasn't reached.
+pub data Visit { name: Text, at: Place?, wait_frames: Int, late_frames: Int }
+
+Visit is Json { writes_null = true }
+
 // Where the character's center is in one frame.
 pub data Place { frame: Size, x: F64, y: F64, route_percent: Int }
 
-pub fn Report.of(reel: Film, radius: F64) -> Report {
+pub fn Report.of(reel: Film, stops: [Stop], radius: F64) -> Report {
   // Each breath has one note, in order, which says where the character was as it began.
   claim every number, beat in reel.story.beats {
     if beat.begins_breath() {
@@ -56,7 +63,23 @@ pub fn Report.of(reel: Film, radius: F64) -> Report {
     frames_per_second,
     min_bulk: reel.story.limit,
     breaths,
+    stops: List.filled_by(stops.size, index => visit(reel, radius, stops[index].name, index)),
     last: place(reel, radius, reel.frames.size - 1),
+  }
+}
+
+fn visit(reel: Film, radius: F64, name: Str, index: Size) -> Visit {
+  frame = reel.story.reached.get(index)
+    else return Visit { name, at: none, wait_frames: 0, late_frames: 0 }
+  Visit {
+    name,
+    at: place(reel, radius, frame),
+    wait_frames: reel.story.departure(index) - frame,
+    late_frames: if reel.story.stops[index].timing is :until(due) {
+      max(frame - due, 0)
+    } else {
+      0
+    },
   }
 }
 
@@ -86,13 +109,32 @@ fn rounded(value: F64, radius: F64) -> F64 {
 
 fn Place.describe(self) -> Text { "at ({@x}, {@y}), {@route_percent}% of the way" }
 
-// One line for each breath, and one for the ending.
-pub fn Report.summary(self) -> Text {
-  var text = ""
-  for index, breath in @breaths {
-    text.add("breath {index + 1} in frame {breath.at.frame} {breath.at.describe()}: ")
-    text.add("bulk {breath.bulk_before}% to {breath.bulk_after}%\n")
+fn Breath.line(self, count: Int) -> Text {
+  "breath {count} in frame {@at.frame} {@at.describe()}: bulk {@bulk_before}% to {@bulk_after}%\n"
+}
+
+// `with_noun` would put a comma in 1000, which no other count of frames has.
+fn in_frames(count: Int) -> Text {
+  if count == 1 { "1 frame" } else { "{count} frames" }
+}
+
+fn Visit.line(self) -> Text {
+  at = @at else return "stop {@name} not reached\n"
+  timing = if @late_frames > 0 {
+    "{in_frames(@late_frames)} late"
+  } else {
+    "waits {in_frames(@wait_frames)}"
   }
+
+  "stop {@name} in frame {at.frame} {at.describe()}: {timing}\n"
+}
+
+// One line for each breath and each stop, in order of frame, and one for the ending.
+pub fn Report.summary(self) -> Text {
+  var lines = List<(Int, Text)>()
+  for index, breath in @breaths { lines.push((breath.at.frame, breath.line(index + 1))) }
+  for stop in @stops { lines.push((stop.at?.frame else @frames, stop.line())) }
+  text = lines.sorted_by(((frame, _)) => frame).map(((_, line)) => line).join("")
 
   breaths = @breaths.size.with_noun("breath", "breaths")
   warning = if @ending == :arrived and not @in_shape { ", still out of shape" } else { "" }
