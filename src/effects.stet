@@ -20,7 +20,7 @@ pub fn rope(cave: Scene, frame: Frame) -> Shape {
 // What's drawn in front of everything else.
 pub fn marks(cave: Scene, frame: Frame) -> List<Shape> {
   match frame.mood {
-    :happy | :straining => []
+    :happy | :straining | :at_stop(_) => []
     :exhaling => puffs(cave, frame)
     :stuck => [flush(cave, frame), quiver(cave, frame)] + sweat(cave, frame)
   }

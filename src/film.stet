@@ -205,6 +205,21 @@ fn is_barred(cave: Scene, paces: Size, goal: Size, center: Point) -> Bool {
     )
 }
 
+fn mood_in(cave: Scene, beat: Beat, is_pinched: Bool) -> Mood {
+  if beat.action == :waiting {
+    own = Mood.at_stop(cave.stops[beat.stops_passed].name)
+    if cave.features.any(feature => feature.lists(own)) { return own }
+  }
+
+  match beat.action {
+    :pulling | :waiting if is_pinched => :straining
+    :pulling if beat.age >= frames_before_straining => :straining
+    :pulling | :waiting | :arrived => :happy
+    :exhaling => :exhaling
+    :stuck => :stuck
+  }
+}
+
 fn snapshot(cave: Scene, body: SoftBody, rope: Rope, beat: Beat) -> Frame {
   claim is_uncrossed(result.pose, body.outline_size) and is_out_of_rock(cave, result.pose)
 
@@ -214,14 +229,7 @@ fn snapshot(cave: Scene, body: SoftBody, rope: Rope, beat: Beat) -> Frame {
 
   if not is_out_of_rock(cave, body.pose) { panic("the rock keeps the outline out") }
 
-  mood: Mood = match beat.action {
-    :pulling if body.is_pinched() or beat.age >= frames_before_straining => :straining
-    :waiting if body.is_pinched() => :straining
-    :pulling | :waiting | :arrived => :happy
-    :exhaling => :exhaling
-    :stuck => :stuck
-  }
-
+  mood = mood_in(cave, beat, body.is_pinched())
   center = body.center()
   forward = rope.pull(center).normalize_or_zero()
   Frame { pose: body.pose, center, forward, rope: rope.path_ahead(), beat, mood }

@@ -401,3 +401,36 @@ test "a bad stop is refused by its number, and nothing is saved" with scenarios 
     expect read_file("out/frame-00000.svg") is none and read_file("out/breaths.json") is none
   })
 }
+
+test "a stop that a feature names has its own face, for just its wait" with scenarios {
+  set_time_limit(120s)
+  with_tool(() => {
+    stops = [
+      `{"name": "wedged", "at": [238, 200], "wait": 6}`,
+      `{"name": "proud", "at": [430, 200], "until": 30}`,
+    ]
+
+    face =
+      `", "stroke": "blue"}, {"path": "M80 210q20 30 40 0z", "fill": "ivory", "when": ["proud"]}, `
+        + `{"path": "M85 212q15 12 30 0", "stroke": "red", "when": ["happy"]`
+    plain = narrated(stops, "M100 200H500", funnel(360))
+    write_file("scene.json", plain.replace(`M85 212q15 12 30 0", "stroke": "black"`, face))
+    printed = run_command("scene.json out").stdout
+    notes = saved_notes()
+    expect notes.ending == :arrived and printed.ends_with(" frames\n")
+
+    [wedged, proud] = notes.stops else panic("both stops are noted")
+    expect wedged.at?.frame == 57 and wedged.wait_frames == 144
+    expect notes.breaths[0].at.frame >= 219 and notes.breaths[0].bulk_before == 100
+    expect saved_frame(200).contains(`class="straining"`)
+
+    start = proud.at?.frame else panic("it gets through")
+    expect start + proud.wait_frames == 720
+    for number in 0..notes.frames {
+      frame = saved_frame(number)
+      expect frame.contains(`class="proud"`) == (start <= number < 720)
+      expect frame.contains(`"ivory"`) == (start <= number < 720)
+      expect frame.contains(`"blue"`) and frame.contains(`"red"`) == frame.contains(`class="happy"`)
+    }
+  })
+}

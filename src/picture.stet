@@ -79,7 +79,7 @@ fn Painter.document(self, behind_walls: Html, in_front: Html) -> Text {
 }
 
 fn Painter.marks(self, frame: Frame) -> Html {
-  "<g class=\"{frame.mood}\">{effects.marks(@scene, frame).map(shape => @shape(shape))}</g>"
+  "<g class=\"{frame.mood.word()}\">{effects.marks(@scene, frame).map(shape => @shape(shape))}</g>"
 }
 
 fn Painter.character(self, frame: Frame) -> Html {
@@ -92,7 +92,7 @@ fn Painter.character(self, frame: Frame) -> Html {
   rope = @shape(effects.rope(@scene, frame))
   outline = Line { points: copy @scene.body.outline(frame.pose), is_closed: true }
   body = @layer("body", [Shape { lines: [outline], paint: @scene.body_paint }])
-  shown = @scene.features.filter(feature => feature.moods.has(frame.mood))
+  shown = @scene.features.filter(feature => feature.is_shown_in(frame.mood))
   face = @layer("face", shown.map(feature => posed(feature, frame.pose)))
   mesh: Html = if @shows_mesh { @mesh(frame.pose) } else { "" }
   "{rope}{body}{face}{mesh}"
@@ -108,7 +108,7 @@ spec fn is_body(shapes: [Shape], cave: Scene, frame: Frame) -> Bool {
 
 // Whether these are just the features that the frame's mood shows, in order.
 spec fn is_face(shapes: [Shape], cave: Scene, frame: Frame) -> Bool {
-  shown = cave.features.filter(feature => feature.moods.has(frame.mood))
+  shown = cave.features.filter(feature => feature.is_shown_in(frame.mood))
   shapes.size == shown.size
     and every at, shape in shapes { follows_pins(shape, shown[at], frame.pose) }
 }

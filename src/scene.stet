@@ -33,7 +33,11 @@ pub data Scene {
 
 pub data Stop { name: Text, place: Waypoint, timing: Timing }
 pub data Shape { lines: List<Line>, paint: Paint }
-pub data Feature { lines: List<PinnedLine>, paint: Paint, moods: List<Mood> }
+pub data Feature { lines: List<PinnedLine>, paint: Paint, moods: List<Mood>? }
+
+pub fn Feature.lists(self, mood: Mood) -> Bool { @moods is some(moods) and moods.has(mood) }
+
+pub fn Feature.is_shown_in(self, mood: Mood) -> Bool { @moods is none or @lists(mood) }
 
 spec fn Feature.is_on(self, body: Mesh) -> Bool {
   every line in @lines { line.is_on(body) }
@@ -46,7 +50,15 @@ pub data Paint {
   opacity: Opacity = 1.0,
 }
 
-pub type Mood = happy | straining | exhaling | stuck
+pub type Mood = happy | straining | exhaling | stuck | at_stop(name: Text)
+
+const plain_moods: List<Mood> = [:happy, :straining, :exhaling, :stuck]
+
+pub fn Mood.word(self) -> Text {
+  if self is :at_stop(name) { name } else { "{self}" }
+}
+
+fn plain_mood(word: Str) -> Mood? { plain_moods.first_where(mood => mood.word() == word) }
 
 pub type Color = Text where is_color(it), "must be a color's name, or # and hex digits"
 pub type Opacity = F64 where 0.0 <= it <= 1.0, "must be from 0 to 1"
@@ -82,8 +94,10 @@ data SceneFile is Json {
 }
 
 data ShapeFile { path: Text?, ellipse: [Number; 4]?, paint: format.Flat<Paint> }
-data FeatureFile { shape: format.Flat<ShapeFile>, when: List<Mood> = Mood.all }
+data FeatureFile { shape: format.Flat<ShapeFile>, when: List<Text>? }
 data StopFile { name: StopName, at: [Number; 2], wait: Seconds?, until: Seconds? }
+
+FeatureFile is Json { null_is_none = false }
 
 // The message names the part of the file that's wrong.
 pub data BadScene { message: Text }
@@ -109,7 +123,7 @@ pub fn read(source: [u8]) -> Scene {
 
   var features = List<Feature>()
   for index, feature in file.features {
-    features.push(read_feature(feature, body, "features[{index}]"))
+    features.push(read_feature(feature, body, file.stops, "features[{index}]"))
   }
 
   mouth = pins.pin(body, point(file.mouth[0], file.mouth[1])) catch e { fail off_body("mouth", e) }
@@ -201,7 +215,7 @@ fn read_stops(files: [StopFile], body: Mesh, route: [Point]) -> List<Stop> {
   for index, file in files {
     part = "stops[{index}]"
     name = file.name
-    if Mood.from_name(name) is not none { fail mistake(part, "{name} is a mood's name") }
+    if plain_mood(name) is not none { fail mistake(part, "{name} is a mood's name") }
     if names.has(name) { fail mistake(part, "{name} is an earlier stop's name") }
     names.add(name)
 
@@ -248,12 +262,22 @@ fn read_wall(file: ShapeFile, body: Mesh, part: Str) -> Shape {
   wall
 }
 
-fn read_feature(file: FeatureFile, body: Mesh, part: Str) -> Feature {
+fn read_feature(file: FeatureFile, body: Mesh, stops: [StopFile], part: Str) -> Feature {
   claim if succeeds { result.is_on(body) }
 
   shape = read_shape(file.shape.value, part)
   lines = shape.lines.map(line => pins.pin_line(body, line)) catch e { fail off_body(part, e) }
-  Feature { lines, paint: shape.paint, moods: file.when }
+  moods = file.when.map(words => {
+    List.filled_by(words.size, at => read_mood(words[at], stops, "{part}.when[{at}]"))
+  })
+
+  Feature { lines, paint: shape.paint, moods }
+}
+
+fn read_mood(word: Str, stops: [StopFile], part: Str) -> Mood {
+  if stops.any(stop => stop.name == word) { return :at_stop(word) }
+  plain_mood(word)
+    else fail mistake(part, "must be happy, straining, exhaling, stuck or a stop's name")
 }
 
 fn off_body(part: Str, stray: pins.OffTheBody) -> BadScene {

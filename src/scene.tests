@@ -19,7 +19,7 @@ test "a scene is read, with defaults for what it leaves out" {
   scene = read(sample)
   expect scene.body.area == 99.0 * 99.0
   expect scene.body_paint == Paint { fill: "#fa0" }
-  expect scene.features.map(feature => feature.moods) == [[:happy]]
+  expect scene.features.map(feature => feature.moods) == [some([:happy])]
   expect geometry.distance(scene.mouth.position(scene.body.nodes), point(100.0, 120.0)) < 1e-9
   expect scene.route == [point(100.0, 100.0), point(300.0, 100.0)]
   expect scene.background == "white"
@@ -175,4 +175,18 @@ test "the waits and the largest until may add up to 300 seconds" {
       some(at) => "stops[{at}]: the waits and the largest until add up to over 300 seconds"
       none => "accepted"
     }
+}
+
+test "a feature's when lists moods and stops, and nothing else" {
+  narrated = sample.replace(sample_route + `"`, route_with([stop_text("hello", one_second)]))
+  expect read(narrated.replace(`"happy"`, `"stuck", "hello"`)).features[0].moods
+    == some([:stuck, :at_stop("hello")])
+  expect read(
+    narrated.replace(`"happy"`, `"hello", ` + each(`"hullo"`, `"at_stop"`))
+  ) fails BadScene {
+    message: "features[0].when[1]: must be happy, straining, exhaling, stuck or a stop's name",
+  }
+
+  expect complaint(`["happy"]`, "null") == `"features[0].when": is null`
+  expect complaint(`"when"`, `"path": null, "when"`) == "accepted"
 }
