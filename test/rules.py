@@ -88,8 +88,8 @@ def animate(scene, limit):
 
 
 def mood_of(frame):
-    [mood] = [group.get("class") for group in frame if group.get("class") in MOODS]
-    return mood
+    """The marks are drawn last, in a group that's named for the mood."""
+    return frame[-1].get("class")
 
 
 def check(scene, limit, has_room=True):
@@ -108,6 +108,7 @@ def check(scene, limit, has_room=True):
     check_center(meshes, ropes, radius)
     check_stalls(ropes, radius, notes)
     check_notes(frames, ropes, radius, limit, notes)
+    check_stops(scene, frames, ropes, radius, notes)
     check_face(scene, frames, meshes, radius)
     check_ending(frames, outlines, ropes, radius, notes)
     for wall in frames[0].find("*[@class='walls']"):
@@ -161,11 +162,61 @@ def check_notes(frames, ropes, radius, limit, notes):
 
     # The hand is yet to move in the first frame, and its route begins at the center.
     ahead = [sum(abs(b - a) for a, b in zip(rope[1:], rope[2:])) for rope in ropes]
-    for place in [breath["at"] for breath in notes["breaths"]] + [notes["last"]]:
+    for place in [note["at"] for note in notes["breaths"] + reached_stops(notes)] + [notes["last"]]:
         number = place["frame"]
         error = abs(complex(place["x"], place["y"]) - ropes[number][0])
         assert error < min(0.008, 0.001 * radius) + 0.0001 * radius, f"a note is {error / radius:.3f} radii out"
         assert abs(place["route_percent"] + 0.5 - 100 * (1 - ahead[number] / ahead[0])) < 1.5
+
+
+def reached_stops(notes):
+    return [stop for stop in notes["stops"] if stop["at"]]
+
+
+def departure(stop):
+    return stop["at"]["frame"] + stop["wait_frames"]
+
+
+def length_of(line):
+    return sum(abs(b - a) for a, b in zip(line, line[1:]))
+
+
+def route_from(route, at, radius):
+    """The rest of a route, from the earliest of its points that are nearest to `at`."""
+    spots = [nearest_on(leg, at) for leg in zip(route, route[1:])]
+    least = min(abs(spot - at) for spot in spots)
+    leg = next(leg for leg, spot in enumerate(spots) if abs(spot - at) <= least + 1e-6 * radius)
+    return [spots[leg]] + route[leg + 1 :]
+
+
+def check_stops(scene, frames, ropes, radius, notes):
+    """The hand gets to each stop's place in turn, and stays there for just the wait that's noted."""
+    moods = [mood_of(frame) for frame in frames]
+    ahead = [length_of(rope[1:]) for rope in ropes]
+    named = {name for feature in scene.get("features", []) for name in feature.get("when", [])}
+    route, rounding, free_from, own_moods = ropes[0][1:], 0.001 * radius, 1, {}
+    for stop, note in zip(scene.get("stops", []), notes["stops"], strict=True):
+        name = stop["name"]
+        assert note["name"] == name
+        route = route_from(route, complex(*stop["at"]), radius)
+        if not note["at"]:
+            assert note["wait_frames"] == note["late_frames"] == 0 and notes["ending"] == "stuck"
+            assert min(ahead) > length_of(route) - rounding, f"it passes {name} without reaching it"
+            free_from = math.inf
+            continue
+
+        start, end = note["at"]["frame"], departure(note)
+        due = math.floor(stop.get("wait", stop.get("until")) * 24 + 0.5) + (start if "wait" in stop else 0)
+        assert start >= free_from and end == max(due, start) and note["late_frames"] == end - due
+        free_from = end
+
+        assert min(ahead[:end]) > length_of(route) - rounding, f"it passes {name} before its time"
+        assert ahead[start] < length_of(route) + rounding, f"{name} is reached from afar"
+        assert all(abs(rope[1] - route[0]) < rounding for rope in ropes[start:end]), f"it's not held at {name}"
+        assert "exhaling" not in moods[start : end + 18] and "stuck" not in moods[start : end + 36]
+        own_moods |= {number: name for number in range(start, end) if name in named}
+
+    assert own_moods == {number: mood for number, mood in enumerate(moods) if mood not in MOODS}
 
 
 def check_ending(frames, outlines, ropes, radius, notes):
@@ -178,9 +229,10 @@ def check_ending(frames, outlines, ropes, radius, notes):
     if notes["ending"] == "stuck":
         return
 
-    # It arrives once the hand has no route left, and any breath is over.
-    is_pulling = lambda number: mood_of(frames[number]) in ["happy", "straining"]
-    arrival = next(at for at in range(1, len(frames)) if len(ropes[at]) == 2 and is_pulling(at - 1))
+    # It arrives once the hand has no route left, and any breath or wait is over.
+    last_stop = max(map(departure, notes["stops"]), default=0)
+    is_free = lambda at: at == last_stop or mood_of(frames[at - 1]) in ["happy", "straining"]
+    arrival = next(at for at in range(max(last_stop, 1), len(frames)) if len(ropes[at]) == 2 and is_free(at))
     added = in_shape[arrival + 61 :]
     assert arrival + 61 <= len(frames) and len(added) <= 240
     if added:
@@ -197,11 +249,26 @@ def check_printed(printed, notes):
         for count, breath in enumerate(notes["breaths"], 1)
     ]
     expected.append([*place(notes["last"]), len(notes["breaths"]), notes["frames"]])
-    assert [numbers_in(line) for line in printed.splitlines()] == expected
-    last = printed.splitlines()[-1]
+    lines = printed.splitlines()
+    assert [numbers_in(line) for line in lines if not line.startswith("stop ")] == expected
+    assert [line for line in lines if line.startswith("stop ")] == list(map(line_for, notes["stops"]))
+
+    order = [int(found[1]) if (found := re.search(r" in frame (\d+)", line)) else math.inf for line in lines]
+    assert order == sorted(order)
+    last = lines[-1]
     is_warned = notes["ending"] == "arrived" and not notes["in_shape"]
     assert last.startswith(notes["ending"])
     assert last.endswith(" frames, still out of shape" if is_warned else " frames")
+
+
+def line_for(stop):
+    if not stop["at"]:
+        return f"stop {stop['name']} not reached"
+
+    frames = lambda count: "1 frame" if count == 1 else f"{count} frames"
+    timing = f"{frames(stop['late_frames'])} late" if stop["late_frames"] else f"waits {frames(stop['wait_frames'])}"
+    place = "in frame {frame} at ({x}, {y}), {route_percent}% of the way".format(**stop["at"])
+    return f"stop {stop['name']} {place}: {timing}"
 
 
 def check_preview(preview, frames):
@@ -248,7 +315,8 @@ def check_stalls(ropes, radius, notes):
         start = breath["at"]["frame"]
         assert start >= 18 and all(rope[1:] == ropes[start][1:] for rope in ropes[start - 18 : start])
         moved = max(abs(rope[0] - ropes[start - 1][0]) for rope in ropes[start - 18 : start]) / radius
-        has_swung_long = start >= 120 and ropes[start - 120][1:] == ropes[start][1:]
+        afresh = max((departure(stop) for stop in reached_stops(notes) if stop["at"]["frame"] <= start), default=0)
+        has_swung_long = start >= afresh + 120 and ropes[start - 120][1:] == ropes[start][1:]
         assert moved < 0.151 or has_swung_long, f"it exhales in frame {start}, having just moved {moved:.2f} radii"
 
 
@@ -278,7 +346,8 @@ def features_as_drawn(scene, radius):
     """The points of each feature, from the first frame of a short film that shows them all."""
     features = [{**feature, "when": MOODS} for feature in scene["features"]]
     start = complex(*scene["mouth"])
-    _, frames = animate({**scene, "features": features, "walls": [], "route": path_through([start, start])}, 100)
+    short = {"features": features, "walls": [], "route": path_through([start, start]), "stops": []}
+    _, frames = animate({**scene, **short}, 100)
     drawn = [sum(lines_of(path), []) for path in frames[0].find("*[@class='face']")]
     assert len(drawn) == len(features)
     for feature, points in zip(features, drawn):
@@ -340,7 +409,7 @@ def check_face(scene, frames, meshes, radius):
         return abs(point - foot - stalk * turning(meshes[0][home], triangles[home])) < rounding
 
     for number, (frame, triangles) in enumerate(zip(frames, meshes)):
-        shown = [at for at, feature in enumerate(features) if mood_of(frame) in feature.get("when", MOODS)]
+        shown = [at for at, feature in enumerate(features) if "when" not in feature or mood_of(frame) in feature["when"]]
         for at, path in zip(shown, frame.find("*[@class='face']"), strict=True):
             assert all(path.get(paint) == features[at].get(paint, "none") for paint in ["fill", "stroke"])
             for point, choices in zip(sum(lines_of(path), []), homes[at], strict=True):

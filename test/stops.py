@@ -1,0 +1,66 @@
+#!/usr/bin/env python3
+"""Holds generated scenes with stops to the rules, as test/rules.py measures them.
+
+For a longer search, set PROGRAM and run `test/stops.py FIRST_SEED END_SEED`.
+"""
+import cmath
+import math
+import random
+import sys
+
+from random_scenes import scene_for
+from rules import animate, area, check, lines_in, lines_of, mean
+
+
+def narrated_scene(seed):
+    """Most stops are in or near the gap. Some share a place, and some are at the route's ends."""
+    scene, limit = scene_for(seed)
+    rng = random.Random(seed)
+    [route] = lines_of({"d": scene["route"]})
+    [outline] = lines_of({"d": scene["body"]["path"]})
+    aside = cmath.rect(0.3 * math.sqrt(abs(area(outline)) / math.pi), rng.uniform(0, math.tau))
+    spots = [a + (b - a) * step / 200 for a, b in zip(route, route[1:]) for step in range(201)]
+    shares = rng.choices([0, 1, rng.random()] + [rng.uniform(0.15, 0.4) for _ in range(4)], k=rng.randint(1, 6))
+
+    scene["stops"] = []
+    for count, share in enumerate(sorted(shares)):
+        name, at = f"stop-{count}", spots[round(share * (len(spots) - 1))] + aside
+        time = rng.choice([{"wait": 0}, {"wait": rng.uniform(0, 3)}, {"until": rng.uniform(0, 8)}])
+        scene["stops"].append({"name": name, "at": [at.real, at.imag], **time})
+        if rng.random() < 0.5:
+            rng.choice(scene["features"])["when"].append(name)
+
+    del scene["features"][0]["when"]
+    return scene, limit
+
+
+def check_settled(scene, number):
+    """In this frame the character is in shape, and at full bulk."""
+    _, frames = animate(scene, 60)
+    [drawn], [now] = lines_in(frames[0], "body"), lines_in(frames[number], "body")
+    travel = mean(now) - mean(drawn)
+    worst = max(abs(b - a - travel) for a, b in zip(drawn, now)) / math.sqrt(area(drawn) / math.pi)
+    assert worst < 0.06, f"it waits {worst:.2f} radii out of shape"
+    assert abs(area(now) / area(drawn) - 1) < 0.005
+
+
+outcomes = set()
+for seed in range(*map(int, sys.argv[1:] or [10])):
+    print("seed", seed, flush=True)
+    for stop in check(*narrated_scene(seed))["stops"]:
+        outcomes.add((bool(stop["at"]), stop["wait_frames"] > 0, stop["late_frames"] > 0))
+
+# Stops are missed, passed straight through, waited at and late.
+assert len(outcomes) == 4, outcomes
+
+ball = {
+    "width": 600,
+    "height": 400,
+    "body": {"ellipse": [100, 200, 50, 50]},
+    "mouth": [100, 215],
+    "walls": [{"path": "M180 0Q280 360 380 0Z"}, {"path": "M180 400Q280 40 380 400Z"}],
+    "route": "M100 200H500",
+    "stops": [{"name": "wedged", "at": [238, 200], "wait": 6}, {"name": "proud", "at": [430, 200], "until": 30}],
+}
+check(ball, 60)
+check_settled(ball, 719)
