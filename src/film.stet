@@ -121,6 +121,7 @@ pub fn shoot(cave: Scene, limit: Percent) -> Film {
       beat.bulk,
       walls,
       has_arrived: beat.action == :arrived,
+      is_waiting: beat.action == :waiting,
     )
     frames.push(snapshot(cave, body, rope, beat))
   }

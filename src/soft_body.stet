@@ -99,6 +99,7 @@ pub fn SoftBody.advance(
   bulk: Percent,
   walls: Rock,
   has_arrived: Bool = false,
+  is_waiting: Bool = false,
 ) {
   claim @outline_size == old @outline_size and identical(@least_area, old @least_area)
 
@@ -123,7 +124,7 @@ pub fn SoftBody.advance(
   unit_push = @flesh.masses.sum() * @radius * F64(steps_per_frame) * step_seconds * step_seconds
   @pinch = pushes.pinch() / unit_push
   has_room = pushes.total / unit_push <= least_pinch
-  @trail.end_frame(@figure(), has_room, has_arrived)
+  @trail.end_frame(@figure(), has_room, has_arrived, is_waiting)
   @rebound()
 }
 

@@ -15,7 +15,7 @@ const least_headway = 0.005  // in a frame, or something is in the way
 
 // How many frames with room the springs get, each time that they bring it a stride nearer.
 const patience = 10
-const wobble_frames = 30  // after it has arrived, before what's still bent counts as a kink
+const wobble_frames = 30  // of an ending or a wait, before what's still bent counts as a kink
 
 // Where each node is in relation to the center, at full bulk.
 pub type Figure = List<Point>
@@ -40,7 +40,7 @@ pub type Trail {
   outline_size: Size,
   radius: F64,
   activity: Activity = waiting_afresh,
-  frames_arrived: Size = 0,
+  frames_halted: Size = 0,
 }
 
 pub fn Trail.new(body: Mesh, take drawn: Figure) -> Trail {
@@ -77,8 +77,14 @@ pub fn Trail.wriggle(edit self, now: Figure) -> Figure {
 }
 
 // Decides whether to start or stop wriggling.
-pub fn Trail.end_frame(edit self, now: Figure, has_room: Bool, has_arrived: Bool) {
-  if has_arrived { @frames_arrived += 1 }
+pub fn Trail.end_frame(
+  edit self,
+  now: Figure,
+  has_room: Bool,
+  has_arrived: Bool,
+  is_waiting: Bool,
+) {
+  @frames_halted = if has_arrived or is_waiting { @frames_halted + 1 } else { 0 }
   match @activity {
     :waiting(frames, before) => {
       left = @distance_to(0, now)
@@ -116,7 +122,7 @@ pub fn Trail.end_frame(edit self, now: Figure, has_room: Bool, has_arrived: Bool
 // Whether it's out of shape, and hasn't moved a stride since the trail was last started afresh. A
 // hair can be too weak to straighten itself.
 fn Trail.is_kinked(self, now: Figure) -> Bool {
-  @frames_arrived > wobble_frames and @figures.size == 2 and @distance_to(0, now) > near_enough
+  @frames_halted > wobble_frames and @figures.size == 2 and @distance_to(0, now) > near_enough
 }
 
 // Heads for an earlier figure. It tries the long shortcuts first, and at worst goes back by one.

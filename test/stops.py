@@ -64,3 +64,15 @@ ball = {
 }
 check(ball, 60)
 check_settled(ball, 719)
+
+# A whisker that's too fine to straighten itself is put straight during a wait, as it is at the end.
+whiskered = {
+    **ball,
+    "body": {"path": "M-45 45V-45H-.05L-30-120L.05-45H45V45Z"},
+    "mouth": [0, 0],
+    "walls": [{"path": "M150-300h20V-50h-20ZM150 300h20V50h-20Z"}],
+    "route": "M0 0H600",
+    "stops": [{"name": "out", "at": [420, 0], "until": 14}],
+}
+check(whiskered, 60)
+check_settled(whiskered, 335)
