@@ -450,6 +450,8 @@ def main():
     assert notes["ending"] == "stuck" and notes["breaths"][-1]["bulk_after"] == 85
     assert 700 < notes["last"]["x"] < 885
 
+    check(json.loads((EXAMPLES / "narrated_caver.json").read_text()), 60)
+
 
 if __name__ == "__main__":
     main()

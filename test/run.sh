@@ -4,7 +4,8 @@ set -eu
 project=$(dirname "$0")/..
 
 "$PROGRAM" "$project/examples/caver.json" through > printed
-sed -nE 's/^    ((breath|arrived) .*)/\1/p' "$project/README.md" | diff - printed
+"$PROGRAM" "$project/examples/narrated_caver.json" narrated >> printed
+sed -nE 's/^    ((breath|stop|arrived) .*)/\1/p' "$project/README.md" | diff - printed
 
 "$PROGRAM" "$project/examples/caver.json" stuck --min-bulk 85 --mesh > printed
 grep -q '^stuck at' printed
