@@ -3,6 +3,7 @@
 ## Open questions about the spec
 - **May the first lines of the ticket's cases 15 and 16 say (99.92, 199.9)?** They expect a stop in frame 1 "at (100, 200)". But a stop's line gives the center's place, and in that frame the ball's center is at (99.92, 199.9), with or without stops. Its triangles aren't quite symmetrical, and the rope takes a while to bring it to (100, 200). Rule 9 says that the notes describe the frames exactly, so the program prints where it really is. The rest of both cases matches.
 - **Should a stop be reached a frame sooner after a breath than the route's end is?** A stop is meant to be reached in the frame that would count as arriving if the route ended there. But with a breath in frames 78 to 97, the ticket's case 19 reaches its stop in frame 98, and a route that ends there arrives in frame 99. The program follows the case. To make them agree, either the stop would come a frame later, or some films without stops would lose a frame.
+- **Should a character that's only leaning on rock breathe in while it waits?** It *has room* unless it's pinched from both sides, as when it's moving. So one that waits against the mouth of a slit may fill up, and need more breaths afterward than it would have with no stop. "Waiting never costs a breath" is taken to mean that none begins in a wait, or sooner because of one.
 
 ## Rules that must always hold
 1. What I see of my character never covers less than the limit that I chose.

@@ -4,7 +4,7 @@ import ./rock { Rock }
 import ./rope { Rope }
 import ./scene { Mood, Scene }
 import ./soft_body { SoftBody, holds_area, is_uncrossed }
-import ./story { Beat, Halt, Percent, Story, follows_stall, patience, swinging_patience }
+import ./story { Beat, Percent, Story, follows_stall, patience, swinging_patience }
 
 // A short hesitation shows on the face, well before it counts as a stall.
 const frames_before_straining = 5
@@ -41,6 +41,11 @@ pub fn shoot(cave: Scene, limit: Percent) -> Film {
     (frame.mood == :exhaling) == (frame.beat.action == :exhaling)
   }
 
+  // The story's stops are the scene's. One lends its name to the mood for just its wait, and only
+  // if a feature lists it.
+  claim result.story.stops == cave.stops.map(stop => stop.halt())
+  claim every frame in result.frames { has_right_face(cave, frame.beat, frame.mood) }
+
   // It's the body that stalls before a breath, and not just the rope.
   claim every number, frame in result.frames {
     if frame.beat.begins_breath() {
@@ -54,6 +59,17 @@ pub fn shoot(cave: Scene, limit: Percent) -> Film {
     if result.frames[number - 1].beat.progress < result.story.goal
         and result.frames[number].beat.progress == result.story.goal {
       not is_walled_off(cave, route_end(cave), result.frames[number - 1].center)
+    }
+  }
+
+  // The same goes for each stop.
+  claim every number in 1..result.frames.size {
+    every stop in cave.stops {
+      if result.frames[number - 1].beat.progress
+          < stop.place.paces
+          <= result.frames[number].beat.progress {
+        not is_walled_off(cave, stop.place.spot, result.frames[number - 1].center)
+      }
     }
   }
 
@@ -88,8 +104,7 @@ pub fn shoot(cave: Scene, limit: Percent) -> Film {
   walls = Rock(cave.walls.flat_map(wall => wall.border()), radius)
   var body = SoftBody(cave.body, limit)
   var rope = Rope(body.center(), cave.route, radius)
-  halts = cave.stops.map(stop => Halt { progress: stop.place.paces, timing: stop.timing })
-  var story = Story(limit, rope.goal, halts)
+  var story = Story(limit, rope.goal, cave.stops.map(stop => stop.halt()))
   var frames: List<Frame> = [snapshot(cave, body, rope, story.now())]
   while not story.is_over() or (story.may_play_on() and not has_settled(cave, frames, story)) {
     decreases (story.stops.size - story.reached.size, story.most_frames_left())
@@ -206,7 +221,19 @@ fn is_barred(cave: Scene, paces: Size, goal: Size, center: Point) -> Bool {
     )
 }
 
+spec fn has_right_face(cave: Scene, beat: Beat, mood: Mood) -> Bool {
+  if beat.action == :waiting
+      and cave.stops.get(beat.stops_passed) is some(stop)
+      and cave.features.any(feature => feature.lists(:at_stop(stop.name))) {
+    mood == :at_stop(stop.name)
+  } else {
+    mood is not :at_stop(_)
+  }
+}
+
 fn mood_in(cave: Scene, beat: Beat, is_pinched: Bool) -> Mood {
+  claim has_right_face(cave, beat, result)
+
   if beat.action == :waiting {
     own = Mood.at_stop(cave.stops[beat.stops_passed].name)
     if cave.features.any(feature => feature.lists(own)) { return own }

@@ -2,7 +2,7 @@
 import json { Json }
 import ./film { Film }
 import ./scene { Stop }
-import ./story { Percent, breath_frames, frames_per_second }
+import ./story { Percent, Timing, breath_frames, frames_per_second }
 
 pub data Report is Json {
   ending: Ending,
@@ -45,6 +45,12 @@ pub fn Report.of(reel: Film, stops: [Stop], radius: F64) -> Report {
     result.breaths[at - 1].at.frame < result.breaths[at].at.frame
   }
 
+  // So has each stop, and the character waits there in just the frames that it gives.
+  claim result.stops.size == stops.size
+  claim every index, stop in result.stops {
+    stop.name == stops[index].name and stop.is_in(reel, radius, index)
+  }
+
   claim (result.ending == :stuck) == (reel.story.now().action == :stuck)
   claim result.in_shape == reel.ends_in_shape
   claim result.last.frame == reel.frames.size - 1 and result.last.is_in(reel, radius)
@@ -68,7 +74,28 @@ pub fn Report.of(reel: Film, stops: [Stop], radius: F64) -> Report {
   }
 }
 
+spec fn Visit.is_in(self, reel: Film, radius: F64, index: Int) -> Bool {
+  at = @at else return index >= reel.story.reached.size and @wait_frames == 0 and @late_frames == 0
+  at.is_in(reel, radius)
+    and reel.story.reached.get(index) == at.frame
+    and @keeps(reel.story.stops[index].timing, at.frame)
+    and every number, beat in reel.story.beats {
+      (beat.action == :waiting and beat.stops_passed == index)
+        == (at.frame <= number < at.frame + @wait_frames)
+    }
+}
+
+spec fn Visit.keeps(self, timing: Timing, reached: Int) -> Bool {
+  match timing {
+    :wait(frames) => @wait_frames == frames and @late_frames == 0
+    :until(due) =>
+      reached + @wait_frames == due + @late_frames and min(@wait_frames, @late_frames) == 0
+  }
+}
+
 fn visit(reel: Film, radius: F64, name: Str, index: Size) -> Visit {
+  claim result.name == name and result.is_in(reel, radius, index)
+
   frame = reel.story.reached.get(index)
     else return Visit { name, at: none, wait_frames: 0, late_frames: 0 }
   Visit {

@@ -1,13 +1,12 @@
 import ./film { Frame }
 import ./geometry { point }
 import ./rope { Waypoint }
-import ./story { Halt, Story, Timing }
+import ./story { Story, Timing }
 
 // A film in which the character moves 10 to the right with each of 20 steps, and stops at step 5
 // until its bulk is at most 80.
 fn film_with(limit: Percent, stops: [Stop]) -> Film {
-  var told =
-    Story(limit, 20, stops.map(stop => Halt { progress: stop.place.paces, timing: stop.timing }))
+  var told = Story(limit, 20, stops.map(stop => stop.halt()))
   while not told.is_over() {
     now = told.now()
     is_free = now.progress < told.furthest() and (now.progress != 5 or now.bulk <= 80)

@@ -7,7 +7,7 @@ import ./path_data { Line, max_number }
 import ./pins { Pin, PinnedLine }
 import ./rope { Rope, Waypoint }
 import ./springs { Flesh }
-import ./story { Timing, frames_per_second }
+import ./story { Halt, Timing, frames_per_second }
 
 // In radii. This takes 10,000 frames, or some seven minutes, and a film is held in memory.
 const longest_route = 500.0
@@ -32,6 +32,9 @@ pub data Scene {
 }
 
 pub data Stop { name: Text, place: Waypoint, timing: Timing }
+
+pub fn Stop.halt(self) -> Halt { Halt { progress: @place.paces, timing: @timing } }
+
 pub data Shape { lines: List<Line>, paint: Paint }
 pub data Feature { lines: List<PinnedLine>, paint: Paint, moods: List<Mood>? }
 

@@ -1,7 +1,6 @@
 // Decides, frame by frame, when the character breathes out, breathes in, waits, arrives or gives
-// up.
-// It knows no physics: it's only told how far the character has got, and whether it has room and is
-// at rest.
+// up. It knows no physics: it's only told how far the character has got, and whether it has room
+// and is at rest.
 
 pub const frames_per_second = 24
 
@@ -85,7 +84,7 @@ pub type Story {
   }
 
   // It's only called stuck short of the end, with no breath left, and for as long as a long stall
-  // lasts. It only arrives at the end.
+  // lasts. It only arrives at the end, and after every stop.
   claim every at, beat in @beats {
     if beat.action == :stuck {
       beat.progress < @goal
@@ -94,7 +93,7 @@ pub type Story {
     }
   }
   claim every beat in @beats {
-    if beat.action == :arrived { beat.progress == @goal }
+    if beat.action == :arrived { beat.progress == @goal and beat.stops_passed == @stops.size }
   }
 
   // An arrival lasts to the end, and for no longer than its ending and its overtime.
@@ -112,20 +111,60 @@ pub type Story {
     }
   }
 
-  claim every at in 1..@beats.size { @beats[at - 1].progress <= @beats[at].progress }
+  claim every at, beat in @beats {
+    every later in at..@beats.size {
+      beat.progress <= @beats[later].progress and beat.stops_passed <= @beats[later].stops_passed
+    }
+  }
   claim every at, beat in @beats {
     if beat.action == :pulling { follows_stall(@beats, at, beat.age) }
   }
 
-// Whether the character got nowhere in the `frames` frames before frame `at`.
+  // Stops are reached in order, once each, and never from afar or during a breath.
+  claim @stops.all(stop => stop.progress <= @goal) and is_in_order(@stops)
+  claim @reached.size == @beats[@beats.size - 1].stops_reached() and @reached.size <= @stops.size
+  claim every index, frame in @reached {
+    1 <= frame < @beats.size
+      and @beats[frame].progress >= @stops[index].progress
+      and @beats[frame].action != :exhaling
+      and (index == 0 or @stops[index - 1].departure(@reached[index - 1]) <= frame)
+  }
+
+  // It has passed a stop just when its time has come, and till then it gets no further.
+  claim every at, beat in @beats {
+    every index, stop in @stops {
+      (index < beat.stops_passed)
+        == (index < @reached.size and stop.departure(@reached[index]) <= at)
+    }
+  }
+  claim every beat in @beats {
+    every index in beat.stops_passed..@stops.size { beat.progress <= @stops[index].progress }
+  }
+
+  // It waits in just the frames between reaching a stop and passing it.
+  claim every at, beat in @beats {
+    (beat.action == :waiting)
+      == (beat.stops_passed < @reached.size and @reached[beat.stops_passed] <= at)
+  }
+
+spec fn is_in_order(stops: [Halt]) -> Bool {
+  every index, stop in stops {
+    every later in index..stops.size { stop.progress <= stops[later].progress }
+  }
+}
+
+// Whether the character got nowhere in the `frames` frames before frame `at`, and passed no stop.
+// A wait ends by passing its stop, so none of one that's over is counted.
 pub spec fn follows_stall(beats: [Beat], at: Int, frames: Int) -> Bool {
-  0 <= frames <= at < beats.size and beats[at - frames].progress == beats[at].progress
+  0 <= frames <= at < beats.size
+    and beats[at - frames].progress == beats[at].progress
+    and beats[at - frames].stops_passed == beats[at].stops_passed
 }
 
 pub fn Story.new(limit: Percent, goal: Size, take stops: List<Halt> = []) -> Story {
   require stops.map(stop => stop.progress).is_sorted(), stops.all(stop => stop.progress <= goal)
 
-  claim result.limit == limit and result.goal == goal
+  claim result.limit == limit and result.goal == goal and result.stops == old stops
 
   Story { limit, goal, stops, beats: [first_beat] }
 }
@@ -148,7 +187,7 @@ pub fn Story.may_play_on(self) -> Bool { @now().action == :arrived and @overtime
 // Goes back to where it would have ended if it hadn't played on.
 pub fn Story.drop_overtime(edit self) {
   claim @beats == (old @beats)[..(old @beats).size - (old self).overtime()]
-  claim @limit == old @limit and @goal == old @goal
+  claim @limit == old @limit and @goal == old @goal and @stops == old @stops
   claim @overtime() == 0
     and @is_over() == (old self).is_over()
     and @now().action == (old self).now().action
@@ -193,16 +232,21 @@ pub fn Story.furthest(self) -> Size { @stops.get(@next_stop(@now().progress))?.p
 
 // The first stop that the next frame won't have passed, if it has this much progress.
 fn Story.next_stop(self, progress: Size) -> Size {
-  now = @now()
-  if not now.may_stop() { return now.stops_passed }
+  claim @now().stops_passed <= result <= @stops.size
+  claim every index in @now().stops_passed..result { not @is_held_by(index, progress) }
+  claim result == @stops.size or @is_held_by(result, progress)
 
-  for index in now.stops_passed..@stops.size {
-    stop = @stops[index]
-    reached = @reached.get(index) else @beats.size
-    if progress < stop.progress or @beats.size < stop.departure(reached) { return index }
+  for index in @now().stops_passed..@stops.size {
+    if @is_held_by(index, progress) { return index }
   }
 
   @stops.size
+}
+
+fn Story.is_held_by(self, index: Size, progress: Size) -> Bool {
+  stop = @stops[index]
+  reached = @reached.get(index) else @beats.size
+  not @now().may_stop() or progress < stop.progress or @beats.size < stop.departure(reached)
 }
 
 // A bound on the frames to come before the end or the next stop, which shows that every story ends.
@@ -223,12 +267,20 @@ pub fn Story.advance(edit self, progress: Size, has_room: Bool, is_at_rest: Bool
   require not @is_over() or @may_play_on(), @now().progress <= progress <= @furthest()
 
   claim @beats == old @beats + [@now()]
-  claim @limit == old @limit and @goal == old @goal
+  claim @limit == old @limit and @goal == old @goal and @stops == old @stops
   claim 0 <= @most_frames_left() and old @reached.size <= @reached.size
   claim @most_frames_left() < old @most_frames_left() or old @reached.size < @reached.size
   claim @now().progress == progress
   claim if @now().begins_breath() {
     is_at_rest or follows_stall(@beats, @beats.size - 1, swinging_patience)
+  }
+
+  // A stop that the pull has got to is reached at once, unless the character is breathing out, is
+  // waiting at an earlier stop or has only just come unstuck.
+  claim every stop in @stops[@reached.size..] {
+    progress < stop.progress
+      or @now().action is :exhaling | :waiting
+      or (old self).now().action == :stuck
   }
 
   beat = @next_beat(progress, has_room, is_at_rest)
@@ -249,6 +301,13 @@ fn Story.carried_over(self, progress: Size) -> Beat {
 }
 
 fn Story.next_beat(self, progress: Size, has_room: Bool, is_at_rest: Bool) -> Beat {
+  claim if result.begins_breath() {
+    result.progress == @now().progress
+      and result.stops_passed == @now().stops_passed
+      and follows_stall(@beats, @beats.size - 1, patience - 1)
+      and (is_at_rest or follows_stall(@beats, @beats.size - 1, swinging_patience - 1))
+  }
+
   now = @carried_over(progress)
   age = now.age
   refilled = if has_room { min(now.bulk + inhale_rate, 100) } else { now.bulk }
