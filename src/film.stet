@@ -138,7 +138,13 @@ pub fn shoot(cave: Scene, limit: Percent) -> Film {
       has_arrived: beat.action == :arrived,
       is_waiting: beat.action == :waiting,
     )
+    spec earlier = frames
     frames.push(snapshot(cave, body, rope, beat))
+
+    // A new frame leaves earlier rests as they were. The proof is slow without this step.
+    prove every number in 0..=earlier.size {
+      if has_come_to_rest(earlier, number, radius) { has_come_to_rest(frames, number, radius) }
+    }
   }
 
   // Frames that didn't get it back into shape aren't kept.
