@@ -1,9 +1,7 @@
 # Notes
 
 ## Open questions about the spec
-- **May the first lines of the ticket's cases 15 and 16 say (99.92, 199.9)?** They expect a stop in frame 1 "at (100, 200)". But a stop's line gives the center's place, and in that frame the ball's center is at (99.92, 199.9), with or without stops. Its triangles aren't quite symmetrical, and the rope takes a while to bring it to (100, 200). Rule 9 says that the notes describe the frames exactly, so the program prints where it really is. The rest of both cases matches.
-- **Should a stop be reached a frame sooner after a breath than the route's end is?** A stop is meant to be reached in the frame that would count as arriving if the route ended there. But with a breath in frames 78 to 97, the ticket's case 19 reaches its stop in frame 98, and a route that ends there arrives in frame 99. The program follows the case. To make them agree, either the stop would come a frame later, or some films without stops would lose a frame.
-- **Should a character that's only leaning on rock breathe in while it waits?** It *has room* unless it's pinched from both sides, as when it's moving. So one that waits against the mouth of a slit may fill up, and need more breaths afterward than it would have with no stop. "Waiting never costs a breath" is taken to mean that none begins in a wait, or sooner because of one.
+None.
 
 ## Rules that must always hold
 1. What I see of my character never covers less than the limit that I chose.
@@ -16,7 +14,7 @@
 8. A film that says only "arrived" ends with my character in shape, and one that says "still out of shape" doesn't.
 9. The preview and the notes describe exactly the frames beside them. The preview shows every part of frame n from n/24 seconds to (n+1)/24, and only then.
 10. A folder that has `breaths.json` holds one whole film. It needn't survive a power cut, so nothing is synced.
-11. Waiting never costs my character a breath, and never counts toward a stall.
+11. No breath begins in a wait, or sooner because of one. Waiting never counts toward a stall.
 12. It never goes past a stop before its time. Stops are reached in order, once each, and wait exactly as the notes say.
 13. All of these hold in the waiting frames too.
 
@@ -31,6 +29,8 @@
 - It has arrived once its center is within about a third of a radius of the route's end, or up to 1.2 radii to one side of it, with no rock in between. Only the center counts, since a route may be meant to end inside a gap. An end that's on or in the rock needs no such clear line. If the end is inside a gap, it stays squeezed there.
 - It's the pull that halts at a stop. The body swings a little past the place and back, as it does at the route's end.
 - The pull moves in steps of a fortieth of a radius. Stops within one step are reached together, so none of them is while another is behind rock. The route's end counts among them.
+- After a breath, a stop may be reached a frame sooner than the route's end would be.
+- A waiting character that only leans on rock isn't pinched, so it may breathe in, and need more breaths afterward.
 - A stop that waits no frames and isn't late prints "waits 0 frames". It too begins the counts toward a stall afresh.
 - Points of the route tie for a stop's place if their distances from `at` are within a millionth of a radius. The limit of 300 seconds is on the times as they're written, to a billionth of a second.
 - Either ending plays for two and a half seconds more. If a stuck character's last heaves move it on in that time, it stops looking stuck and the scene goes on.

@@ -294,7 +294,7 @@ fn saved_frame(number: Int, folder: Str = "out") -> Text {
   read_file("{folder}/{frame_name(number)}") else panic("the frame is saved")
 }
 
-// The ball's center starts a hair from (100, 200), and has hardly moved by frame 1. See NOTES.md.
+// The ball's center starts a hair from (100, 200), and has hardly moved by frame 1.
 test "a ball with nowhere to go waits, and then arrives" with scenarios {
   set_time_limit(120s)
   with_tool(() => {
