@@ -16,7 +16,9 @@ None.
 10. A folder that has `breaths.json` holds one whole film. It needn't survive a power cut, so nothing is synced.
 11. No breath begins in a wait, or sooner because of one. Waiting never counts toward a stall.
 12. It never goes past a stop before its time. Stops are reached in order, once each, and wait exactly as the notes say.
-13. All of these hold in the waiting frames too.
+13. A stretch that has a length never takes less time than its `creep`.
+14. A scene with no `creep` keeps its frames, notes and printed lines.
+15. All of these hold in the waiting and creeping frames too.
 
 ## Other rules that a user would notice
 - Bulk is measured to the outline itself, so a stroke adds nothing to it, and a wall's stroke takes nothing away. 100% is the first frame's outline, whose straight pieces stand in for the drawn curves.
@@ -32,6 +34,11 @@ None.
 - After a breath, a stop may be reached a frame sooner than the route's end would be.
 - A waiting character that only leans on rock isn't pinched, so it may breathe in, and need more breaths afterward.
 - A stop that waits no frames and isn't late prints "waits 0 frames". It too begins the counts toward a stall afresh.
+- However slow a creep is, the pull moves in every frame, so slowness is never taken for a stall or shown as a strain.
+- The last frame at a stop that waits no frames is the one in which it's reached. A `creep` is counted from there.
+- A stretch has no length if it's within a millionth of a radius. Nor has the way to the route's start, if it's within one step, since nobody can draw a route from the body's exact center.
+- The usual speed is two steps a frame. A `creep` that's no longer than the frames which that takes doesn't slow the pull.
+- Near the usual speed, the character's own weight can draw the rope taut as it sets off or turns sharply. The pull then pauses, as it always does. A creep makes up that time, at no more than the usual speed, but never time that's lost to rock.
 - Points of the route tie for a stop's place if their distances from `at` are within a millionth of a radius. The limit of 300 seconds is on the times as they're written, to a billionth of a second.
 - Either ending plays for two and a half seconds more. If a stuck character's last heaves move it on in that time, it stops looking stuck and the scene goes on.
 - If an arrived character is then out of shape, the film plays on, and ends as soon as it has been in shape for 24 frames running. If 240 added frames wouldn't achieve that, none are added.
