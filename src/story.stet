@@ -21,8 +21,9 @@ pub type Percent = Int where 1 <= it <= 100, "must be a percentage from 1 to 100
 // In frames. `until` counts from the film's start.
 pub type Timing = wait(Size) | until(Size)
 
-// A stop, as the story sees it: the pull halts at this progress.
-pub data Halt { progress: Size, timing: Timing }
+// A stop, as the story sees it: the pull halts at this progress, and takes at least `creep` frames
+// over the stretch that leads there.
+pub data Halt { progress: Size, timing: Timing, creep: Size = 0 }
 
 // The frame in which the character goes on, if it reaches the stop in frame `reached`.
 pub fn Halt.departure(self, reached: Size) -> Int {
@@ -130,6 +131,16 @@ pub type Story {
       and (index == 0 or @stops[index - 1].departure(@reached[index - 1]) <= frame)
   }
 
+  // No stretch takes less time than its creep.
+  claim has_room_to_creep(@stops)
+  claim every index, frame in @reached {
+    frame - last_frame_before(@stops, @reached, index) >= @stops[index].creep
+  }
+  claim if @stops.get(@reached.size) is some(stop) and stop.creep > 0 {
+    @beats[@beats.size - 1].progress < stop.progress
+      or @beats.size - 1 - last_frame_before(@stops, @reached, @reached.size) >= stop.creep
+  }
+
   // It has passed a stop just when its time has come, and till then it gets no further.
   claim every at, beat in @beats {
     every index, stop in @stops {
@@ -153,6 +164,21 @@ spec fn is_in_order(stops: [Halt]) -> Bool {
   }
 }
 
+// Whether every stretch with a creep takes some progress.
+fn has_room_to_creep(stops: [Halt]) -> Bool {
+  for index, stop in stops {
+    if stop.creep > 0 and stop.progress == (stops.get(index - 1)?.progress else 0) { return false }
+  }
+
+  true
+}
+
+// The character's last frame at the stop before this one, or else at the start.
+fn last_frame_before(stops: [Halt], reached: [Size], index: Size) -> Int {
+  if index == 0 { return 0 }
+  max(reached[index - 1], stops[index - 1].departure(reached[index - 1]) - 1)
+}
+
 // Whether the character got nowhere in the `frames` frames before frame `at`, and passed no stop.
 // A wait ends by passing its stop, so none of one that's over is counted.
 pub spec fn follows_stall(beats: [Beat], at: Int, frames: Int) -> Bool {
@@ -163,6 +189,7 @@ pub spec fn follows_stall(beats: [Beat], at: Int, frames: Int) -> Bool {
 
 pub fn Story.new(limit: Percent, goal: Size, take stops: List<Halt> = []) -> Story {
   require stops.map(stop => stop.progress).is_sorted(), stops.all(stop => stop.progress <= goal)
+  require has_room_to_creep(stops)
 
   claim result.limit == limit and result.goal == goal and result.stops == old stops
 
@@ -228,7 +255,22 @@ pub fn Story.breath_starts(self) -> List<Size> {
 pub fn Story.departure(self, index: Size) -> Int { @stops[index].departure(@reached[index]) }
 
 // The most progress that the next frame may have.
-pub fn Story.furthest(self) -> Size { @stops.get(@next_stop(@now().progress))?.progress else @goal }
+pub fn Story.furthest(self) -> Size {
+  index = @next_stop(@now().progress)
+  stop = @stops.get(index) else return @goal
+  if @is_too_soon_for(index) { stop.progress - 1 } else { stop.progress }
+}
+
+// Whether reaching this stop in the next frame would cut its creep short.
+fn Story.is_too_soon_for(self, index: Size) -> Bool {
+  set_off = if index > @reached.size {
+    @beats.size
+  } else {
+    last_frame_before(@stops, @reached, index)
+  }
+
+  @stops[index].creep > 0 and @beats.size - set_off < @stops[index].creep
+}
 
 // The first stop that the next frame won't have passed, if it has this much progress.
 fn Story.next_stop(self, progress: Size) -> Size {

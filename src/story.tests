@@ -150,3 +150,17 @@ test "stops change neither the breaths that a gap takes nor the ending" (
   expect story.now().action == plain.now().action
   expect story.reached.size == stops.count(stop => stop.progress <= plain.now().progress)
 }
+
+test "a creep is counted from the last frame at the previous stop" {
+  (earlier, last_frame): (List<Halt>, Int) = each(
+    ([], 0),
+    ([halt(0, :wait(0))], 1),
+    ([halt(2, :wait(0))], 2),
+    ([halt(2, :wait(1))], 2),
+    ([halt(2, :until(50))], 49),
+    ([halt(2, :until(50)), halt(2, :until(9))], 50),
+  )
+
+  story = tell_gap(50, 100, earlier + [Halt { progress: 5, timing: :wait(3), creep: 8 }])
+  expect story.reached.last() == last_frame + 8
+}
