@@ -37,8 +37,8 @@ None.
 - However slow a creep is, the pull moves in every frame, so slowness is never taken for a stall or shown as a strain.
 - The last frame at a stop that waits no frames is the one in which it's reached. A `creep` is counted from there.
 - A stretch has no length if it's within a millionth of a radius. Nor has the way to the route's start, if it's within one step, since nobody can draw a route from the body's exact center.
-- The usual speed is two steps a frame. A `creep` that's no longer than the frames which that takes doesn't slow the pull.
-- Near the usual speed, the character's own weight can draw the rope taut as it sets off or turns sharply. The pull then pauses, as it always does. A creep makes up that time, at no more than the usual speed, but never time that's lost to rock.
+- A `creep` slows the pull if it's longer than the stretch would take with no rock, starting from rest. Sharp turns add to that time. If a shorter one would still be beaten, as by a run-up, the pull pauses a step short of the stop, which isn't a stall.
+- In a creep the pull waits on a taut rope only if the character has met rock, and not for its own weight. So after a sharp turn, its center may be up to about half a radius from the stop that it reaches.
 - Points of the route tie for a stop's place if their distances from `at` are within a millionth of a radius. The limit of 300 seconds is on the times as they're written, to a billionth of a second.
 - Either ending plays for two and a half seconds more. If a stuck character's last heaves move it on in that time, it stops looking stuck and the scene goes on.
 - If an arrived character is then out of shape, the film plays on, and ends as soon as it has been in shape for 24 frames running. If 240 added frames wouldn't achieve that, none are added.

@@ -13,6 +13,7 @@ fn frame_of(cave: Scene, mood: Mood, age: Size) -> Frame {
     center: point(0.0, 0.0),
     forward: point(1.0, 0.0),
     rope: [point(99.0, 0.0)],
+    route_percent: 0,
     beat: Beat { action: :pulling, age, progress: 0, bulk: 100, stops_passed: 0 },
     mood,
   }

@@ -23,6 +23,7 @@ pub data Frame {
   center: Point,
   forward: Point,  // the direction of the pull
   rope: List<Point>,
+  route_percent: Int,
   beat: Beat,
   mood: Mood,
 }
@@ -66,7 +67,7 @@ pub fn shoot(cave: Scene, limit: Percent) -> Film {
   claim every number in 1..result.frames.size {
     every stop in cave.stops {
       if result.frames[number - 1].beat.progress
-          < stop.place.paces
+          < stop.place.progress()
           <= result.frames[number].beat.progress {
         not is_walled_off(cave, stop.place.spot, result.frames[number - 1].center)
       }
@@ -103,12 +104,12 @@ pub fn shoot(cave: Scene, limit: Percent) -> Film {
   radius = cave.body.radius()
   walls = Rock(cave.walls.flat_map(wall => wall.border()), radius)
   var body = SoftBody(cave.body, limit)
-  var rope = Rope(body.center(), cave.route, radius)
+  var rope = Rope(body.center(), cave.route, radius, cave.stops.map(stop => stop.place))
   var story = Story(limit, rope.goal, cave.stops.map(stop => stop.halt()))
   var frames: List<Frame> = [snapshot(cave, body, rope, story.now())]
   while not story.is_over() or (story.may_play_on() and not has_settled(cave, frames, story)) {
     decreases (story.stops.size - story.reached.size, story.most_frames_left())
-    invariant story.goal == rope.goal and frames[frames.size - 1].beat.progress == rope.paces
+    invariant story.goal == rope.goal and frames[frames.size - 1].beat.progress == rope.progress()
     invariant SoftBody.advance.calls.size == frames.size - 1
     invariant every number, frame in frames {
       if frame.beat.begins_breath() {
@@ -119,13 +120,13 @@ pub fn shoot(cave: Scene, limit: Percent) -> Film {
 
     center = frames[frames.size - 1].center
     halt = story.furthest()
-    rope.walk(
-      center,
-      halt,
-      is_barred: rope.is_about_to_reach(halt) and is_barred(cave, halt, rope.goal, center),
-    )
+    is_kept_short = rope.is_about_to_reach(halt) and is_barred(cave, halt, rope.goal, center)
+    furthest = if is_kept_short { halt - 1 } else { halt }
+    rope.feel(center, body.is_against_rock)
+    rope.creep(story.reached.size, furthest)
+    rope.walk(center, furthest)
     story.advance(
-      rope.paces,
+      rope.progress(),
       has_room: not body.is_pinched(),
       is_at_rest: is_at_rest(frames, radius),
     )
@@ -219,11 +220,11 @@ fn is_walled_off(cave: Scene, spot: Point, center: Point) -> Bool {
   is_in_the_open(cave, [spot]) and not is_in_the_open(cave, [spot, center])
 }
 
-// Whether this many paces would reach a stop or the route's end from behind rock.
-fn is_barred(cave: Scene, paces: Size, goal: Size, center: Point) -> Bool {
-  (paces == goal and is_walled_off(cave, route_end(cave), center))
+// Whether this much progress would reach a stop or the route's end from behind rock.
+fn is_barred(cave: Scene, progress: Size, goal: Size, center: Point) -> Bool {
+  (progress == goal and is_walled_off(cave, route_end(cave), center))
     or cave.stops.any(
-      stop => stop.place.paces == paces and is_walled_off(cave, stop.place.spot, center)
+      stop => stop.place.progress() == progress and is_walled_off(cave, stop.place.spot, center)
     )
 }
 
@@ -266,5 +267,13 @@ fn snapshot(cave: Scene, body: SoftBody, rope: Rope, beat: Beat) -> Frame {
   mood = mood_in(cave, beat, body.is_pinched())
   center = body.center()
   forward = rope.pull(center).normalize_or_zero()
-  Frame { pose: body.pose, center, forward, rope: rope.path_ahead(), beat, mood }
+  Frame {
+    pose: body.pose,
+    center,
+    forward,
+    rope: rope.path_ahead(),
+    route_percent: rope.route_percent(),
+    beat,
+    mood,
+  }
 }

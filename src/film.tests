@@ -315,15 +315,12 @@ test "a bobble stays on the tip of a fine whisker that's dragged through a gap" 
   }
 }
 
-// Adds a stop at the route's nearest point to (x, y).
-fn with_stop(cave: Scene, x: F64, y: F64, wait: Size) -> Scene {
+// Adds a stop at the nearest point to (x, y) on the rest of the route.
+fn with_stop(cave: Scene, x: F64, y: F64, wait: Size, creep: Size = 0) -> Scene {
   way = Rope(SoftBody(cave.body, 100).center(), cave.route, cave.body.radius())
-  stop = scene.Stop {
-    name: "rest",
-    place: way.nearest(point(x, y), from: 0.0),
-    timing: :wait(wait),
-  }
-
+  previous = cave.stops.last()?.place else way.outset()
+  place = way.with_creep(cave.body, previous, way.nearest(point(x, y), previous.along), creep)
+  stop = scene.Stop { name: "rest", place, timing: :wait(wait), creep }
   Scene { ..cave, stops: cave.stops + [stop] }
 }
 
@@ -369,4 +366,59 @@ test "a stop that isn't reached changes no frame" {
   set_time_limit(120s)
   cave = ball_at_gap(56)
   expect play(with_stop(cave, 180.0, 0.0, wait: 48), 93).frames == shoot(cave, 93).frames
+}
+
+fn in_the_open(route: Str) -> Scene { ball_in("M900 0h1v1Z", route) }
+
+// How far the hand moves in each frame after `first`, up to `last`.
+fn Film.strides(self, first: Int, last: Int) -> List<F64> {
+  List.filled_by(
+    last - first,
+    at => distance(@frames[first + at].rope[0], @frames[first + at + 1].rope[0]),
+  )
+}
+
+test "a creep is even, on time and no strain, however short its stretch" {
+  set_time_limit(120s)
+  (length, wait): (F64, Size) = (each(0.001, 3.0, 80.0), each(0, 7))
+  resting = with_stop(in_the_open("M0 0H150"), 20.3, 0.0, wait)
+  reel = play(with_stop(resting, 20.3 + length, 0.0, wait: 1, creep: 130), 90)
+  [first, second] = reel.story.reached else panic("both are reached")
+  set_off = first + max(wait - 1, 0)
+  expect second == set_off + 130
+  expect reel.strides(set_off, second).all(stride => (stride - length / 130.0).abs() < 1e-9)
+  expect reel.frames.all(frame => frame.mood == :happy and frame.beat.bulk == 100)
+
+  // The stretches before and after it keep the usual speed.
+  expect reel.frames[..first] == shoot(resting, 90).frames[..first]
+  usual = 0.05 * resting.body.radius()
+  expect reel.strides(second + 1, second + 5).all(stride => (stride - usual).abs() < 1e-9)
+}
+
+test "a creep that's a frame longer than usual is on time, and one that isn't changes nothing" {
+  set_time_limit(120s)
+  cave = in_the_open(each("M0 0L150 9", "M0 0H90L0 4L150 9", "M0 0H185L150 9"))
+  plain = shoot(with_stop(cave, 150.0, 9.0, wait: 1), 100)
+  usual = plain.story.reached[0]
+  creep = usual + each(-9, -3, -1, 0, 1, 2, 9)
+  reel = play(with_stop(cave, 150.0, 9.0, wait: 1, creep), 100)
+  expect reel.story.reached == [max(creep, usual)]
+  expect creep > usual or reel.frames == plain.frames
+}
+
+test "a creep doesn't make up the time that it loses to rock" {
+  set_time_limit(120s)
+  cave = with_stop(ball_at_gap(56), 180.0, 0.0, wait: 1, creep: 200)
+  reel = play(cave, 50)
+  [reached] = reel.story.reached else panic("it gets through")
+  expect reached > 200 + 18 and reel.story.breath_starts() != []
+  expect reel.strides(0, reached).all(stride => stride < cave.stops[0].place.along / 200.0 + 1e-9)
+}
+
+test "a creep ends stuck at a gap that's too tight, or at a stop that's behind rock" {
+  set_time_limit(120s)
+  floor = ball_in("M-99 52H400v2H-99Z", "M0 0L300 62")
+  (cave, x, y) = each((ball_at_gap(56), 180.0, 0.0), (floor, 290.0, 60.0))
+  reel = play(with_stop(cave, x, y, wait: 1, creep: each(125, 400)), 100)
+  expect reel.story.reached == [] and reel.last().mood == :stuck
 }

@@ -118,12 +118,11 @@ spec fn Place.is_in(self, reel: Film, radius: F64) -> Bool {
 
 fn place(reel: Film, radius: F64, number: Size) -> Place {
   frame = reel.frames[number]
-  goal = reel.story.goal
   Place {
     frame: number,
     x: rounded(frame.center.x, radius),
     y: rounded(frame.center.y, radius),
-    route_percent: if goal == 0 { 100 } else { 100 * frame.beat.progress / goal },
+    route_percent: frame.route_percent,
   }
 }
 

@@ -18,6 +18,7 @@ fn film_with(limit: Percent, stops: [Stop]) -> Film {
     center: point(10.0 * F64(beat.progress), 7.126),
     forward: point(1.0, 0.0),
     rope: [],
+    route_percent: 5 * beat.progress,
     beat,
     mood: :happy,
   })

@@ -1,6 +1,11 @@
 // Tugs the character along its route. A hand walks the route in small paces, with the character on
-// a short elastic rope, and waits whenever the rope is taut. The paces are the scene's progress.
+// a short elastic rope, and waits whenever the rope is taut. In a creep it also keeps behind a
+// mark, which moves evenly along the stretch. The scene's progress is the hand's paces plus the
+// mark's moves, so a creep makes progress even in the frames between two paces.
 import ./geometry { Point, Segment, distance }
+import ./mesh { Mesh }
+import ./rock { Rock }
+import ./soft_body { SoftBody }
 
 // These lengths are in the character's radii.
 const pace = 0.025
@@ -16,22 +21,35 @@ data Leg { segment: Segment, end: F64 }
 
 fn Leg.at(self, along: F64) -> Point { @segment.at(1.0 - (@end - along) / @segment.length()) }
 
-// A spot on the route, with how far along that is, and the paces that get the hand there.
-pub data Waypoint { spot: Point, along: F64, paces: Size }
+// A spot on the route, with how far along that is, and the paces and the frames of creeping that
+// get the hand there from the start.
+pub data Waypoint { spot: Point, along: F64, paces: Size, crept: Size = 0 }
+
+pub fn Waypoint.progress(self) -> Size { @paces + @crept }
 
 pub type Rope {
   legs: List<Leg>,
   start: Point,
   radius: F64,
-  pub readonly goal: Size,  // the paces in the whole route
-  pub readonly paces: Size = 0,
+  stops: List<Waypoint>,
+  route_paces: Size,
+  pub readonly goal: Size,  // the progress at the end of the route
+  paces: Size = 0,
+  crept: Size = 0,  // the frames in which the mark has moved
+  is_creeping: Bool = false,
+  is_snagged: Bool = false,  // from when the character meets rock until it's clear, on a slack rope
   pub next_stop: F64? = none,  // how far along the route it is
 }
-  claim @paces <= @goal
+  claim @paces + @crept <= @goal
 
 // The character goes from `start` to the route's first point, if that's somewhere else.
-pub fn Rope.new(start: Point, route: [Point], radius: F64) -> Rope {
-  claim result.paces == 0
+pub fn Rope.new(
+  start: Point,
+  route: [Point],
+  radius: F64,
+  take stops: List<Waypoint> = [],
+) -> Rope {
+  claim result.progress() == 0
 
   var legs = List<Leg>(), from = start, end = 0.0
   for to in route {
@@ -42,8 +60,18 @@ pub fn Rope.new(start: Point, route: [Point], radius: F64) -> Rope {
     }
   }
 
-  Rope { legs, start, radius, goal: paces_in(end, radius) }
+  route_paces = paces_in(end, radius)
+  goal = route_paces + (stops.last()?.crept else 0)
+  Rope { legs, start, radius, stops, route_paces, goal }
 }
+
+pub fn Rope.progress(self) -> Size { @paces + @crept }
+
+pub fn Rope.route_percent(self) -> Int {
+  if @route_paces == 0 { 100 } else { 100 * @paces / @route_paces }
+}
+
+pub fn Rope.outset(self) -> Waypoint { Waypoint { spot: @start, along: 0.0, paces: 0 } }
 
 fn paces_in(length: F64, radius: F64) -> Size {
   if length <= negligible * radius { return 0 }
@@ -65,6 +93,39 @@ pub fn Rope.nearest(self, target: Point, from: F64) -> Waypoint {
   Waypoint { spot, along, paces: paces_in(along, @radius) }
 }
 
+// The place `to`, with a creep of this many frames from `from`, unless that's no slower than usual.
+pub fn Rope.with_creep(self, body: Mesh, from: Waypoint, to: Waypoint, frames: Size) -> Waypoint {
+  is_slower = frames > 0 and @usually_takes_under(body, from, to, frames)
+  Waypoint { ..to, crept: from.crept + if is_slower { frames } else { 0 } }
+}
+
+// A stretch's length doesn't tell its usual time, since the character's weight draws the rope taut
+// at each sharp turn. So it's rehearsed, from rest and in the open.
+fn Rope.usually_takes_under(self, body: Mesh, from: Waypoint, to: Waypoint, frames: Size) -> Bool {
+  require from.paces <= to.paces
+
+  var rope = Rope {
+    ..self,
+    stops: [],
+    paces: from.paces,
+    crept: 0,
+    goal: to.paces,
+    next_stop: to.along,
+  }
+
+  var stand_in = SoftBody(body, 100)
+  (shift, open_air) = (from.spot - stand_in.center(), Rock([], @radius))
+  for _ in 0..frames {
+    if rope.paces == to.paces { return true }
+
+    center = stand_in.center() + shift
+    rope.walk(center, to.paces)
+    stand_in.advance(rope.pull(center), 100, open_air)
+  }
+
+  false
+}
+
 fn Rope.walked(self) -> F64 { F64(@paces) * pace * @radius }
 
 fn Rope.legs_after(self, along: F64) -> [Leg] {
@@ -76,8 +137,20 @@ fn Rope.spot_at(self, along: F64) -> Point {
   leg.at(along)
 }
 
-// How far along the route the hand is. The pace that gets it to a stop is cut short there.
-fn Rope.along(self) -> F64 { min(@walked(), @next_stop else F64.infinity()) }
+// How far along the route the mark is. Between creeps, it stands where the next one begins.
+fn Rope.mark(self) -> F64? {
+  index = @stops.partition_point(stop => stop.crept <= @crept)
+  to = try @stops.get(index)
+  from = @stops.get(index - 1) else @outset()
+  from.along + (to.along - from.along) * F64(@crept - from.crept) / F64(to.crept - from.crept)
+}
+
+fn Rope.is_at_mark(self) -> Bool { @mark() is some(mark) and @paces >= paces_in(mark, @radius) }
+
+// How far along the route the hand is. A pace is cut short at a stop or at the mark.
+fn Rope.along(self) -> F64 {
+  min(@walked(), min(@next_stop else F64.infinity(), @mark() else F64.infinity()))
+}
 
 fn Rope.hand(self) -> Point { @spot_at(@along()) }
 
@@ -93,28 +166,54 @@ fn Rope.is_taut(self, center: Point) -> Bool {
   rope.dot(forward) >= taut * @radius or rope.length() >= longest_reach * @radius
 }
 
-// Walks on for one frame, as far as a character whose center is here allows, and no further than
-// `halt`. The pace that gets there reaches a stop or ends the scene, so `is_barred` may forbid it.
-pub fn Rope.walk(edit self, center: Point, halt: Size, is_barred: Bool) {
-  require @paces <= halt <= @goal
+// Moves the mark on for one frame, if there's a creep on the way to the first stop that's yet to be
+// reached. It waits for a hand that has fallen behind, so lost time isn't made up.
+pub fn Rope.creep(edit self, stops_reached: Size, furthest: Size) {
+  require @progress() <= furthest <= @goal
 
-  claim @goal == old @goal and old @paces <= @paces <= halt
-  claim if old @paces < halt and (is_barred or not (old self).is_about_to_reach(halt)) {
-    @paces < halt
-  }
+  claim @goal == old @goal and old @progress() <= @progress() <= min(old @progress() + 1, furthest)
 
-  // The hand waits only at a halt or on a taut rope, so a stall is never of its own making.
+  // The mark never keeps the hand waiting, so a stall is never of a creep's making.
+  claim (@progress() > old @progress())
+    == (@is_creeping and old @progress() < furthest and (old self).is_at_mark())
+
+  is_creeping = @stops.get(stops_reached) is some(stop) and @crept < stop.crept
+  if is_creeping and @is_at_mark() and @progress() < furthest { @crept += 1 }
+  @is_creeping = is_creeping
+}
+
+pub fn Rope.feel(edit self, center: Point, is_against_rock: Bool) {
+  @is_snagged = is_against_rock or (@is_snagged and @is_taut(center))
+}
+
+// In a creep, the character's own weight doesn't hold the hand back, or it would be late.
+fn Rope.is_held_back(self, center: Point) -> Bool {
+  @is_taut(center) and (@is_snagged or not @is_creeping)
+}
+
+// Walks on for one frame, as far as a character whose center is here allows.
+pub fn Rope.walk(edit self, center: Point, furthest: Size) {
+  require @progress() <= furthest <= @goal
+
+  claim @goal == old @goal and old @progress() <= @progress() <= furthest
+
+  // With a creep or without, it's never faster than the usual speed.
+  claim @paces <= old @paces + paces_per_frame and @crept == old @crept
+
+  // The hand waits only at a halt, at the mark or on a taut rope.
   claim (@paces > old @paces)
-    == (old @paces < (if is_barred { halt - 1 } else { halt }) and not (old self).is_taut(center))
+    == (old @progress() < furthest
+      and not (old self).is_at_mark()
+      and not (old self).is_held_back(center))
 
-  furthest = if is_barred { halt - 1 } else { halt }
   for _ in 0..paces_per_frame {
-    if @paces < furthest and not @is_taut(center) { @paces += 1 }
+    if @progress() < furthest and not @is_at_mark() and not @is_held_back(center) { @paces += 1 }
   }
 }
 
+// Whether one frame's creeping and walking could make this much progress.
 pub fn Rope.is_about_to_reach(self, halt: Size) -> Bool {
-  @paces < halt <= @paces + paces_per_frame
+  @progress() < halt <= @progress() + 1 + paces_per_frame
 }
 
 pub fn Rope.pull(self, center: Point) -> Point {

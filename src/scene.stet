@@ -31,9 +31,11 @@ pub data Scene {
   rope: Color,
 }
 
-pub data Stop { name: Text, place: Waypoint, timing: Timing }
+pub data Stop { name: Text, place: Waypoint, timing: Timing, creep: Size = 0 }
 
-pub fn Stop.halt(self) -> Halt { Halt { progress: @place.paces, timing: @timing } }
+pub fn Stop.halt(self) -> Halt {
+  Halt { progress: @place.progress(), timing: @timing, creep: @creep }
+}
 
 pub data Shape { lines: List<Line>, paint: Paint }
 pub data Feature { lines: List<PinnedLine>, paint: Paint, moods: List<Mood>? }

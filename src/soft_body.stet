@@ -38,6 +38,7 @@ pub type SoftBody {
   pub readonly pose: List<Point>,
   pub readonly outline_size: Size,
   pub readonly least_area: F64,
+  pub readonly is_against_rock: Bool = false,  // whether any pushed on it during the last frame
   velocities: List<Point>,
   drawn: List<Point>,
   flesh: Flesh,
@@ -124,6 +125,7 @@ pub fn SoftBody.advance(
   unit_push = @flesh.masses.sum() * @radius * F64(steps_per_frame) * step_seconds * step_seconds
   @pinch = pushes.pinch() / unit_push
   has_room = pushes.total / unit_push <= least_pinch
+  @is_against_rock = not has_room
   @trail.end_frame(@figure(), has_room, has_arrived, is_waiting)
   @rebound()
 }
