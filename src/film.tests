@@ -422,3 +422,12 @@ test "a creep ends stuck at a gap that's too tight, or at a stop that's behind r
   reel = play(with_stop(cave, x, y, wait: 1, creep: each(125, 400)), 100)
   expect reel.story.reached == [] and reel.last().mood == :stuck
 }
+
+test "a run-up doesn't get it there sooner than a creep that's just the usual time from rest" {
+  set_time_limit(120s)
+  running = with_stop(in_the_open("M0 0H200"), 100.0, 0.0, wait: 0)
+  [first, second] =
+    shoot(with_stop(running, 200.0, 0.0, wait: 1), 100).story.reached else panic("both are reached")
+  cave = with_stop(running, 200.0, 0.0, wait: 1, creep: second - first + 1)
+  expect cave.stops[1].place.crept == 0 and play(cave, 100).story.reached == [first, second + 1]
+}

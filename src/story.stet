@@ -38,7 +38,7 @@ pub type Action = pulling | exhaling | waiting | arrived | stuck
 // What the character does in one frame.
 pub data Beat {
   action: Action,
-  age: Size,       // frames since the action began. Any progress or stop begins `pulling` again.
+  age: Size,       // frames since the action began. `pulling` only ages while it's held back.
   progress: Size,  // along the route, as the frame begins
   bulk: Percent,
   stops_passed: Size,  // which is also the index of the stop that it's waiting at
@@ -272,6 +272,12 @@ fn Story.is_too_soon_for(self, index: Size) -> Bool {
   @stops[index].creep > 0 and @beats.size - set_off < @stops[index].creep
 }
 
+// Whether it's only a creep's time that keeps the next frame from getting further than this.
+fn Story.is_early(self, progress: Size) -> Bool {
+  index = @next_stop(@now().progress)
+  index < @stops.size and @is_too_soon_for(index) and progress == @furthest()
+}
+
 // The first stop that the next frame won't have passed, if it has this much progress.
 fn Story.next_stop(self, progress: Size) -> Size {
   claim @now().stops_passed <= result <= @stops.size
@@ -291,10 +297,15 @@ fn Story.is_held_by(self, index: Size, progress: Size) -> Bool {
   not @now().may_stop() or progress < stop.progress or @beats.size < stop.departure(reached)
 }
 
+spec fn Story.creep_left(self) -> Int {
+  stop = @stops.get(@reached.size) else return 0
+  max(last_frame_before(@stops, @reached, @reached.size) + stop.creep - @beats.size, 0)
+}
+
 // A bound on the frames to come before the end or the next stop, which shows that every story ends.
 pub spec fn Story.most_frames_left(self) -> Int {
   now = @beats[@beats.size - 1]
-  in_later_actions = (@goal - now.progress) * 40_000 + now.bulk * 300
+  in_later_actions = (@goal - now.progress) * 40_000 + now.bulk * 300 + @creep_left() * 300
   match now.action {
     :waiting =>
       in_later_actions + 201 + @departure(now.stops_passed) - @beats.size + (100 - now.bulk) * 300
@@ -315,6 +326,11 @@ pub fn Story.advance(edit self, progress: Size, has_room: Bool, is_at_rest: Bool
   claim @now().progress == progress
   claim if @now().begins_breath() {
     is_at_rest or follows_stall(@beats, @beats.size - 1, swinging_patience)
+  }
+
+  // Being early is no stall.
+  claim if (old self).now().action == :pulling and (old self).is_early(progress) {
+    @now().action == :pulling and @now().age == 0
   }
 
   // A stop that the pull has got to is reached at once, unless the character is breathing out, is
@@ -360,6 +376,7 @@ fn Story.next_beat(self, progress: Size, has_room: Bool, is_at_rest: Bool) -> Be
     :pulling | :stuck if progress > now.progress => {
       Beat { ..now, action: :pulling, age: 0, progress, bulk: refilled }
     }
+    :pulling if @is_early(progress) => Beat { ..now, age: 0 }
     :pulling if is_stalled and now.bulk > @limit => {
       Beat { ..now, action: :exhaling, age: 0, bulk: deflated }
     }
