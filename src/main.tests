@@ -392,6 +392,14 @@ test "a bad stop is refused by its number, and nothing is saved" with scenarios 
       `{"name": "long", "at": [200, 200], "until": 200}, {"name": "longer", "at": [400, 200], "wait": 101}`,
       "stops[1]: the waits and the largest until add up to over 300 seconds",
     ),
+    (
+      `{"name": "hello", "at": [100, 200], "wait": 1}, {"name": "peek", "at": [300, 200], "creep": -1, "wait": 1}`,
+      `"stops[1].creep": can't be negative`,
+    ),
+    (
+      `{"name": "hello", "at": [100, 200], "wait": 100}, {"name": "peek", "at": [300, 200], "creep": 10, "wait": 191}`,
+      "stops[1]: the waits, the creeps and the largest until add up to over 300 seconds",
+    ),
   )
 
   with_tool(() => {
@@ -432,5 +440,98 @@ test "a stop that a feature names has its own face, for just its wait" with scen
       expect frame.contains(`"ivory"`) == (start <= number < 720)
       expect frame.contains(`"blue"`) and frame.contains(`"red"`) == frame.contains(`class="happy"`)
     }
+  })
+}
+
+test "a creep takes its time over the stretch to its stop" with scenarios {
+  set_time_limit(120s)
+  with_tool(() => {
+    peek = `{"name": "peek", "at": [300, 200], "creep": 8, "wait": 1}`
+    write_file("scene.json", narrated([peek], "M100 200H500"))
+    line = run_command("scene.json out").stdout.lines()[0]
+    expect line.starts_with("stop peek in frame 192 at (")
+      and line.ends_with("), 50% of the way: waits 24 frames")
+
+    // The first path is the rope, which begins at the center.
+    center = saved_frame(96).cut_text(`<path d="M`).1 else panic("the rope is drawn")
+    [x, y] = center.cut(' ').0.split(',').filter_map(number => number.to_float())
+      else panic("it's a point")
+    expect (x - 200.0).hypot(y - 200.0) < 50.0 / 3.0
+  })
+}
+
+test "a creep begins after the previous wait, and may make its own stop late" with scenarios {
+  set_time_limit(120s)
+  with_tool(() => {
+    stops = [
+      `{"name": "hello", "at": [100, 200], "wait": 2}`,
+      `{"name": "peek", "at": [300, 200], "creep": 10, "until": 11}`,
+    ]
+
+    write_file("scene.json", narrated(stops, "M100 200H500"))
+    expect run_command("scene.json out").exit_code == 0
+    expect saved_notes().stops.map(stop => (stop.at?.frame, stop.wait_frames, stop.late_frames))
+      == [(some(1), 48, 0), (some(288), 0, 24)]
+  })
+}
+
+// Runs the scene, whose frames have to be the same without its creeps. Returns what it prints.
+fn run_with_idle_creeps(stops: [Str]) -> Text {
+  creeping = narrated(stops, "M100 200H500")
+  var plain = copy creeping
+  for seconds in 0..10 { plain = plain.replace("\"creep\": {seconds}, ", "") }
+  expect not plain.contains("creep")
+
+  write_file("scene.json", creeping)
+  write_file("plain.json", plain)
+  outcome = run_command("scene.json out")
+  expect run_command("plain.json plain") == outcome
+  for number in 0..saved_notes().frames {
+    expect saved_frame(number) == saved_frame(number, "plain")
+  }
+
+  outcome.stdout
+}
+
+test "a creep never speeds the pull up" with scenarios {
+  set_time_limit(120s)
+  with_tool(() => {
+    peek = `{"name": "peek", "at": [300, 200], "creep": 1, "wait": 1}`
+    expect run_with_idle_creeps([peek]) == """
+      stop peek in frame 82 at (293.43, 200), 50% of the way: waits 24 frames
+      arrived at (501.01, 200), 100% of the way, after 0 breaths and 249 frames
+
+      """
+  })
+}
+
+test "a creep with no length or no time changes nothing" with scenarios {
+  set_time_limit(120s)
+  with_tool(() => {
+    stops = [
+      `{"name": "hello", "at": [100, 200], "creep": 5, "wait": 2}`,
+      `{"name": "peek", "at": [300, 200], "creep": 0, "wait": 1}`,
+    ]
+
+    expect run_with_idle_creeps(stops) == """
+      stop hello in frame 1 at (99.92, 199.9), 0% of the way: waits 48 frames
+      stop peek in frame 129 at (292.2, 200), 50% of the way: waits 24 frames
+      arrived at (501.01, 200), 100% of the way, after 0 breaths and 296 frames
+
+      """
+  })
+}
+
+test "a funnel holds up a creeping ball, which still arrives" with scenarios {
+  set_time_limit(120s)
+  with_tool(() => {
+    home = `{"name": "home", "at": [430, 200], "creep": 11, "wait": 1}`
+    write_file("scene.json", narrated([home], "M100 200H500", funnel(360)))
+    expect run_command("scene.json out").stdout.ends_with(" frames\n")
+    notes = saved_notes()
+    expect notes.ending == :arrived and notes.stops[0].at is some(at) and at.frame > 264
+
+    // These are shares of the route's length, with the hand at x = 240 and then 430.
+    expect notes.breaths[0].at.route_percent == 35 and notes.stops[0].at?.route_percent == 82
   })
 }

@@ -30,6 +30,7 @@ pub fn Waypoint.progress(self) -> Size { @paces + @crept }
 pub type Rope {
   legs: List<Leg>,
   start: Point,
+  lead_in: F64,  // how far that is from the route's first point
   radius: F64,
   stops: List<Waypoint>,
   route_paces: Size,
@@ -62,7 +63,8 @@ pub fn Rope.new(
 
   route_paces = paces_in(end, radius)
   goal = route_paces + (stops.last()?.crept else 0)
-  Rope { legs, start, radius, stops, route_paces, goal }
+  lead_in = distance(start, route.first() else start)
+  Rope { legs, start, lead_in, radius, stops, route_paces, goal }
 }
 
 pub fn Rope.progress(self) -> Size { @paces + @crept }
@@ -91,6 +93,12 @@ pub fn Rope.nearest(self, target: Point, from: F64) -> Waypoint {
   }
 
   Waypoint { spot, along, paces: paces_in(along, @radius) }
+}
+
+// Nobody can draw a route from the body's exact center, so a lead-in within a pace doesn't count.
+pub fn Rope.has_length(self, from: Waypoint, to: Waypoint) -> Bool {
+  uncounted = if @lead_in <= pace * @radius { @lead_in } else { 0.0 }
+  to.along - max(from.along, uncounted) > negligible * @radius
 }
 
 // The place `to`, with a creep of this many frames from `from`, unless that's no slower than usual.

@@ -100,7 +100,7 @@ data SceneFile is Json {
 
 data ShapeFile { path: Text?, ellipse: [Number; 4]?, paint: format.Flat<Paint> }
 data FeatureFile { shape: format.Flat<ShapeFile>, when: List<Text>? }
-data StopFile { name: StopName, at: [Number; 2], wait: Seconds?, until: Seconds? }
+data StopFile { name: StopName, at: [Number; 2], wait: Seconds?, until: Seconds?, creep: Seconds? }
 
 FeatureFile is Json { null_is_none = false }
 
@@ -226,20 +226,22 @@ fn read_stops(files: [StopFile], body: Mesh, route: [Point]) -> List<Stop> {
 
     timing = schedule.add(file, part)
     at = point(file.at[0], file.at[1])
-    place = way.nearest(at, from: stops.last()?.place.along else 0.0)
+    previous = stops.last()?.place else way.outset()
+    place = way.nearest(at, from: previous.along)
     if geometry.distance(at, place.spot) > body.radius() {
       stretch = if index == 0 { "the route" } else { "the rest of the route" }
       fail mistake(part, "the point {describe(at)} is over one radius from {stretch}")
     }
 
-    stops.push(Stop { name, place, timing })
+    creep = if way.has_length(previous, place) { in_frames(file.creep else 0.0) } else { 0 }
+    stops.push(Stop { name, place: way.with_creep(body, previous, place, creep), timing, creep })
   }
 
   stops
 }
 
 // The times of the stops so far, in seconds.
-data Schedule { all_waits: F64 = 0.0, largest_until: F64 = 0.0 }
+data Schedule { all_waits: F64 = 0.0, all_creeps: F64 = 0.0, largest_until: F64 = 0.0 }
 
 fn Schedule.add(edit self, file: StopFile, part: Str) -> Timing {
   seconds = match (file.wait, file.until) {
@@ -249,12 +251,17 @@ fn Schedule.add(edit self, file: StopFile, part: Str) -> Timing {
 
   is_wait = file.wait is not none
   if is_wait { @all_waits += seconds } else { @largest_until = max(@largest_until, seconds) }
-  if @all_waits + @largest_until > longest_waiting + waiting_leeway {
-    fail mistake(part, "the waits and the largest until add up to over {longest_waiting} seconds")
+  @all_creeps += file.creep else 0.0
+  if @all_waits + @all_creeps + @largest_until > longest_waiting + waiting_leeway {
+    times = if @all_creeps > 0.0 { "the waits, the creeps" } else { "the waits" }
+    fail mistake(part, "{times} and the largest until add up to over {longest_waiting} seconds")
   }
 
-  frames = (seconds * F64(frames_per_second)).round().to_int() else panic("it's within the limit")
-  if is_wait { :wait(frames) } else { :until(frames) }
+  if is_wait { :wait(in_frames(seconds)) } else { :until(in_frames(seconds)) }
+}
+
+fn in_frames(seconds: F64) -> Size {
+  (seconds * F64(frames_per_second)).round().to_int() else panic("it's within the limit")
 }
 
 fn read_wall(file: ShapeFile, body: Mesh, part: Str) -> Shape {

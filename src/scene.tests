@@ -190,3 +190,35 @@ test "a feature's when lists moods and stops, and nothing else" {
   expect complaint(`["happy"]`, "null") == `"features[0].when": is null`
   expect complaint(`"when"`, `"path": null, "when"`) == "accepted"
 }
+
+fn creeping(seconds: Str, name: Str = "a", at: Str = "200, 100") -> Text {
+  stop_text(name, "\"creep\": {seconds}, \"wait\": 1", at)
+}
+
+test "a creep is rounded as a wait is" {
+  (seconds, frames) = each(("null", 0), ("0.02", 0), ("0.03", 1), ("0.1875", 5), ("14.5", 348))
+  expect stops_read([creeping(seconds)])[0].creep == frames
+}
+
+test "a creep isn't negative, and doesn't stand in for a wait" {
+  expect complaint_about([creeping("-0.001")]) == `"stops[0].creep": can't be negative`
+  expect complaint_about([stop_text("a", `"creep": 8`)])
+    == "stops[0]: needs either a wait or an until, and not both"
+}
+
+test "each creep counts toward the 300 seconds, even one that changes nothing" {
+  expect complaint_about([creeping("297.9"), creeping("0.1", "b")]) == "accepted"
+  expect complaint_about([creeping("297.9"), creeping(each("0.101", "1e300"), "b")])
+    == "stops[1]: the waits, the creeps and the largest until add up to over 300 seconds"
+}
+
+test "a creep needs a stretch with a length, which a hair's way to the route's start isn't" {
+  creeps_at: List<(Text, Int)> = each(
+    [("100, 100", 0), ("100.01, 100", 48), ("100.01, 90", 0), ("300, 100", 48), ("320, 100", 0)],
+    [("100.01, 100", 48)],
+  )
+
+  files = List.filled_by(creeps_at.size, index => creeping("2", "{index}", creeps_at[index].0))
+  expect stops_read(files).map(stop => stop.creep) == creeps_at.map(((_, frames)) => frames)
+  expect stops_read([creeping("2", at: "102, 100")], "M102 100H300")[0].creep == 48
+}
