@@ -22,7 +22,7 @@ None.
 
 ## Other rules that a user would notice
 - Bulk is measured to the outline itself, so a stroke adds nothing to it, and a wall's stroke takes nothing away. 100% is the first frame's outline, whose straight pieces stand in for the drawn curves.
-- The character breathes in again as soon as it's moving or waiting, and no longer pinched.
+- The character breathes in again as soon as it's moving or waiting, and no longer pinched. In a creep, it isn't moving if it's at rest with the rope half taut or more.
 - Before a breath it has to come to rest, with its center within 0.15 radii of one spot for 18 frames. One that swings about on a snag breathes out anyway, after five seconds with no progress.
 - A breath lets out 10 points of bulk, or what's left above the limit, and is never cut short.
 - The emptier the character, the floppier it is. There's no gravity and no friction.

@@ -125,10 +125,15 @@ pub fn shoot(cave: Scene, limit: Percent) -> Film {
     rope.feel(center, body.is_against_rock)
     rope.creep(story.reached.size, furthest)
     rope.walk(center, furthest)
+
+    // A creep is slow to take up the slack from a breath. That's progress, but if the character
+    // breathed in without having moved, it would only have to breathe out again.
+    is_resting = is_at_rest(frames, radius)
+    is_blocked = is_resting and rope.is_creeping_hard(center)
     story.advance(
       rope.progress(),
-      has_room: not body.is_pinched(),
-      is_at_rest: is_at_rest(frames, radius),
+      has_room: not (body.is_pinched() or is_blocked),
+      is_at_rest: is_resting,
     )
     beat = story.now()
     rope.next_stop = cave.stops.get(beat.stops_passed)?.place.along

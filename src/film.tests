@@ -431,3 +431,26 @@ test "a run-up doesn't get it there sooner than a creep that's just the usual ti
   cave = with_stop(running, 200.0, 0.0, wait: 1, creep: second - first + 1)
   expect cave.stops[1].place.crept == 0 and play(cave, 100).story.reached == [first, second + 1]
 }
+
+test "a slow creep into a dead end doesn't have it breathing in and out" {
+  set_time_limit(120s)
+  near = with_stop(ball_in("M70-900h1V900h-1Z", "M0 0H200"), 30.0, 0.0, wait: 0)
+  reel = play(with_stop(near, 60.0, 0.0, wait: 1, creep: 1200), 60)
+  expect reel.story.breath_starts().size == 4 and reel.last().mood == :stuck
+}
+
+test "in a creep it breathes in as fast as ever, even along a floor" {
+  set_time_limit(120s)
+  gap = ball_in("M40-90L100-28L140-90ZM40 90L100 28H400V90Z", "M0 0H260")
+  reel = play(with_stop(gap, 250.0, 0.0, wait: 1, creep: each(110, 900)), 50)
+  var gulps = 0
+  for number in 1..reel.story.reached[0] {
+    (before, frame) = (reel.frames[number - 1], reel.frames[number])
+    if before.center.x > 110.0 and before.mood == :happy and before.beat.bulk < 100 {
+      expect frame.beat.bulk == min(before.beat.bulk + 4, 100)
+      gulps += 1
+    }
+  }
+
+  expect gulps >= 5
+}

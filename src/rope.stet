@@ -167,11 +167,18 @@ pub fn Rope.path_ahead(self) -> List<Point> {
   [@hand()] + @legs_after(@along()).map(leg => leg.segment.to)
 }
 
-fn Rope.is_taut(self, center: Point) -> Bool {
+fn Rope.is_stretched(self, center: Point, radii: F64) -> Bool {
   leg = @legs_after(@walked()).first() else return false
   rope = leg.at(@walked()) - center
   forward = (leg.segment.to - leg.segment.from) / leg.segment.length()
-  rope.dot(forward) >= taut * @radius or rope.length() >= longest_reach * @radius
+  rope.dot(forward) >= radii * @radius or rope.length() >= longest_reach * @radius
+}
+
+fn Rope.is_taut(self, center: Point) -> Bool { @is_stretched(center, taut) }
+
+// Whether a creep is pulling so hard that a free character wouldn't be at rest.
+pub fn Rope.is_creeping_hard(self, center: Point) -> Bool {
+  @is_creeping and @is_stretched(center, taut / 2.0)
 }
 
 // Moves the mark on for one frame, if there's a creep on the way to the first stop that's yet to be
