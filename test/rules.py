@@ -109,6 +109,7 @@ def check(scene, limit, has_room=True):
     check_stalls(ropes, radius, notes)
     check_notes(frames, ropes, radius, limit, notes)
     check_stops(scene, frames, ropes, radius, notes)
+    check_creeps(scene, ropes, radius, notes)
     check_face(scene, frames, meshes, radius)
     check_ending(frames, outlines, ropes, radius, notes)
     for wall in frames[0].find("*[@class='walls']"):
@@ -217,6 +218,35 @@ def check_stops(scene, frames, ropes, radius, notes):
         own_moods |= {number: name for number in range(start, end) if name in named}
 
     assert own_moods == {number: mood for number, mood in enumerate(moods) if mood not in MOODS}
+
+
+def check_creeps(scene, ropes, radius, notes):
+    """A stretch takes at least its creep, at an even speed that only rock and a taut rope may lower."""
+    ahead = [length_of(rope[1:]) for rope in ropes]
+    route, rounding, set_off = ropes[0][1:], 0.0004 * radius, 0
+    for stop, note in zip(scene.get("stops", []), notes["stops"]):
+        name, creep = stop["name"], math.floor(stop.get("creep", 0) * 24 + 0.5)
+        before, route = route, route_from(route, complex(*stop["at"]), radius)
+        length = length_of(before) - length_of(route)
+        end = note["at"]["frame"] if note["at"] else len(ropes) - 1
+
+        # A short way to the route's start isn't a length.
+        has_length = length > rounding and ahead[0] - length_of(route) > 0.025 * radius
+        assert end - set_off >= creep or not (has_length and note["at"]), f"it hurries to {name}"
+
+        # The usual speed is 0.05 radii a frame, less a little at turns.
+        if has_length and length < 0.04 * radius * (creep - 2):
+            for number in range(set_off, end):
+                # The hand's last step runs on past a stop that doesn't wait, into the next stretch.
+                shortfall = length / creep - (ahead[number] - max(ahead[number + 1], length_of(route)))
+                is_held = scene["walls"] and abs(ropes[number + 1][1] - ropes[number][0]) > 0.3 * radius
+                assert shortfall > -rounding, f"the pull is too fast after frame {number}"
+                assert shortfall < rounding or is_held, f"the pull is too slow after frame {number}"
+            assert scene["walls"] or end - set_off == creep, f"it's late for {name} in the open"
+
+        if not note["at"]:
+            return
+        set_off = max(end, departure(note) - 1)
 
 
 def check_ending(frames, outlines, ropes, radius, notes):

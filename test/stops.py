@@ -44,35 +44,40 @@ def check_settled(scene, number):
     assert abs(area(now) / area(drawn) - 1) < 0.005
 
 
-outcomes = set()
-for seed in range(*map(int, sys.argv[1:] or [10])):
-    print("seed", seed, flush=True)
-    for stop in check(*narrated_scene(seed))["stops"]:
-        outcomes.add((bool(stop["at"]), stop["wait_frames"] > 0, stop["late_frames"] > 0))
+def main():
+    outcomes = set()
+    for seed in range(*map(int, sys.argv[1:] or [10])):
+        print("seed", seed, flush=True)
+        for stop in check(*narrated_scene(seed))["stops"]:
+            outcomes.add((bool(stop["at"]), stop["wait_frames"] > 0, stop["late_frames"] > 0))
 
-# Stops are missed, passed straight through, waited at and late.
-assert len(outcomes) == 4, outcomes
+    # Stops are missed, passed straight through, waited at and late.
+    assert len(outcomes) == 4, outcomes
 
-ball = {
-    "width": 600,
-    "height": 400,
-    "body": {"ellipse": [100, 200, 50, 50]},
-    "mouth": [100, 215],
-    "walls": [{"path": "M180 0Q280 360 380 0Z"}, {"path": "M180 400Q280 40 380 400Z"}],
-    "route": "M100 200H500",
-    "stops": [{"name": "wedged", "at": [238, 200], "wait": 6}, {"name": "proud", "at": [430, 200], "until": 30}],
-}
-check(ball, 60)
-check_settled(ball, 719)
+    ball = {
+        "width": 600,
+        "height": 400,
+        "body": {"ellipse": [100, 200, 50, 50]},
+        "mouth": [100, 215],
+        "walls": [{"path": "M180 0Q280 360 380 0Z"}, {"path": "M180 400Q280 40 380 400Z"}],
+        "route": "M100 200H500",
+        "stops": [{"name": "wedged", "at": [238, 200], "wait": 6}, {"name": "proud", "at": [430, 200], "until": 30}],
+    }
+    check(ball, 60)
+    check_settled(ball, 719)
 
-# A whisker that's too fine to straighten itself is put straight during a wait, as it is at the end.
-whiskered = {
-    **ball,
-    "body": {"path": "M-45 45V-45H-.05L-30-120L.05-45H45V45Z"},
-    "mouth": [0, 0],
-    "walls": [{"path": "M150-300h20V-50h-20ZM150 300h20V50h-20Z"}],
-    "route": "M0 0H600",
-    "stops": [{"name": "out", "at": [420, 0], "until": 14}],
-}
-check(whiskered, 60)
-check_settled(whiskered, 335)
+    # A whisker that's too fine to straighten itself is put straight during a wait, as it is at the end.
+    whiskered = {
+        **ball,
+        "body": {"path": "M-45 45V-45H-.05L-30-120L.05-45H45V45Z"},
+        "mouth": [0, 0],
+        "walls": [{"path": "M150-300h20V-50h-20ZM150 300h20V50h-20Z"}],
+        "route": "M0 0H600",
+        "stops": [{"name": "out", "at": [420, 0], "until": 14}],
+    }
+    check(whiskered, 60)
+    check_settled(whiskered, 335)
+
+
+if __name__ == "__main__":
+    main()
