@@ -67,7 +67,7 @@ pub fn shoot(cave: Scene, limit: Percent) -> Film {
   claim every number in 1..result.frames.size {
     every stop in cave.stops {
       if result.frames[number - 1].beat.progress
-          < stop.place.progress()
+          < stop.place.progress
           <= result.frames[number].beat.progress {
         not is_walled_off(cave, stop.place.spot, result.frames[number - 1].center)
       }
@@ -110,6 +110,27 @@ pub fn shoot(cave: Scene, limit: Percent) -> Film {
   while not story.is_over() or (story.may_play_on() and not has_settled(cave, frames, story)) {
     decreases (story.stops.size - story.reached.size, story.most_frames_left())
     invariant story.goal == rope.goal and frames[frames.size - 1].beat.progress == rope.progress()
+    invariant every frame in frames {
+      (frame.mood == :stuck) == (frame.beat.action == :stuck)
+        and (frame.mood == :exhaling) == (frame.beat.action == :exhaling)
+        and has_right_face(cave, frame.beat, frame.mood)
+    }
+
+    invariant every number in 1..frames.size {
+      reaches_nothing_through_rock(
+        cave,
+        story.goal,
+        frames[number - 1].center,
+        frames[number - 1].beat.progress,
+        frames[number].beat.progress,
+      )
+    }
+
+    invariant body.outline_size == cave.body.outline_size
+    invariant identical(body.least_area, cave.body.area * (F64(limit) / 100.0))
+    invariant every frame in frames { holds_area(frame.pose, body.outline_size, body.least_area) }
+    invariant frames.size == story.beats.size
+    invariant every number, frame in frames { frame.beat == story.beats[number] }
     invariant SoftBody.advance.calls.size == frames.size - 1
     invariant every number, frame in frames {
       if frame.beat.begins_breath() {
@@ -119,12 +140,7 @@ pub fn shoot(cave: Scene, limit: Percent) -> Film {
     }
 
     center = frames[frames.size - 1].center
-    halt = story.furthest()
-    is_kept_short = rope.is_about_to_reach(halt) and is_barred(cave, halt, rope.goal, center)
-    furthest = if is_kept_short { halt - 1 } else { halt }
-    rope.feel(center, body.is_against_rock)
-    rope.creep(story.reached.size, furthest)
-    rope.walk(center, furthest)
+    move_hand(cave, story, edit rope, center, body.is_against_rock)
 
     // A creep is slow to take up the slack from a breath. That's progress, but if the character
     // breathed in without having moved, it would only have to breathe out again.
@@ -146,6 +162,13 @@ pub fn shoot(cave: Scene, limit: Percent) -> Film {
     )
     spec earlier = frames
     frames.push(snapshot(cave, body, rope, beat))
+    prove reaches_nothing_through_rock(
+      cave,
+      story.goal,
+      frames[earlier.size - 1].center,
+      frames[earlier.size - 1].beat.progress,
+      frames[earlier.size].beat.progress,
+    )
 
     // A new frame leaves earlier rests as they were. The proof is slow without this step.
     prove every number in 0..=earlier.size {
@@ -161,6 +184,26 @@ pub fn shoot(cave: Scene, limit: Percent) -> Film {
 
   ends_in_shape = is_in_shape(cave, frames[0], frames[frames.size - 1])
   Film { frames, story, ends_in_shape }
+}
+
+// Moves the hand on for one frame, toward a halt that it mustn't reach from behind rock.
+fn move_hand(cave: Scene, story: Story, edit rope: Rope, center: Point, is_against_rock: Bool) {
+  proved require story.stops == cave.stops.map(stop => stop.halt())
+  proved require story.goal == rope.goal and story.now().progress == rope.progress()
+
+  claim rope.goal == old rope.goal and old rope.progress() <= rope.progress() <= story.furthest()
+  claim reaches_nothing_through_rock(cave, story.goal, center, old rope.progress(), rope.progress())
+
+  halt = story.furthest()
+  prove halt <= story.goal
+  prove every stop in story.stops { not (rope.progress() < stop.progress < halt) }
+  prove every index, stop in cave.stops { stop.place.progress == story.stops[index].progress }
+  prove every stop in cave.stops { not (rope.progress() < stop.place.progress < halt) }
+  is_kept_short = rope.is_about_to_reach(halt) and is_barred(cave, halt, rope.goal, center)
+  furthest = if is_kept_short { halt - 1 } else { halt }
+  rope.feel(center, is_against_rock)
+  rope.creep(story.reached.size, furthest)
+  rope.walk(center, furthest)
 }
 
 // Whether the outline is where it was in the first frame, once the two centers are put together.
@@ -229,8 +272,22 @@ fn is_walled_off(cave: Scene, spot: Point, center: Point) -> Bool {
 fn is_barred(cave: Scene, progress: Size, goal: Size, center: Point) -> Bool {
   (progress == goal and is_walled_off(cave, route_end(cave), center))
     or cave.stops.any(
-      stop => stop.place.progress() == progress and is_walled_off(cave, stop.place.spot, center)
+      stop => stop.place.progress == progress and is_walled_off(cave, stop.place.spot, center)
     )
+}
+
+spec fn reaches_nothing_through_rock(
+  cave: Scene,
+  goal: Size,
+  center: Point,
+  from: Size,
+  to: Size,
+) -> Bool {
+  opaque
+  (if from < goal and to == goal { not is_walled_off(cave, route_end(cave), center) })
+    and every stop in cave.stops {
+      if from < stop.place.progress <= to { not is_walled_off(cave, stop.place.spot, center) }
+    }
 }
 
 spec fn has_right_face(cave: Scene, beat: Beat, mood: Mood) -> Bool {

@@ -429,7 +429,8 @@ test "a run-up doesn't get it there sooner than a creep that's just the usual ti
   [first, second] =
     shoot(with_stop(running, 200.0, 0.0, wait: 1), 100).story.reached else panic("both are reached")
   cave = with_stop(running, 200.0, 0.0, wait: 1, creep: second - first + 1)
-  expect cave.stops[1].place.crept == 0 and play(cave, 100).story.reached == [first, second + 1]
+  expect cave.stops[1].place.progress == cave.stops[1].place.paces
+  expect play(cave, 100).story.reached == [first, second + 1]
 }
 
 test "a slow creep into a dead end doesn't have it breathing in and out" {

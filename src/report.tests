@@ -50,7 +50,11 @@ test "a scene that ends stuck says where" {
 }
 
 fn stop_at(paces: Size, name: Str, timing: Timing) -> Stop {
-  Stop { name, place: Waypoint { spot: point(0.0, 0.0), along: 0.0, paces }, timing }
+  Stop {
+    name,
+    place: Waypoint { spot: point(0.0, 0.0), along: 0.0, paces, progress: paces },
+    timing,
+  }
 }
 
 test "stops are printed among the breaths, and those that aren't reached come last" {

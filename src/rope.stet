@@ -21,11 +21,11 @@ data Leg { segment: Segment, end: F64 }
 
 fn Leg.at(self, along: F64) -> Point { @segment.at(1.0 - (@end - along) / @segment.length()) }
 
-// A spot on the route, with how far along that is, and the paces and the frames of creeping that
-// get the hand there from the start.
-pub data Waypoint { spot: Point, along: F64, paces: Size, crept: Size = 0 }
+// A spot on the route, with how far along that is, and what it takes to get the hand there.
+pub data Waypoint { spot: Point, along: F64, paces: Size, progress: Size }
 
-pub fn Waypoint.progress(self) -> Size { @paces + @crept }
+// The frames of creeping from the start to here.
+fn Waypoint.crept(self) -> Int { @progress - @paces }
 
 pub type Rope {
   legs: List<Leg>,
@@ -62,7 +62,7 @@ pub fn Rope.new(
   }
 
   route_paces = paces_in(end, radius)
-  goal = route_paces + (stops.last()?.crept else 0)
+  goal = route_paces + (stops.last()?.crept() else 0)
   lead_in = distance(start, route.first() else start)
   Rope { legs, start, lead_in, radius, stops, route_paces, goal }
 }
@@ -73,7 +73,9 @@ pub fn Rope.route_percent(self) -> Int {
   if @route_paces == 0 { 100 } else { 100 * @paces / @route_paces }
 }
 
-pub fn Rope.outset(self) -> Waypoint { Waypoint { spot: @start, along: 0.0, paces: 0 } }
+pub fn Rope.outset(self) -> Waypoint {
+  Waypoint { spot: @start, along: 0.0, paces: 0, progress: 0 }
+}
 
 fn paces_in(length: F64, radius: F64) -> Size {
   if length <= negligible * radius { return 0 }
@@ -92,7 +94,8 @@ pub fn Rope.nearest(self, target: Point, from: F64) -> Waypoint {
     }
   }
 
-  Waypoint { spot, along, paces: paces_in(along, @radius) }
+  paces = paces_in(along, @radius)
+  Waypoint { spot, along, paces, progress: paces }
 }
 
 // Nobody can draw a route from the body's exact center, so a lead-in within a pace doesn't count.
@@ -104,7 +107,7 @@ pub fn Rope.has_length(self, from: Waypoint, to: Waypoint) -> Bool {
 // The place `to`, with a creep of this many frames from `from`, unless that's no slower than usual.
 pub fn Rope.with_creep(self, body: Mesh, from: Waypoint, to: Waypoint, frames: Size) -> Waypoint {
   is_slower = frames > 0 and @usually_takes_under(body, from, to, frames)
-  Waypoint { ..to, crept: from.crept + if is_slower { frames } else { 0 } }
+  Waypoint { ..to, progress: to.paces + from.crept() + if is_slower { frames } else { 0 } }
 }
 
 // A stretch's length doesn't tell its usual time, since the character's weight draws the rope taut
@@ -147,10 +150,10 @@ fn Rope.spot_at(self, along: F64) -> Point {
 
 // How far along the route the mark is. Between creeps, it stands where the next one begins.
 fn Rope.mark(self) -> F64? {
-  index = @stops.partition_point(stop => stop.crept <= @crept)
+  index = @stops.partition_point(stop => stop.crept() <= @crept)
   to = try @stops.get(index)
   from = @stops.get(index - 1) else @outset()
-  from.along + (to.along - from.along) * F64(@crept - from.crept) / F64(to.crept - from.crept)
+  from.along + (to.along - from.along) * F64(@crept - from.crept()) / F64(to.crept() - from.crept())
 }
 
 fn Rope.is_at_mark(self) -> Bool { @mark() is some(mark) and @paces >= paces_in(mark, @radius) }
@@ -192,7 +195,7 @@ pub fn Rope.creep(edit self, stops_reached: Size, furthest: Size) {
   claim (@progress() > old @progress())
     == (@is_creeping and old @progress() < furthest and (old self).is_at_mark())
 
-  is_creeping = @stops.get(stops_reached) is some(stop) and @crept < stop.crept
+  is_creeping = @stops.get(stops_reached) is some(stop) and @crept < stop.crept()
   if is_creeping and @is_at_mark() and @progress() < furthest { @crept += 1 }
   @is_creeping = is_creeping
 }

@@ -34,7 +34,7 @@ pub data Scene {
 pub data Stop { name: Text, place: Waypoint, timing: Timing, creep: Size = 0 }
 
 pub fn Stop.halt(self) -> Halt {
-  Halt { progress: @place.progress(), timing: @timing, creep: @creep }
+  Halt { progress: @place.progress, timing: @timing, creep: @creep }
 }
 
 pub data Shape { lines: List<Line>, paint: Paint }

@@ -254,6 +254,17 @@ pub fn Story.breath_starts(self) -> List<Size> {
 // The frame in which it goes on from a stop that it has reached.
 pub fn Story.departure(self, index: Size) -> Int { @stops[index].departure(@reached[index]) }
 
+// A stop is reached at least its creep after frame 0, and after every frame at the stop before.
+pub proof fn no_creep_is_cut_short(story: Story, index: Size, at: Size) {
+  require index < story.reached.size, at < story.beats.size
+
+  claim if at == 0
+      or story.reached.get(index - 1) == at
+      or (story.beats[at].action == :waiting and story.beats[at].stops_passed == index - 1) {
+    story.reached[index] - at >= story.stops[index].creep
+  }
+}
+
 // The most progress that the next frame may have.
 pub fn Story.furthest(self) -> Size {
   index = @next_stop(@now().progress)
