@@ -5,6 +5,8 @@ project=$(dirname "$0")/..
 
 "$PROGRAM" "$project/examples/caver.json" through > printed
 "$PROGRAM" "$project/examples/narrated_caver.json" narrated >> printed
+sed 's/"until": 14.5/"creep": 8, &/' "$project/examples/narrated_caver.json" > creeping.json
+"$PROGRAM" creeping.json creeping | grep '^stop worried' >> printed
 sed -nE 's/^    ((breath|stop|arrived) .*)/\1/p' "$project/README.md" | diff - printed
 
 "$PROGRAM" "$project/examples/caver.json" stuck --min-bulk 85 --mesh > printed
