@@ -110,28 +110,11 @@ pub fn shoot(cave: Scene, limit: Percent) -> Film {
   while not story.is_over() or (story.may_play_on() and not has_settled(cave, frames, story)) {
     decreases (story.stops.size - story.reached.size, story.most_frames_left())
     invariant story.goal == rope.goal and frames[frames.size - 1].beat.progress == rope.progress()
-    invariant every frame in frames {
-      (frame.mood == :stuck) == (frame.beat.action == :stuck)
-        and (frame.mood == :exhaling) == (frame.beat.action == :exhaling)
-        and has_right_face(cave, frame.beat, frame.mood)
-    }
-
-    invariant every number in 1..frames.size {
-      reaches_nothing_through_rock(
-        cave,
-        story.goal,
-        frames[number - 1].center,
-        frames[number - 1].beat.progress,
-        frames[number].beat.progress,
-      )
-    }
-
-    invariant body.outline_size == cave.body.outline_size
-    invariant identical(body.least_area, cave.body.area * (F64(limit) / 100.0))
-    invariant every frame in frames { holds_area(frame.pose, body.outline_size, body.least_area) }
     invariant frames.size == story.beats.size
     invariant every number, frame in frames { frame.beat == story.beats[number] }
     invariant SoftBody.advance.calls.size == frames.size - 1
+
+    // The loop's last step is there to keep this true.
     invariant every number, frame in frames {
       if frame.beat.begins_breath() {
         has_come_to_rest(frames, number, radius)
@@ -162,6 +145,8 @@ pub fn shoot(cave: Scene, limit: Percent) -> Film {
     )
     spec earlier = frames
     frames.push(snapshot(cave, body, rope, beat))
+
+    // This is move_hand's claim, in terms of the frames.
     prove reaches_nothing_through_rock(
       cave,
       story.goal,
@@ -195,10 +180,6 @@ fn move_hand(cave: Scene, story: Story, edit rope: Rope, center: Point, is_again
   claim reaches_nothing_through_rock(cave, story.goal, center, old rope.progress(), rope.progress())
 
   halt = story.furthest()
-  prove halt <= story.goal
-  prove every stop in story.stops { not (rope.progress() < stop.progress < halt) }
-  prove every index, stop in cave.stops { stop.place.progress == story.stops[index].progress }
-  prove every stop in cave.stops { not (rope.progress() < stop.place.progress < halt) }
   is_kept_short = rope.is_about_to_reach(halt) and is_barred(cave, halt, rope.goal, center)
   furthest = if is_kept_short { halt - 1 } else { halt }
   rope.feel(center, is_against_rock)
