@@ -114,6 +114,13 @@ pub fn shoot(cave: Scene, limit: Percent) -> Film {
     invariant every number, frame in frames { frame.beat == story.beats[number] }
     invariant SoftBody.advance.calls.size == frames.size - 1
 
+    // The proof is slow without this.
+    invariant every frame in frames {
+      (frame.mood == :stuck) == (frame.beat.action == :stuck)
+        and (frame.mood == :exhaling) == (frame.beat.action == :exhaling)
+        and has_right_face(cave, frame.beat, frame.mood)
+    }
+
     // The loop's last step is there to keep this true.
     invariant every number, frame in frames {
       if frame.beat.begins_breath() {
@@ -129,6 +136,8 @@ pub fn shoot(cave: Scene, limit: Percent) -> Film {
     // breathed in without having moved, it would only have to breathe out again.
     is_resting = is_at_rest(frames, radius)
     is_blocked = is_resting and rope.is_creeping_hard(center)
+
+    // allow(slow-guard): it looks no further than the first stop that holds the character.
     story.advance(
       rope.progress(),
       has_room: not (body.is_pinched() or is_blocked),
@@ -300,6 +309,9 @@ fn mood_in(cave: Scene, beat: Beat, is_pinched: Bool) -> Mood {
 
 fn snapshot(cave: Scene, body: SoftBody, rope: Rope, beat: Beat) -> Frame {
   claim is_uncrossed(result.pose, body.outline_size) and is_out_of_rock(cave, result.pose)
+  claim result.beat == beat and has_right_face(cave, beat, result.mood)
+  claim (result.mood == :stuck) == (beat.action == :stuck)
+  claim (result.mood == :exhaling) == (beat.action == :exhaling)
 
   if not is_uncrossed(body.pose, body.outline_size) {
     panic("the skin keeps the outline uncrossed")
