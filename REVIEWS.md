@@ -70,3 +70,71 @@ at `a` shows it too. It's small: the most that I saw, on 120 generated routes, w
   route (11 s).
 - A scene that's cut short, piped in, begun with a byte-order mark, or one of the output's own files.
   A linked folder, a frame that's a link out of the folder, and two runs at once.
+
+## 2027-01-08, at f3680f3 (a second look, away from stops and creeps)
+Two more bugs. The program wasn't changed, so bugs 1 and 2 are still open.
+
+### 3. A character that slips through during its stuck ending is still called stuck
+An L-shaped character hooks its upright on the edge of a slit. There's no stop, and the limit is the default.
+
+```json
+{"width": 800, "height": 400, "body": {"path": "M70 120H90V230H180V250H70Z", "fill": "orange"},
+ "mouth": [100, 240], "route": "M100 200H700",
+ "walls": [{"path": "M250 0h5V160h-5ZM250 400h5V240h-5Z", "fill": "gray"}]}
+```
+
+**Right answer:** it goes on and arrives, as it does with `--min-bulk 70` or `50`. SPEC.md has it stuck
+only at "a gap it fails to pass". NOTES.md says that if its last heaves move it on, "it stops looking
+stuck and the scene goes on".
+
+**What it did:** it printed
+
+    stuck at (312.43, 204.84), 38% of the way, after 4 breaths and 410 frames
+
+By frame 398 the whole character is past the wall. In the last frame, 409, it's 0.81 radii from any rock
+and moving forward, with open air ahead, but it's red and sweating. `check` in test/rules.py refuses
+this film too. Unlike in bug 1, the rope is pulling it forward.
+
+Slits from 72 to 80 wide all end stuck and clear of the rock. So does the character of bug 4, with
+`--min-bulk 70` and the wall `M250 0h5V146h-5ZM250 400h5V254h-5Z`. At very low limits the wrong ending
+is longer: a thin ring at `--min-bulk 1` drifted in open air for the whole of it.
+
+### 4. A thin part that's caught on rock stretches to six times its length
+The character has an antenna: a stalk 55 long and 2 wide, with a knob on the end.
+
+```json
+{"width": 800, "height": 400, "mouth": [100, 215], "route": "M100 200H700",
+ "body": {"path": "M55 245V155H99V100A12 12 0 1 1 101 100V155H145V245Z", "fill": "orange"},
+ "walls": [{"path": "M250 0h40V153h-40ZM250 400h40V247h-40Z", "fill": "gray"}]}
+```
+
+**Right answer:** the stalk is never much over 83 long. NOTES.md says that "a whisker or another thin
+part stretches by about half at most".
+
+**What it did:** the knob catches on the slit, and the stalk is drawn out to a hair. Measured along its
+right side, it's over twice its length in 334 of the 622 frames. In frame 463, when the knob is already
+through, it's 322 long, and the knob is flung to the top of the picture. The character then arrives in
+shape, so nothing warns of it. Stalks 4, 6 and 10 wide reach 337, 143 and 118. A thin open ring that's
+hooked on a pebble is drawn out to nearly three times its length, and ends that way.
+
+### For the owner to decide
+- **A wall with `"fill": "transparent"` is solid where nothing is drawn.** Take the ball of bug 2, the
+  route `M100 200H400` and the wall `{"path": "M250 50H500V350H250", "stroke": "gray", "fill": "transparent"}`,
+  a room that's open on the left. The ball ends stuck, flattened against the empty doorway. With `"none"`
+  it arrives, and `"None"` acts as `"transparent"` does. Should those two count as no fill?
+- **Very fine fur takes minutes,** and nothing limits it or warns of it. A ball with 300 spikes takes
+  2 s through a funnel, one with 1,000 takes 27 s, and one with 2,000 takes 177 s, or 75 s with no walls.
+  Is that much detail wanted?
+- **README.md's 70% with no breath doesn't hold for a steep funnel.** A ball `[0, 0, 50, 50]` on the route
+  `M0 0H500` takes one breath at `M100-200L200-35L300-200ZM100 200L200 35L300 200Z`. Should the guide say so?
+
+### What else was tried, and held
+- About 3,800 generated scenes, with no panic. They had needles, rings, snakes, combs, dumbbells and
+  limbs, in the open and among pebbles, bends, hairpins, teeth and thin walls, at limits from 1 to 100.
+  They were searched for a breath or a stuck ending away from rock, and test/rules.py measured 40 more.
+- 240 of those were passages like bug 1's, with no stop. None showed that bug.
+- 400 generated paths with every command, against Chromium's reading of them. The narrated caver's
+  preview, stepped through in Chromium, shows just the right frame at every time.
+- Outlines traced from pixels, shaky routes, 3,000 features (6 s), and a tiny scene a million from the origin.
+- One film's folder inside another's, a hard-linked copy, frames that link to each other, a folder with
+  a frame's name, a full standard output, and a run that's killed while saving and then run again.
