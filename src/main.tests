@@ -535,3 +535,29 @@ test "a funnel holds up a creeping ball, which still arrives" with scenarios {
     expect notes.breaths[0].at.route_percent == 35 and notes.stops[0].at?.route_percent == 82
   })
 }
+
+// A passage that narrows gently to a neck at x = 1100, and has opened out again by x = 1250.
+fn neck_with(stop: Str) -> Text {
+  """
+    \{
+      "width": 1500, "height": 400, "body": \{"ellipse": [100, 200, 42, 58]}, "mouth": [100, 200],
+      "walls": [\{"path": "M200 0V135L1100 178L1250 135V0ZM200 400V265L1100 222L1250 265V400Z"}],
+      "route": "M100 200H1500", "stops": [{stop}]
+    }
+    """
+}
+
+test "a creep through a neck or a wait in it costs no breath beyond it" with scenarios {
+  set_time_limit(120s)
+  (stop, limit) = each(
+    (`{"name": "out", "at": [1400, 200], "creep": 65, "wait": 1}`, 100),
+    (`{"name": "neck", "at": [1100, 200], "wait": 2}`, 60),
+  )
+
+  with_tool(() => {
+    write_file("scene.json", neck_with(stop))
+    expect run_command("scene.json out --min-bulk {limit}").stdout.ends_with(" frames\n")
+    notes = saved_notes()
+    expect notes.ending == :arrived and notes.breaths == [] and notes.stops[0].at is not none
+  })
+}
