@@ -28,8 +28,8 @@ None.
 - The emptier the character, the floppier it is. There's no gravity and no friction.
 - Speed, softness and strength go by the character's size, so a scene plays the same at any scale. Its *radius* is that of a disc with its area.
 - If the route doesn't begin at the body's center, the character is first pulled straight to where it does.
-- It has arrived once its center is within about a third of a radius of the route's end, or up to 1.2 radii to one side of it, with no rock in between. Only the center counts, since a route may be meant to end inside a gap. An end that's on or in the rock needs no such clear line. If the end is inside a gap, it stays squeezed there.
-- It's the pull that halts at a stop. The body swings a little past the place and back, as it does at the route's end.
+- It has arrived once its center is within about a third of a radius of the route's end, or up to 1.2 radii to one side of it, or has been squeezed out beyond it, with no rock in between. Only the center counts, since a route may be meant to end inside a gap. An end that's on or in the rock needs no such clear line. If the end is inside a gap, it stays squeezed there.
+- The body swings a little past a stop's place and back, as it does at the route's end. If rock squeezes it out ahead of the pull, the pull catches up once it's free to move.
 - The pull moves in steps of a fortieth of a radius. Stops within one step are reached together, so none of them is while another is behind rock. The route's end counts among them.
 - After a breath, a stop may be reached a frame sooner than the route's end would be.
 - A waiting character that only leans on rock isn't pinched, so it may breathe in, and need more breaths afterward.

@@ -174,7 +174,15 @@ fn Rope.is_stretched(self, center: Point, radii: F64) -> Bool {
   leg = @legs_after(@walked()).first() else return false
   rope = leg.at(@walked()) - center
   forward = (leg.segment.to - leg.segment.from) / leg.segment.length()
-  rope.dot(forward) >= radii * @radius or rope.length() >= longest_reach * @radius
+  rope.dot(forward) >= radii * @radius
+    or (rope.length() >= longest_reach * @radius and not @leads_toward(center))
+}
+
+// Rock can squeeze the character out ahead of the hand, and the rope may be too weak to bring it
+// back. Then the hand's next pace is toward it, or else a rope's length of the route is.
+fn Rope.leads_toward(self, center: Point) -> Bool {
+  length = distance(@spot_at(@walked()), center)
+  [pace * @radius, length].any(more => distance(@spot_at(@walked() + more), center) < length)
 }
 
 fn Rope.is_taut(self, center: Point) -> Bool { @is_stretched(center, taut) }
