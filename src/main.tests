@@ -561,3 +561,22 @@ test "a creep through a neck or a wait in it costs no breath beyond it" with sce
     expect notes.ending == :arrived and notes.breaths == [] and notes.stops[0].at is not none
   })
 }
+
+test "an L that slips through a slit late in its stuck ending goes on" with scenarios {
+  set_time_limit(120s)
+  half = each(40, 38, 36)
+  with_tool(() => {
+    write_file(
+      "scene.json",
+      """
+        \{
+          "width": 800, "height": 400, "body": \{"path": "M70 120H90V230H180V250H70Z"}, "mouth": [100, 240],
+          "walls": [\{"path": "M250 0h5V{200 - half}h-5ZM250 400h5V{200 + half}h-5Z"}], "route": "M100 200H700"
+        }
+        """,
+    )
+    expect run_command("scene.json out").stdout.ends_with(" frames\n")
+    expect saved_notes().ending == :arrived
+    expect (read_file("out/preview.svg") else "").contains(`class="stuck"`)
+  })
+}
