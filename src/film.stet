@@ -4,7 +4,7 @@ import ./rock { Rock }
 import ./rope { Rope }
 import ./scene { Mood, Scene }
 import ./soft_body { SoftBody, holds_area, is_uncrossed }
-import ./story { Beat, Percent, Story, follows_stall, patience, swinging_patience }
+import ./story { Beat, Percent, Story, follows_stall, patience, swinging_patience, utmost_patience }
 
 // A short hesitation shows on the face, well before it counts as a stall.
 const frames_before_straining = 5
@@ -14,6 +14,9 @@ const most_stir = 0.15
 
 // In radii. A character that's in shape may have a point this far from where it was drawn.
 const most_misshape = 0.15
+
+// In radii. Rock holds the outline off by a little less than this.
+const touch = 0.03
 
 // A film that plays on ends once the character has been in shape for this many frames running.
 const settling_frames = 24
@@ -53,6 +56,17 @@ pub fn shoot(cave: Scene, limit: Percent) -> Film {
       has_come_to_rest(result.frames, number, cave.body.radius())
         or follows_stall(result.story.beats, number, swinging_patience)
     }
+  }
+
+  // It doesn't breathe out, look stuck or end stuck in the open.
+  claim every number in 1..result.frames.size {
+    if result.frames[number].beat.begins_breath() or result.frames[number].beat.action == :stuck {
+      is_held(cave, result.frames, result.story.beats, number - 1)
+    }
+  }
+
+  claim if result.story.now().action == :stuck {
+    is_held(cave, result.frames, result.story.beats, result.frames.size - 1)
   }
 
   // Nor does the rope reach the end of the route on the other side of a wall from the body.
@@ -248,6 +262,17 @@ fn is_in_the_open(cave: Scene, polygon: [Point]) -> Bool {
 
 fn is_out_of_rock(cave: Scene, pose: [Point]) -> Bool {
   is_in_the_open(cave, cave.body.outline(pose))
+}
+
+fn is_at_rock(cave: Scene, frame: Frame) -> Bool {
+  (outline, margin) = (cave.body.outline(frame.pose), touch * cave.body.radius())
+  cave.walls.any(wall => not geometry.is_clear_of(outline, wall.border(), margin))
+}
+
+// Whether the character is at the rock in this frame, or else has got nowhere for a minute.
+spec fn is_held(cave: Scene, frames: [Frame], beats: [Beat], number: Int) -> Bool {
+  0 <= number < frames.size
+    and (is_at_rock(cave, frames[number]) or follows_stall(beats, number, utmost_patience))
 }
 
 fn route_end(cave: Scene) -> Point { cave.route.last() else panic("a route has points") }

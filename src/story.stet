@@ -15,6 +15,10 @@ const inhale_rate = 4   // percentage points a frame
 // An arrival may play on for this many frames after its ending.
 const most_overtime = 240
 
+// A character that's clear of the rock is on its way. So that every story ends, that's only
+// believed for this many frames without progress.
+pub const utmost_patience = 1440
+
 // Of the area that the character was drawn with.
 pub type Percent = Int where 1 <= it <= 100, "must be a percentage from 1 to 100"
 

@@ -115,6 +115,7 @@ def check(scene, limit, has_room=True):
     for wall in frames[0].find("*[@class='walls']"):
         check_wall(outlines, lines_of(wall))
 
+    check_needed(frames, outlines, radius, notes)
     assert (len(lines_in(frames[-1], "stuck")) > 0) == (notes["ending"] == "stuck")
     if notes["ending"] == "stuck":
         check_held(outlines[-1], ropes, lines_in(frames[0], "walls"), radius)
@@ -350,12 +351,26 @@ def check_stalls(ropes, radius, notes):
         assert moved < 0.151 or has_swung_long, f"it exhales in frame {start}, having just moved {moved:.2f} radii"
 
 
+def gap_between(outline, walls):
+    pairs = [(one, other) for wall in walls for one, other in [(outline, wall), (wall, outline)]]
+    return min(distance_to(side, point) for one, other in pairs for side in sides(one) for point in other)
+
+
+def check_needed(frames, outlines, radius, notes):
+    """It only begins a breath or looks stuck if it was against the rock in the frame before."""
+    starts = [breath["at"]["frame"] for breath in notes["breaths"]]
+    walls = lines_in(frames[0], "walls")
+    for number, frame in enumerate(frames):
+        if number in starts or mood_of(frame) == "stuck":
+            gap = gap_between(outlines[number - 1], walls) / radius
+            assert gap < 0.0302, f"it's {mood_of(frame)} in frame {number}, {gap:.2f} radii from the rock"
+
+
 def check_held(outline, ropes, walls, radius):
     """A character that ends stuck is against the rock, and has strained there for four seconds."""
     for rope in ropes[-96:-1]:
         assert rope[1:] == ropes[-1][1:] and abs(rope[1] - rope[0]) > 0.3 * radius, "it's stuck on a slack rope"
-    pairs = [(one, other) for wall in walls for one, other in [(outline, wall), (wall, outline)]]
-    gap = min(distance_to(side, point) for one, other in pairs for side in sides(one) for point in other)
+    gap = gap_between(outline, walls)
     assert gap < 0.03 * radius, f"it's stuck {gap / radius:.2f} radii from the rock"
 
 
