@@ -18,7 +18,8 @@ None.
 12. It never goes past a stop before its time. Stops are reached in order, once each, and wait exactly as the notes say.
 13. A stretch that has a length never takes less time than its `creep`.
 14. A scene with no `creep` keeps its frames, notes and printed lines.
-15. All of these hold in the waiting and creeping frames too.
+15. It never breathes out or ends stuck unless rock is keeping it from going on.
+16. All of these hold in the waiting and creeping frames too.
 
 ## Other rules that a user would notice
 - Bulk is measured to the outline itself, so a stroke adds nothing to it, and a wall's stroke takes nothing away. 100% is the first frame's outline, whose straight pieces stand in for the drawn curves.
@@ -40,7 +41,9 @@ None.
 - A `creep` slows the pull if it's longer than the stretch would take with no rock, starting from rest. Sharp turns add to that time. If a shorter one would still be beaten, as by a run-up, the pull pauses a step short of the stop, which isn't a stall.
 - In a creep the pull waits on a taut rope only if the character has met rock, and not for its own weight. So after a sharp turn, its center may be up to about half a radius from the stop that it reaches.
 - Points of the route tie for a stop's place if their distances from `at` are within a millionth of a radius. The limit of 300 seconds is on the times as they're written, to a billionth of a second.
-- Either ending plays for two and a half seconds more. If a stuck character's last heaves move it on in that time, it stops looking stuck and the scene goes on.
+- Either ending plays for two and a half seconds more. If a stuck character's last heaves move it on or get it clear of the rock, however late, it stops looking stuck and the scene goes on.
+- A stuck character may be slipping free as its time runs out, with rock undoing less than half the pull. It gets up to 240 more frames, which are dropped if rock takes hold again or it gets nowhere.
+- While it's over 0.03 radii from all rock, it neither begins a breath nor looks stuck. So that every scene ends, that lapses after a minute with no progress.
 - If an arrived character is then out of shape, the film plays on, and ends as soon as it has been in shape for 24 frames running. If 240 added frames wouldn't achieve that, none are added.
 - Parts that lie against each other stay about a hundredth of a radius apart, or as close as they were drawn. Parts that are drawn close together don't hinder a character in the open.
 - A character that's clear of the rock, but is tangled and has stopped springing back, wriggles back through the shapes that got it there. It then holds its drawn shape, with no wobble, until it next meets rock. The wriggle needs room for those shapes.

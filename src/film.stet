@@ -99,11 +99,12 @@ pub fn shoot(cave: Scene, limit: Percent) -> Film {
 
   claim result.ends_in_shape == was_in_shape(cave, result.frames, result.frames.size, 1)
 
-  // The film plays on only for an arrival that's out of shape, and only until it has been in shape
+  // Frames are added only to an arrival that's out of shape, and only until it has been in shape
   // for a second. If it ends out of shape, ten more seconds were tried, and none of them kept.
   spec added = result.story.overtime()
   claim if added > 0 {
-    not was_in_shape(cave, result.frames, result.frames.size - added, 1)
+    result.story.now().action == :arrived
+      and not was_in_shape(cave, result.frames, result.frames.size - added, 1)
       and was_in_shape(cave, result.frames, result.frames.size, 24)
   }
 
@@ -121,7 +122,7 @@ pub fn shoot(cave: Scene, limit: Percent) -> Film {
   var rope = Rope(body.center(), cave.route, radius, cave.stops.map(stop => stop.place))
   var story = Story(limit, rope.goal, cave.stops.map(stop => stop.halt()))
   var frames: List<Frame> = [snapshot(cave, body, rope, story.now())]
-  while not story.is_over() or (story.may_play_on() and not has_settled(cave, frames, story)) {
+  while not story.is_over() or (story.may_play_on() and not may_end(cave, frames, story, body)) {
     decreases (story.stops.size - story.reached.size, story.most_frames_left())
     invariant story.goal == rope.goal and frames[frames.size - 1].beat.progress == rope.progress()
     invariant frames.size == story.beats.size
@@ -133,6 +134,17 @@ pub fn shoot(cave: Scene, limit: Percent) -> Film {
       (frame.mood == :stuck) == (frame.beat.action == :stuck)
         and (frame.mood == :exhaling) == (frame.beat.action == :exhaling)
         and has_right_face(cave, frame.beat, frame.mood)
+    }
+
+    invariant every frame in frames {
+      holds_area(frame.pose, cave.body.outline_size, cave.body.area * (F64(limit) / 100.0))
+    }
+
+    invariant if story.now().action == :arrived and story.overtime() > 0 {
+      not was_in_shape(cave, frames, frames.size - story.overtime(), 1)
+        and every end in frames.size - story.overtime()..frames.size {
+          not was_in_shape(cave, frames, end, 24)
+        }
     }
 
     // The loop's last step is there to keep this true.
@@ -156,6 +168,7 @@ pub fn shoot(cave: Scene, limit: Percent) -> Film {
       rope.progress(),
       has_room: not (body.is_pinched() or is_blocked),
       is_at_rest: is_resting,
+      is_clear: not is_at_rock(cave, frames[frames.size - 1]),
     )
     beat = story.now()
     rope.next_stop = cave.stops.get(beat.stops_passed)?.place.along
@@ -184,8 +197,8 @@ pub fn shoot(cave: Scene, limit: Percent) -> Film {
     }
   }
 
-  // Frames that didn't get it back into shape aren't kept.
-  if not has_settled(cave, frames, story) {
+  // Frames that didn't get it free, or back into shape, aren't kept.
+  if story.now().action == :stuck or not has_settled(cave, frames, story) {
     frames.truncate(frames.size - story.overtime())
     story.drop_overtime()
   }
@@ -232,6 +245,15 @@ spec fn was_in_shape(cave: Scene, frames: [Frame], end: Int, count: Int) -> Bool
 fn has_settled(cave: Scene, frames: [Frame], story: Story) -> Bool {
   count = if story.overtime() == 0 { 1 } else { settling_frames }
   frames.last_items(count).all(frame => is_in_shape(cave, frames[0], frame))
+}
+
+// A character that has slipped free may still brush the rock, so that has to be pushing it back.
+fn may_end(cave: Scene, frames: [Frame], story: Story, body: SoftBody) -> Bool {
+  if story.now().action == :stuck {
+    body.is_resisted and is_at_rock(cave, frames[frames.size - 1])
+  } else {
+    has_settled(cave, frames, story)
+  }
 }
 
 // Whether the center stayed near one spot for all of a stall, which ends as frame `number` begins.

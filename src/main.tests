@@ -564,14 +564,17 @@ test "a creep through a neck or a wait in it costs no breath beyond it" with sce
 
 test "an L that slips through a slit late in its stuck ending goes on" with scenarios {
   set_time_limit(120s)
-  half = each(40, 38, 36)
+
+  // In the thick slit, it's still brushing the rock when its time is up.
+  (half, thickness) = each((40, 5), (38, 5), (36, 5), (38, 40))
   with_tool(() => {
     write_file(
       "scene.json",
       """
         \{
           "width": 800, "height": 400, "body": \{"path": "M70 120H90V230H180V250H70Z"}, "mouth": [100, 240],
-          "walls": [\{"path": "M250 0h5V{200 - half}h-5ZM250 400h5V{200 + half}h-5Z"}], "route": "M100 200H700"
+          "walls": [\{"path": "M250 0h{thickness}V{200 - half}H250ZM250 400h{thickness}V{200 + half}H250Z"}],
+          "route": "M100 200H700"
         }
         """,
     )

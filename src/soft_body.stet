@@ -30,6 +30,9 @@ const most_lead = 1.0
 // In the units of a pull. A lighter pinch than this is only a brush against the walls.
 const least_pinch = 0.3
 
+// The share of the pull that rock has to undo, to be holding the body back.
+const least_resistance = 0.5
+
 // The body aims a little over its bulk, so that a wall's last nudge in a step can't take it under.
 const spare_bulk = 0.002
 const most_halvings = 3
@@ -39,6 +42,7 @@ pub type SoftBody {
   pub readonly outline_size: Size,
   pub readonly least_area: F64,
   pub readonly is_against_rock: Bool = false,  // whether any pushed on it during the last frame
+  pub readonly is_resisted: Bool = false,      // whether that undid much of the pull
   velocities: List<Point>,
   drawn: List<Point>,
   flesh: Flesh,
@@ -126,6 +130,8 @@ pub fn SoftBody.advance(
   @pinch = pushes.pinch() / unit_push
   has_room = pushes.total / unit_push <= least_pinch
   @is_against_rock = not has_room
+  tug = pull * @fullness.sqrt()
+  @is_resisted = -(pushes.net / unit_push).dot(tug) >= least_resistance * tug.length_squared()
   @trail.end_frame(@figure(), has_room, has_arrived, is_waiting)
   @rebound()
 }

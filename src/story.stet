@@ -1,6 +1,6 @@
 // Decides, frame by frame, when the character breathes out, breathes in, waits, arrives or gives
-// up. It knows no physics: it's only told how far the character has got, and whether it has room
-// and is at rest.
+// up. It knows no physics: it's only told how far the character has got, and whether it has room,
+// is at rest and is clear of the rock.
 
 pub const frames_per_second = 24
 
@@ -12,7 +12,7 @@ pub const ending_frames = 60
 const breath_size = 10  // percentage points, let out at one a frame
 const inhale_rate = 4   // percentage points a frame
 
-// An arrival may play on for this many frames after its ending.
+// An ending may play on for this many frames.
 const most_overtime = 240
 
 // A character that's clear of the rock is on its way. So that every story ends, that's only
@@ -46,6 +46,7 @@ pub data Beat {
   progress: Size,  // along the route, as the frame begins
   bulk: Percent,
   stops_passed: Size,  // which is also the index of the stop that it's waiting at
+  idle: Size = 0,      // frames since its last progress or stop, whatever it has done in them
 }
 
 const first_beat = Beat { action: :pulling, age: 0, progress: 0, bulk: 100, stops_passed: 0 }
@@ -93,8 +94,16 @@ pub type Story {
   claim every at, beat in @beats {
     if beat.action == :stuck {
       beat.progress < @goal
+        and @stops.get(beat.stops_passed)?.progress != beat.progress
         and beat.bulk == @limit
         and follows_stall(@beats, at, last_patience + beat.age)
+    }
+  }
+  claim every at, beat in @beats {
+    if beat.action == :stuck {
+      beat.age <= ending_frames + most_overtime and every earlier in at - beat.age..at {
+        @beats[earlier].action == :stuck and @beats[earlier].age == beat.age - (at - earlier)
+      }
     }
   }
   claim every beat in @beats {
@@ -124,6 +133,7 @@ pub type Story {
   claim every at, beat in @beats {
     if beat.action == :pulling { follows_stall(@beats, at, beat.age) }
   }
+  claim every at, beat in @beats { follows_stall(@beats, at, beat.idle) }
 
   // Stops are reached in order, once each, and never from afar or during a breath.
   claim @stops.all(stop => stop.progress <= @goal) and is_in_order(@stops)
@@ -207,13 +217,12 @@ pub fn Story.is_over(self) -> Bool {
   now.action is :arrived | :stuck and now.age >= ending_frames
 }
 
-// How many frames an arrival has played on for, since it was over.
+// How many frames an ending has played on for, since it was over.
 pub fn Story.overtime(self) -> Size {
-  now = @now()
-  if now.action == :arrived { max(now.age - ending_frames, 0) } else { 0 }
+  if @is_over() { @now().age - ending_frames } else { 0 }
 }
 
-pub fn Story.may_play_on(self) -> Bool { @now().action == :arrived and @overtime() < most_overtime }
+pub fn Story.may_play_on(self) -> Bool { @is_over() and @overtime() < most_overtime }
 
 // Goes back to where it would have ended if it hadn't played on.
 pub fn Story.drop_overtime(edit self) {
@@ -320,18 +329,26 @@ spec fn Story.creep_left(self) -> Int {
 // A bound on the frames to come before the end or the next stop, which shows that every story ends.
 pub spec fn Story.most_frames_left(self) -> Int {
   now = @beats[@beats.size - 1]
-  in_later_actions = (@goal - now.progress) * 40_000 + now.bulk * 300 + @creep_left() * 300
+  patience_left = max(utmost_patience - if now.action == :waiting { 0 } else { now.idle }, 0)
+  in_later_actions =
+    (@goal - now.progress) * 1_000_000 + (now.bulk + @creep_left() + patience_left) * 600
   match now.action {
     :waiting =>
-      in_later_actions + 201 + @departure(now.stops_passed) - @beats.size + (100 - now.bulk) * 300
-    :exhaling => in_later_actions + max(250 - now.age, 201)
-    :pulling => in_later_actions + max(200 - now.age, 61)
-    :stuck => in_later_actions + max(ending_frames - now.age, 0)
+      in_later_actions + 501 + @departure(now.stops_passed) - @beats.size + (100 - now.bulk) * 600
+    :exhaling => in_later_actions + max(550 - now.age, 501)
+    :pulling => in_later_actions + max(500 - now.age, 301)
+    :stuck => in_later_actions + max(ending_frames + most_overtime - now.age, 0)
     :arrived => ending_frames + most_overtime - now.age
   }
 }
 
-pub fn Story.advance(edit self, progress: Size, has_room: Bool, is_at_rest: Bool) {
+pub fn Story.advance(
+  edit self,
+  progress: Size,
+  has_room: Bool,
+  is_at_rest: Bool,
+  is_clear: Bool = false,
+) {
   require not @is_over() or @may_play_on(), @now().progress <= progress <= @furthest()
 
   claim @beats == old @beats + [@now()]
@@ -341,6 +358,10 @@ pub fn Story.advance(edit self, progress: Size, has_room: Bool, is_at_rest: Bool
   claim @now().progress == progress
   claim if @now().begins_breath() {
     is_at_rest or follows_stall(@beats, @beats.size - 1, swinging_patience)
+  }
+
+  claim if is_clear and (@now().begins_breath() or @now().action == :stuck) {
+    follows_stall(@beats, @beats.size - 2, utmost_patience)
   }
 
   // Being early is no stall.
@@ -356,7 +377,7 @@ pub fn Story.advance(edit self, progress: Size, has_room: Bool, is_at_rest: Bool
       or (old self).now().action == :stuck
   }
 
-  beat = @next_beat(progress, has_room, is_at_rest)
+  beat = @next_beat(progress, has_room, is_at_rest, is_clear)
   @reached.grow_to(beat.stops_reached(), @beats.size)
   @beats.push(beat)
 }
@@ -367,13 +388,15 @@ fn Story.carried_over(self, progress: Size) -> Beat {
   stops_passed = @next_stop(progress)
   is_waiting = now.may_stop() and @stops.get(stops_passed)?.progress == progress
   if stops_passed > now.stops_passed or (is_waiting and now.action != :waiting) {
-    Beat { ..now, action: if is_waiting { :waiting } else { :pulling }, age: 0, stops_passed }
+    action: Action = if is_waiting { :waiting } else { :pulling }
+    Beat { ..now, action, age: 0, stops_passed, idle: 0 }
   } else {
-    Beat { ..now, age: now.age + 1 }
+    idle = if is_waiting or progress > now.progress { 0 } else { now.idle + 1 }
+    Beat { ..now, age: now.age + 1, idle }
   }
 }
 
-fn Story.next_beat(self, progress: Size, has_room: Bool, is_at_rest: Bool) -> Beat {
+fn Story.next_beat(self, progress: Size, has_room: Bool, is_at_rest: Bool, is_clear: Bool) -> Beat {
   claim if result.begins_breath() {
     result.progress == @now().progress
       and result.stops_passed == @now().stops_passed
@@ -381,17 +404,24 @@ fn Story.next_beat(self, progress: Size, has_room: Bool, is_at_rest: Bool) -> Be
       and (is_at_rest or follows_stall(@beats, @beats.size - 1, swinging_patience - 1))
   }
 
+  claim if is_clear and (result.begins_breath() or result.action == :stuck) {
+    follows_stall(@beats, @beats.size - 1, utmost_patience)
+  }
+
   now = @carried_over(progress)
   age = now.age
   refilled = if has_room { min(now.bulk + inhale_rate, 100) } else { now.bulk }
   deflated = max(now.bulk - 1, @limit)
   is_stalled = age >= if is_at_rest { patience } else { swinging_patience }
+  is_on_its_way = is_clear and @now().idle < utmost_patience
   match now.action {
     :pulling if progress == @goal => Beat { ..now, action: :arrived, age: 0, progress }
     :pulling | :stuck if progress > now.progress => {
       Beat { ..now, action: :pulling, age: 0, progress, bulk: refilled }
     }
     :pulling if @is_early(progress) => Beat { ..now, age: 0 }
+    :pulling if is_on_its_way => now
+    :stuck if is_on_its_way => Beat { ..now, action: :pulling, age: 0 }
     :pulling if is_stalled and now.bulk > @limit => {
       Beat { ..now, action: :exhaling, age: 0, bulk: deflated }
     }

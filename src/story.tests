@@ -73,8 +73,29 @@ test "a character that a last heave frees isn't left stuck" {
   expect story.beats[95].action == :stuck and story.now().action == :arrived
 }
 
-test "only an arrival may play on, for 240 frames, which can be dropped again" {
-  (progress, most_added) = each((9, 240), (0, 0))
+test "it neither breathes out nor is stuck while it's clear of the rock, for up to a minute" {
+  (limit, meets_rock) = (each(90, 100), each(200, 9999))
+  var story = Story(limit, 9)
+  while not story.is_over() {
+    story.advance(0, has_room: true, is_at_rest: true, is_clear: story.beats.size < meets_rock)
+  }
+
+  expect story.beats.find_where(beat => beat.action != :pulling) == min(meets_rock, 1441)
+  expect story.now().action == :stuck
+}
+
+test "it stops looking stuck in whichever frame it comes clear" {
+  frame = each(37, 60, 96, 97)
+  var story = Story(100, 9)
+  while story.beats.size <= frame {
+    story.advance(0, has_room: false, is_at_rest: true, is_clear: story.beats.size == frame)
+  }
+
+  expect story.beats[frame - 1].action == :stuck and story.now().action == :pulling
+}
+
+test "either ending may play on for 240 frames, which can be dropped again" {
+  (progress, most_added) = (each(9, 0), 240)
   var story = Story(100, 9)
   while not story.is_over() { story.advance(progress, has_room: true, is_at_rest: true) }
 
