@@ -1,6 +1,8 @@
 // These tests run the real main on a simulated machine.
 import json
 import server/scenarios { CommandResult, read_file, run_command, write_file }
+import ./geometry
+import ./path_data
 
 // A character with one eye, which has a short way to go.
 const stroll = """
@@ -581,5 +583,42 @@ test "an L that slips through a slit late in its stuck ending goes on" with scen
     expect run_command("scene.json out").stdout.ends_with(" frames\n")
     expect saved_notes().ending == :arrived
     expect (read_file("out/preview.svg") else "").contains(`class="stuck"`)
+  })
+}
+
+// How long the right side of an antenna's stalk is in each frame. It's drawn at `x`, from y = 100.
+fn stalk_lengths(x: F64) -> List<F64> {
+  outlines = List.filled_by(saved_notes().frames, number => {
+    frame = saved_frame(number)
+    body = frame.cut_text(`class="body"><path d="`).1 else panic("the body is drawn")
+    path_data.parse(body.cut('"').0)[0].points
+  })
+
+  side = List
+    .filled_by(outlines[0].size, node => node)
+    .filter(node => outlines[0][node].x == x and 100.0 <= outlines[0][node].y <= 155.0)
+  outlines.map(
+    outline => side[1..].sum(node => geometry.distance(outline[node - 1], outline[node]))
+  )
+}
+
+test "an antenna that catches on a slit isn't drawn out to a hair" with scenarios {
+  set_time_limit(120s)
+  half = each(1, 2, 3)
+  with_tool(() => {
+    write_file(
+      "scene.json",
+      """
+        \{
+          "width": 800, "height": 400, "mouth": [100, 215], "route": "M100 200H700",
+          "body": \{"path": "M55 245V155H{100 - half}V100A12 12 0 1 1 {100 + half} 100V155H145V245Z"},
+          "walls": [\{"path": "M250 0h40V153h-40ZM250 400h40V247h-40Z"}]
+        }
+        """,
+    )
+    expect run_command("scene.json out").exit_code == 0
+    lengths = stalk_lengths(F64(100 + half))
+    expect lengths[0].round() == 55.0
+    expect (lengths.max() else 0.0) <= 100.0
   })
 }
