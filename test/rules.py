@@ -4,6 +4,7 @@
 Everything is measured from the pictures, with none of the program's own geometry.
 """
 import cmath
+import itertools
 import json
 import math
 import os
@@ -105,6 +106,7 @@ def check(scene, limit, has_room=True):
     radius = math.sqrt(area(outlines[0]) / math.pi)
     check_uncrossed(outlines)
     check_bulk(outlines, radius, limit, notes)
+    check_thin_parts(outlines, radius)
     check_center(meshes, ropes, radius)
     check_stalls(ropes, radius, notes)
     check_notes(frames, ropes, radius, limit, notes)
@@ -153,6 +155,23 @@ def check_bulk(outlines, radius, limit, notes):
     for start, breath in zip(starts, notes["breaths"]):
         assert abs(bulks[start - 1] - breath["bulk_before"]) < 0.5
         assert abs(bulks[start + 10] - breath["bulk_after"]) < 0.5
+
+
+def check_thin_parts(outlines, radius):
+    """Each side of a part that's under a sixth of a radius wide stretches by about half at most."""
+    drawn = sides(outlines[0])
+
+    def is_thin(at):
+        a, b = drawn[at]
+        middle, across = (a + b) / 2, (b - a) / abs(b - a) * 1j * radius / 6
+        return any(crosses(middle, middle + across, c, d) for c, d in drawn[:at] + drawn[at + 1 :])
+
+    length = lambda outline, run: sum(abs(outline[(at + 1) % len(outline)] - outline[at]) for at in run)
+    runs = [list(run) for thin, run in itertools.groupby(range(len(drawn)), is_thin) if thin]
+    for run in runs:
+        if length(outlines[0], run) > 0.4 * radius:  # A corner isn't a part.
+            stretch = max(length(outline, run) for outline in outlines) / length(outlines[0], run)
+            assert stretch < 1.65, f"a thin part is {stretch:.2f} times its length"
 
 
 def check_notes(frames, ropes, radius, limit, notes):
