@@ -19,7 +19,8 @@ None.
 13. A stretch that has a length never takes less time than its `creep`.
 14. A scene with no `creep` keeps its frames, notes and printed lines.
 15. It never breathes out or ends stuck unless rock is keeping it from going on.
-16. All of these hold in the waiting and creeping frames too.
+16. A thin part stretches by about half at most, even when it's caught on rock.
+17. All of these hold in the waiting and creeping frames too.
 
 ## Other rules that a user would notice
 - Bulk is measured to the outline itself, so a stroke adds nothing to it, and a wall's stroke takes nothing away. 100% is the first frame's outline, whose straight pieces stand in for the drawn curves.
@@ -47,7 +48,8 @@ None.
 - If an arrived character is then out of shape, the film plays on, and ends as soon as it has been in shape for 24 frames running. If 240 added frames wouldn't achieve that, none are added.
 - Parts that lie against each other stay about a hundredth of a radius apart, or as close as they were drawn. Parts that are drawn close together don't hinder a character in the open.
 - A character that's clear of the rock, but is tangled and has stopped springing back, wriggles back through the shapes that got it there. It then holds its drawn shape, with no wobble, until it next meets rock. The wriggle needs room for those shapes.
-- A whisker or another thin part stretches by about half at most. One that's still bent when the character is waiting or has arrived is put straight.
+- A thin part's limit on stretching shrinks with the character as it breathes out.
+- A whisker or another thin part that's still bent when the character is waiting or has arrived is put straight.
 - Coordinates are saved to a ten-thousandth of a radius, or more finely if a hairline slot or a fine point needs it. The notes give places to a hundredth, or to a thousandth of a radius if that's finer.
 - Only the outline meets the rock. A feature may stick out by up to half a radius, and goes behind the walls. One that's further out is refused. What sticks out from a whisker or another thin part turns with it, but doesn't stretch.
 - The edge of the picture isn't a wall. A wall with neither `fill` nor `stroke` is unseen, but solid.

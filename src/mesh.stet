@@ -22,6 +22,10 @@ const usual_spacing = 0.14
 const outline_tolerance = 0.002
 pub const touching_distance = 0.0001
 const usual_clearance = 0.0005
+const thin_width = 0.2
+
+// The way round a thin part is this many times the way across it. A blunt tip's is less.
+const least_detour = 4.0
 
 const least_radius = 0.01           // Below this, rounding would swamp the physics.
 const most_spacings_around = 400.0  // A long, thin character gets larger triangles.
@@ -33,6 +37,30 @@ fn radius_of(area: F64) -> F64 { (area.abs() / pi).sqrt() }
 pub fn Mesh.radius(self) -> F64 { radius_of(@area) }
 
 pub fn Mesh.outline(self, pose: [Point]) -> [Point] { pose[..@outline_size] }
+
+// The sides of the outline, by their first nodes, that face its far side across a thin part.
+pub fn Mesh.thin_sides(self) -> List<Size> {
+  outline = @outline(@nodes)
+  sides = geometry.sides(outline)
+  var along = List<F64>(), perimeter = 0.0
+  for side in sides {
+    along.push(perimeter)
+    perimeter += side.length()
+  }
+
+  var thin = Set<Size>()
+  for (corner, index) in geometry.corners_near_sides(outline, thin_width * @radius()) {
+    (near, far) = (sides[index], sides[corner])
+    apart = (along[corner] - along[index] - near.length() / 2.0).abs()
+    if turn(near.from, near.to, far.from) > 0.0
+        and turn(far.from, far.to, near.at(0.5)) > 0.0
+        and min(apart, perimeter - apart) > least_detour * near.distance_to(far.from) {
+      thin.add(index)
+    }
+  }
+
+  thin.keys()
+}
 
 // `drawn` is a closed line, whose last point repeats its first.
 pub fn fill(drawn: [Point], spacing_in_radii: F64 = usual_spacing) -> Mesh {

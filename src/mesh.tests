@@ -79,3 +79,18 @@ test "an outline with no inside, or that crosses itself, is refused" {
   expect fill(outline_of("M0 0L9 9V0L0 4Z")) fails :touches_itself(_)
   expect fill(outline_of("M0 0H9V9H20H0Z")) fails :touches_itself(_)
 }
+
+test "a part is thin by its width, and a corner or a slot doesn't make it so" {
+  (path, thin_length) = each(
+    ("M0 0H100V100H0Z", 0.0),
+    ("M0 0H100L50 90Z", 0.0),
+    ("M0 0H49.9V50H50.1V0H100V100H0Z", 0.0),
+    ("M0 0H40V-60H55V0H100V100H0Z", 0.0),
+    ("M0 0H40V-60H41V0H100V100H0Z", 120.0),
+    ("M0 0H40V-60H49V0H100V100H0Z", 96.0),
+  )
+
+  body = fill(outline_of(path))
+  sides = geometry.sides(body.outline(body.nodes))
+  expect body.thin_sides().sum(at => sides[at].length()).round() == thin_length
+}

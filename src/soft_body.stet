@@ -37,6 +37,9 @@ const least_resistance = 0.5
 const spare_bulk = 0.002
 const most_halvings = 3
 
+// A wriggle can stretch a thin part far faster than the rope can, so one round wouldn't hold it.
+const rounds_of_reining = 16
+
 pub type SoftBody {
   pub readonly pose: List<Point>,
   pub readonly outline_size: Size,
@@ -141,7 +144,9 @@ fn SoftBody.wriggle(edit self, center: Point, survey: Survey, edit pushes: Pushe
   drift = (center - @center()) / step_seconds
   figure = @trail.wriggle(@figure())
   size = (@flesh.area * @fullness / geometry.area(figure[..@outline_size])).sqrt()
-  @move_toward(figure.map(offset => center + offset * size), survey, edit pushes)
+  var next = figure.map(offset => center + offset * size)
+  for _ in 0..rounds_of_reining { @flesh.rein_in_thin_parts(edit next, @fullness) }
+  @move_toward(next, survey, edit pushes)
 
   // Only the drift carries on, or a wriggle against a wall would hurl the body away.
   @velocities.fill(drift)

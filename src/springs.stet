@@ -12,11 +12,16 @@ const size_stiffness = 4.0  // how much more a triangle resists a change of size
 const least_size = 0.3  // of its resting area. A triangle is never left flatter, or it could flip.
 
 // A sliver hardly resists being pulled lengthwise, so a whisker could catch on rock and be drawn
-// out across the picture. A sinew along each sliver of a thin part stops that.
+// out across the picture. Sinews stop that. One runs along each sliver that spans the outline, and
+// since a row of slivers can unfold, one runs along each side of a thin part too.
 const sliver_width = 0.6  // of its length
 const most_stretch = 1.5
 
 data Sinew { ends: [Size; 2], longest: F64 }
+
+fn Sinew.between(body: Mesh, from: Size, to: Size) -> Sinew {
+  Sinew { ends: [from, to], longest: most_stretch * distance(body.nodes[from], body.nodes[to]) }
+}
 
 type Spring {
   corners: Triangle,
@@ -29,7 +34,8 @@ pub type Flesh {
   pub readonly masses: List<F64>,
   lightness: List<F64>,  // 1 / mass
   springs: List<Spring>,
-  sinews: List<Sinew>,
+  sliver_sinews: List<Sinew>,
+  side_sinews: List<Sinew>,
   outline_size: Size,
   pub readonly area: F64,
   stiffness: F64,  // the shear modulus, times the square of a step
@@ -55,7 +61,8 @@ pub fn Flesh.new(body: Mesh) -> Flesh {
     masses,
     lightness: masses.map(mass => 1.0 / mass),
     springs,
-    sinews: body.triangles.filter_map(corners => sinew_for(body, corners)),
+    sliver_sinews: body.triangles.filter_map(corners => sinew_for(body, corners)),
+    side_sinews: body.thin_sides().map(at => Sinew.between(body, at, (at + 1) % body.outline_size)),
     outline_size: body.outline_size,
     area: body.area,
     stiffness: (wave_speed * body.radius() * step_seconds).powi(2),
@@ -71,7 +78,7 @@ fn sinew_for(body: Mesh, corners: Triangle) -> Sinew? {
   length = distance(body.nodes[from], body.nodes[to])
   width = turn(body.nodes[a], body.nodes[b], body.nodes[c]) / length
   is_thin = width < sliver_width * length and corners.all(node => node < body.outline_size)
-  if is_thin { Sinew { ends: [from, to], longest: most_stretch * length } } else { none }
+  if is_thin { Sinew.between(body, from, to) } else { none }
 }
 
 // The mean of a vector at each node, weighted by mass.
@@ -98,16 +105,26 @@ pub fn Flesh.spring_back(self, edit pose: [Point], fullness: F64) {
     (pose[i], pose[j], pose[k]) = (corners[0], corners[1], corners[2])
   }
 
-  for Sinew { ends: [a, b], longest } in @sinews {
-    length = distance(pose[a], pose[b])
+  @tighten(@sliver_sinews, edit pose, 1.0)
+  @rein_in_thin_parts(edit pose, fullness)
+  @restore_total_area(edit pose[..@outline_size], @area * fullness)
+}
+
+// These sinews shrink with the body, since a wriggle may go back through this shape at full bulk.
+pub fn Flesh.rein_in_thin_parts(self, edit pose: [Point], fullness: F64) {
+  @tighten(@side_sinews, edit pose, fullness.sqrt())
+}
+
+fn Flesh.tighten(self, sinews: [Sinew], edit pose: [Point], size: F64) {
+  for sinew in sinews {
+    [a, b] = sinew.ends
+    (length, longest) = (distance(pose[a], pose[b]), sinew.longest * size)
     if length > longest {
       pull = (pose[b] - pose[a]) * ((1.0 - longest / length) / (@lightness[a] + @lightness[b]))
       pose[a] += pull * @lightness[a]
       pose[b] -= pull * @lightness[b]
     }
   }
-
-  @restore_total_area(edit pose[..@outline_size], @area * fullness)
 }
 
 // How far the body as a whole is stretched one way and squashed the other, as a complex number. It
