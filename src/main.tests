@@ -622,3 +622,16 @@ test "an antenna that catches on a slit isn't drawn out to a hair" with scenario
     expect (lengths.max() else 0.0) <= 100.0
   })
 }
+
+test "a ball rolls into a room whose doorway has no fill" with scenarios {
+  set_time_limit(120s)
+  fill = each("transparent", "None")
+  with_tool(() => {
+    room = "\{\"path\": \"M250 50H500V350H250\", \"stroke\": \"gray\", \"fill\": \"{fill}\"}"
+    write_file("scene.json", scene_with(ball, "M100 200H400", room))
+    expect run_command("scene.json out") == CommandResult {
+      exit_code: 0,
+      stdout: "arrived at (400.99, 200), 100% of the way, after 0 breaths and 183 frames\n",
+    }
+  })
+}
