@@ -222,3 +222,25 @@ test "a creep needs a stretch with a length, which a hair's way to the route's s
   expect stops_read(files).map(stop => stop.creep) == creeps_at.map(((_, frames)) => frames)
   expect stops_read([creeping("2", at: "102, 100")], "M102 100H300")[0].creep == 48
 }
+
+test "an open line is closed just if its fill is a color, whatever its capitals" (
+  capitals: [Bool; 11],
+) {
+  (color, is_fill) = each(
+    ("none", false),
+    ("transparent", false),
+    ("white", true),
+    ("nonesuch", true),
+    ("#fff0", true),
+    ("#00000000", true),
+  )
+
+  var fill = ""
+  for at, letter in color.bytes {
+    fill.push(if capitals[at] { letter.upper_ascii() } else { letter })
+  }
+
+  // If it's closed, this corner holds the body.
+  corner = "M0 0H250V250\", \"stroke\": \"gray\", \"fill\": \"{fill}\""
+  expect (complaint(`M200 0h50v60z", "fill": "gray"`, corner) != "accepted") == is_fill
+}
