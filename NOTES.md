@@ -52,7 +52,7 @@ None.
 - A whisker or another thin part that's still bent when the character is waiting or has arrived is put straight.
 - Coordinates are saved to a ten-thousandth of a radius, or more finely if a hairline slot or a fine point needs it. The notes give places to a hundredth, or to a thousandth of a radius if that's finer.
 - Only the outline meets the rock. A feature may stick out by up to half a radius, and goes behind the walls. One that's further out is refused. What sticks out from a whisker or another thin part turns with it, but doesn't stretch.
-- The edge of the picture isn't a wall. A wall with neither `fill` nor `stroke` is unseen, but solid.
+- The edge of the picture isn't a wall. A wall with neither `fill` nor `stroke` is unseen, but solid. Any `stroke` but `none`, spelled just so, counts as one, so an unfilled line with a `transparent` stroke is an unseen thin wall.
 - A piece of a path that only moves and closes, such as `M5 5Z`, draws nothing. `M5 5h0` draws a dot.
 - Any word is taken as a color's name, so a misspelled one is left to the viewer.
 - Numbers in a scene are at most 1,000,000 in size, and the radius is from 0.01 to 1,000,000, or rounding would swamp the physics. An unknown field is refused.

@@ -153,7 +153,7 @@ pub fn read(source: [u8]) -> Scene {
 // The sides of the solid that a shape fills. As in SVG, an open line is filled as if it were
 // closed. If only its stroke shows, it's traced there and back, and so encloses nothing.
 pub fn Shape.border(self) -> List<Segment> {
-  is_line_art = @paint.fill == "none" and @paint.stroke != "none"
+  is_line_art = @paint.fill.lower_ascii() is "none" | "transparent" and @paint.stroke != "none"
   @lines.flat_map(line => {
     if is_line_art and not line.is_closed {
       geometry.sides(line.points + line.points.reversed())
