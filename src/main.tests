@@ -635,3 +635,37 @@ test "a ball rolls into a room whose doorway has no fill" with scenarios {
     }
   })
 }
+
+test "a creep doesn't speed the pull up after the route turns back" with scenarios {
+  set_time_limit(120s)
+  (route, turn, stop, printed) = each(
+    (
+      "M100 200H400H200",
+      400,
+      `{"name": "b", "at": [200, 200], "wait": 1, "creep": 3.4}`,
+      """
+        stop a in frame 122 at (393.11, 200), 60% of the way: waits 0 frames
+        stop b in frame 209 at (206.71, 200), 100% of the way: waits 24 frames
+        arrived at (200.29, 200), 100% of the way, after 0 breaths and 294 frames
+
+        """,
+    ),
+    (
+      "M100 200H300H100",
+      300,
+      `{"name": "b", "at": [250, 200], "wait": 1, "creep": 1}`,
+      """
+        stop a in frame 82 at (293.42, 200), 50% of the way: waits 0 frames
+        stop b in frame 109 at (259.32, 200), 62% of the way: waits 24 frames
+        arrived at (98.98, 200), 100% of the way, after 0 breaths and 257 frames
+
+        """,
+    ),
+  )
+
+  with_tool(() => {
+    turning = "\{\"name\": \"a\", \"at\": [{turn}, 200], \"wait\": 0}"
+    write_file("scene.json", narrated([turning, stop], route))
+    expect run_command("scene.json out") == CommandResult { exit_code: 0, stdout: printed }
+  })
+}
