@@ -455,3 +455,76 @@ test "in a creep it breathes in as fast as ever, even along a floor" {
 
   expect gulps >= 5
 }
+
+// A leg of a route along one line, with a stop at its end.
+data Lap { x: i8, time: u8, is_until: Bool, spare_frames: i8 }
+type Laps = List<Lap> where 1 <= it.size <= 3
+
+// A scene with no rock, in which the first stops have these creeps.
+fn laps_with(laps: Laps, creeps: [Int]) -> Scene {
+  ends = laps.map(lap => F64(lap.x) * 0.7)
+  stops = List.filled_by(laps.size, at => {
+    lap = laps[at]
+    time = if lap.is_until {
+      "\"until\": {F64(lap.time) / 64.0}"
+    } else {
+      "\"wait\": {F64(lap.time % 4) / 24.0}"
+    }
+
+    creep = F64(creeps.get(at) else 0) / 24.0
+    "\{\"name\": \"{at}\", \"at\": [{ends[at]}, 0], {time}, \"creep\": {creep}}"
+  })
+
+  scene.read("""
+    \{
+      "width": 400, "height": 200, "body": \{"path": "M-40-40h80v80h-80Z"}, "mouth": [0, 0], "walls": [],
+      "route": "M0 0{ends.map(x => "H{x}").join("")}", "stops": [{stops.join(", ")}]
+    }
+    """)
+}
+
+// Gives each stop in turn a creep that's within two frames of the time that its stretch takes.
+fn expect_creeps_only_to_slow(laps: Laps) {
+  var creeps = List<Int>(), plain = shoot(laps_with(laps, []), 60)
+  for index, lap in laps {
+    story = copy plain.story
+    set_off = if index == 0 {
+      0
+    } else {
+      max(story.reached[index - 1], story.departure(index - 1) - 1)
+    }
+
+    usual = story.reached[index] - set_off
+    creeps.push(max(usual + Int(lap.spare_frames) % 3, 0))
+
+    cave = laps_with(laps, creeps)
+    reel = shoot(cave, 60)
+    has_length =
+      cave.stops[index].place.along > (cave.stops.get(index - 1)?.place.along else 0.0) + 0.1
+    if creeps[index] <= usual {
+      expect reel.frames == plain.frames
+    } else if has_length {
+      expect reel.story.reached[index] == set_off + creeps[index]
+    } else {
+      expect reel.story.reached[index] >= story.reached[index]
+    }
+
+    plain = reel
+  }
+}
+
+test "with no rock, a creep changes nothing unless it's longer than its stretch takes" (
+  laps: Laps,
+) {
+  set_time_limit(120s)
+  expect_creeps_only_to_slow(laps)
+}
+
+test "that holds after a turn, a run-up or a wait, and over less than a pace" {
+  set_time_limit(120s)
+  (x, time): (i8, u8) = (each(-20, 100, 61), each(0, 2))
+  expect_creeps_only_to_slow([
+    Lap { x: 60, time, is_until: false, spare_frames: 0 },
+    Lap { x, time: 0, is_until: false, spare_frames: each(0, 1) },
+  ])
+}
