@@ -18,9 +18,10 @@ None.
 12. It never goes past a stop before its time. Stops are reached in order, once each, and wait exactly as the notes say.
 13. A stretch that has a length never takes less time than its `creep`.
 14. A scene with no `creep` keeps its frames, notes and printed lines.
-15. It never breathes out or ends stuck unless rock is keeping it from going on.
-16. A thin part stretches by about half at most, even when it's caught on rock.
-17. All of these hold in the waiting and creeping frames too.
+15. In a scene with no rock, a `creep` that's no longer than its stretch would take without it changes nothing, and a longer one never gets there sooner.
+16. It never breathes out or ends stuck unless rock is keeping it from going on.
+17. A thin part stretches by about half at most, even when it's caught on rock.
+18. All of these hold in the waiting and creeping frames too.
 
 ## Other rules that a user would notice
 - Bulk is measured to the outline itself, so a stroke adds nothing to it, and a wall's stroke takes nothing away. 100% is the first frame's outline, whose straight pieces stand in for the drawn curves.
@@ -39,7 +40,7 @@ None.
 - However slow a creep is, the pull moves in every frame, so slowness is never taken for a stall or shown as a strain.
 - The last frame at a stop that waits no frames is the one in which it's reached. A `creep` is counted from there.
 - A stretch has no length if it's within a millionth of a radius. Nor has the way to the route's start, if it's within one step, since nobody can draw a route from the body's exact center.
-- A `creep` slows the pull if it's longer than the stretch would take with no rock, starting from rest. Sharp turns add to that time. If a shorter one would still be beaten, as by a run-up, the pull pauses a step short of the stop, which isn't a stall.
+- A `creep` slows the pull if it's longer than the stretch would take in the same film with no rock, with its earlier waits and creeps. If rock hurries the character so that a shorter one would be beaten, the pull pauses a step short of the stop, which isn't a stall.
 - In a creep the pull waits on a taut rope only if the character has met rock, and not for its own weight. So after a sharp turn, its center may be up to about half a radius from the stop that it reaches.
 - Points of the route tie for a stop's place if their distances from `at` are within a millionth of a radius. The limit of 300 seconds is on the times as they're written, to a billionth of a second.
 - Either ending plays for two and a half seconds more. If a stuck character's last heaves move it on or get it clear of the rock, however late, it stops looking stuck and the scene goes on.

@@ -3,6 +3,7 @@ import ./geometry { distance, heading, point }
 import ./mesh
 import ./path_data
 import ./pins
+import ./rehearsal { Rehearsal }
 
 // A ball 100 across, made of few triangles so that the tests are quick.
 fn ball_in(walls: Str, route: Str) -> Scene {
@@ -318,10 +319,10 @@ test "a bobble stays on the tip of a fine whisker that's dragged through a gap" 
 // Adds a stop at the nearest point to (x, y) on the rest of the route.
 fn with_stop(cave: Scene, x: F64, y: F64, wait: Size, creep: Size = 0) -> Scene {
   way = Rope(SoftBody(cave.body, 100).center(), cave.route, cave.body.radius())
-  previous = cave.stops.last()?.place else way.outset()
-  place = way.with_creep(cave.body, previous, way.nearest(point(x, y), previous.along), creep)
+  place = way.nearest(point(x, y), cave.stops.last()?.place.along else 0.0)
   stop = scene.Stop { name: "rest", place, timing: :wait(wait), creep }
-  Scene { ..cave, stops: cave.stops + [stop] }
+  var rehearsal = Rehearsal(cave.body, way)
+  Scene { ..cave, stops: cave.stops + [rehearsal.paced(cave.stops, stop, has_rock: true)] }
 }
 
 fn Film.waiting(self) -> List<Frame> { @frames.filter(frame => frame.beat.action == :waiting) }
@@ -423,14 +424,18 @@ test "a creep ends stuck at a gap that's too tight, or at a stop that's behind r
   expect reel.story.reached == [] and reel.last().mood == :stuck
 }
 
-test "a run-up doesn't get it there sooner than a creep that's just the usual time from rest" {
+test "a run-up doesn't get it there sooner than its creep, whether the pull slows or pauses" {
   set_time_limit(120s)
   running = with_stop(in_the_open("M0 0H200"), 100.0, 0.0, wait: 0)
   [first, second] =
     shoot(with_stop(running, 200.0, 0.0, wait: 1), 100).story.reached else panic("both are reached")
-  cave = with_stop(running, 200.0, 0.0, wait: 1, creep: second - first + 1)
-  expect cave.stops[1].place.progress == cave.stops[1].place.paces
-  expect play(cave, 100).story.reached == [first, second + 1]
+  slowing = with_stop(running, 200.0, 0.0, wait: 1, creep: second - first + 1)
+  expect slowing.stops[1].place.progress > slowing.stops[1].place.paces
+
+  // This is how it goes if rock hurries a stretch whose creep is no longer than the usual time.
+  var pausing = with_stop(running, 200.0, 0.0, wait: 1)
+  pausing.stops[1].creep = slowing.stops[1].creep
+  expect play(each(slowing, pausing), 100).story.reached == [first, second + 1]
 }
 
 test "a slow creep into a dead end doesn't have it breathing in and out" {

@@ -3,9 +3,6 @@
 // mark, which moves evenly along the stretch. The scene's progress is the hand's paces plus the
 // mark's moves, so a creep makes progress even in the frames between two paces.
 import ./geometry { Point, Segment, distance }
-import ./mesh { Mesh }
-import ./rock { Rock }
-import ./soft_body { SoftBody }
 
 // These lengths are in the character's radii.
 const pace = 0.025
@@ -26,6 +23,11 @@ pub data Waypoint { spot: Point, along: F64, paces: Size, progress: Size }
 
 // The frames of creeping from the start to here.
 fn Waypoint.crept(self) -> Int { @progress - @paces }
+
+// This place, with a creep of this many frames on the stretch from `previous`.
+pub fn Waypoint.after(self, previous: Waypoint, creep: Size) -> Waypoint {
+  Waypoint { ..self, progress: @paces + previous.crept() + creep }
+}
 
 pub type Rope {
   legs: List<Leg>,
@@ -104,37 +106,11 @@ pub fn Rope.has_length(self, from: Waypoint, to: Waypoint) -> Bool {
   to.along - max(from.along, uncounted) > negligible * @radius
 }
 
-// The place `to`, with a creep of this many frames from `from`, unless that's no slower than usual.
-pub fn Rope.with_creep(self, body: Mesh, from: Waypoint, to: Waypoint, frames: Size) -> Waypoint {
-  is_slower = frames > 0 and @usually_takes_under(body, from, to, frames)
-  Waypoint { ..to, progress: to.paces + from.crept() + if is_slower { frames } else { 0 } }
-}
-
-// A stretch's length doesn't tell its usual time, since the character's weight draws the rope taut
-// at each sharp turn. So it's rehearsed, from rest and in the open.
-fn Rope.usually_takes_under(self, body: Mesh, from: Waypoint, to: Waypoint, frames: Size) -> Bool {
-  require from.paces <= to.paces
-
-  var rope = Rope {
-    ..self,
-    stops: [],
-    paces: from.paces,
-    crept: 0,
-    goal: to.paces,
-    next_stop: to.along,
-  }
-
-  var stand_in = SoftBody(body, 100)
-  (shift, open_air) = (from.spot - stand_in.center(), Rock([], @radius))
-  for _ in 0..frames {
-    if rope.paces == to.paces { return true }
-
-    center = stand_in.center() + shift
-    rope.walk(center, to.paces)
-    stand_in.advance(rope.pull(center), 100, open_air)
-  }
-
-  false
+// Makes this the next stop, for a rope that's told of its stops one at a time.
+pub fn Rope.head_for(edit self, stop: Waypoint) {
+  @stops.push(stop)
+  @goal = max(@goal, @route_paces + stop.crept())
+  @next_stop = stop.along
 }
 
 fn Rope.walked(self) -> F64 { F64(@paces) * pace * @radius }

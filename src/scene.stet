@@ -5,6 +5,7 @@ import ./geometry { Point, Segment, point }
 import ./mesh { Mesh }
 import ./path_data { Line, max_number }
 import ./pins { Pin, PinnedLine }
+import ./rehearsal { Rehearsal }
 import ./rope { Rope, Waypoint }
 import ./springs { Flesh }
 import ./story { Halt, Timing, frames_per_second }
@@ -133,7 +134,7 @@ pub fn read(source: [u8]) -> Scene {
 
   mouth = pins.pin(body, point(file.mouth[0], file.mouth[1])) catch e { fail off_body("mouth", e) }
   route = read_route(file.route, body)
-  stops = read_stops(file.stops, body, route)
+  stops = read_stops(file.stops, body, route, has_rock: not walls.is_empty())
   Scene {
     width: file.width,
     height: file.height,
@@ -214,9 +215,10 @@ fn read_route(text: Str, body: Mesh) -> List<Point> {
   route.points
 }
 
-fn read_stops(files: [StopFile], body: Mesh, route: [Point]) -> List<Stop> {
+fn read_stops(files: [StopFile], body: Mesh, route: [Point], has_rock: Bool) -> List<Stop> {
   way = Rope(center_of(body), route, body.radius())
   var stops = List<Stop>(), names = Set<Text>(), schedule = Schedule {}
+  var rehearsal = Rehearsal(body, way)
   for index, file in files {
     part = "stops[{index}]"
     name = file.name
@@ -234,7 +236,7 @@ fn read_stops(files: [StopFile], body: Mesh, route: [Point]) -> List<Stop> {
     }
 
     creep = if way.has_length(previous, place) { in_frames(file.creep else 0.0) } else { 0 }
-    stops.push(Stop { name, place: way.with_creep(body, previous, place, creep), timing, creep })
+    stops.push(rehearsal.paced(stops, Stop { name, place, timing, creep }, has_rock))
   }
 
   stops
