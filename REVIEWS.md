@@ -1,4 +1,5 @@
 # Reviews
+Bugs 1 to 4 below have been fixed, and README.md has the owner's answers to the questions.
 
 ## 2027-01-07, at bf6f850 (after "Creep up to a stop")
 Two bugs. The program wasn't changed.
