@@ -45,7 +45,7 @@ None.
 - Points of the route tie for a stop's place if their distances from `at` are within a millionth of a radius. The limit of 300 seconds is on the times as they're written, to a billionth of a second.
 - Either ending plays for two and a half seconds more. If a stuck character's last heaves move it on or get it clear of the rock, however late, it stops looking stuck and the scene goes on.
 - A stuck character may be slipping free as its time runs out, with rock undoing less than half the pull. It gets up to 240 more frames, which are dropped if rock takes hold again or it gets nowhere.
-- While it's over 0.03 radii from all rock, it neither begins a breath nor looks stuck. So that every scene ends, that lapses after a minute with no progress.
+- After a frame in which it's over 0.03 radii from all rock, it neither begins a breath nor looks stuck. So that every scene ends, that lapses after a minute with no progress.
 - If an arrived character is then out of shape, the film plays on, and ends as soon as it has been in shape for 24 frames running. If 240 added frames wouldn't achieve that, none are added.
 - Parts that lie against each other stay about a hundredth of a radius apart, or as close as they were drawn. Parts that are drawn close together don't hinder a character in the open.
 - A character that's clear of the rock, but is tangled and has stopped springing back, wriggles back through the shapes that got it there. It then holds its drawn shape, with no wobble, until it next meets rock. The wriggle needs room for those shapes.
