@@ -504,14 +504,11 @@ fn expect_creeps_only_to_slow(laps: Laps) {
 
     cave = laps_with(laps, creeps)
     reel = shoot(cave, 60)
-    has_length =
-      cave.stops[index].place.along > (cave.stops.get(index - 1)?.place.along else 0.0) + 0.1
-    if creeps[index] <= usual {
-      expect reel.frames == plain.frames
-    } else if has_length {
+    has_length = lap.x != (laps.get(index - 1)?.x else 0)
+    if has_length and creeps[index] > usual {
       expect reel.story.reached[index] == set_off + creeps[index]
     } else {
-      expect reel.story.reached[index] >= story.reached[index]
+      expect reel.frames == plain.frames
     }
 
     plain = reel
