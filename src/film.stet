@@ -119,7 +119,7 @@ pub fn shoot(cave: Scene, limit: Percent) -> Film {
   radius = cave.body.radius()
   walls = Rock(cave.walls.flat_map(wall => wall.border()), radius)
   var body = SoftBody(cave.body, limit)
-  var rope = Rope(body.center(), cave.route, radius, cave.stops.map(stop => stop.place))
+  var rope = Rope(cave.measured_route(), cave.stops.map(stop => stop.place))
   var story = Story(limit, rope.goal, cave.stops.map(stop => stop.halt()))
   var frames: List<Frame> = [snapshot(cave, body, rope, story.now())]
   while not story.is_over() or (story.may_play_on() and not may_end(cave, frames, story, body)) {

@@ -96,8 +96,7 @@ test "the check on each frame sees rock that the body cuts, touches, holds or is
 
 test "it's in shape if each point of its outline is within 0.15 radii, wherever its center is" {
   cave = ball_in("M900 0h1v1Z", "M0 0H9")
-  first =
-    snapshot(cave, SoftBody(cave.body, 100), Rope(point(0.0, 0.0), [], 1.0), Story(100, 0).now())
+  first = snapshot(cave, SoftBody(cave.body, 100), Rope(cave.measured_route()), Story(100, 0).now())
   travel = point(300.0, -70.0)
   var frame = Frame {
     ..first,
@@ -318,7 +317,7 @@ test "a bobble stays on the tip of a fine whisker that's dragged through a gap" 
 
 // Adds a stop at the nearest point to (x, y) on the rest of the route.
 fn with_stop(cave: Scene, x: F64, y: F64, wait: Size, creep: Size = 0) -> Scene {
-  way = Rope(SoftBody(cave.body, 100).center(), cave.route, cave.body.radius())
+  way = cave.measured_route()
   place = way.nearest(point(x, y), cave.stops.last()?.place.along else 0.0)
   stop = scene.Stop { name: "rest", place, timing: :wait(wait), creep }
   var rehearsal = Rehearsal(cave.body, way)

@@ -3,7 +3,8 @@
 // swing that it brings from the stretch before, which is why this plays from the start.
 import ./mesh { Mesh }
 import ./rock { Rock }
-import ./rope { Rope, Waypoint }
+import ./rope { Rope }
+import ./route { Route, Waypoint }
 import ./scene { Stop }
 import ./soft_body { SoftBody }
 import ./story { utmost_patience }
@@ -21,15 +22,14 @@ pub type Rehearsal {
   idle: Size = 0,                // frames without progress, in case the body should jam
 }
 
-// `way` has no stops yet.
-pub fn Rehearsal.new(body: Mesh, take way: Rope) -> Rehearsal {
-  Rehearsal { rope: way, stand_in: SoftBody(body, 100), open_air: Rock([], body.radius()) }
+pub fn Rehearsal.new(body: Mesh, take way: Route) -> Rehearsal {
+  Rehearsal { rope: Rope(way), stand_in: SoftBody(body, 100), open_air: Rock([], body.radius()) }
 }
 
 // The stop, with the pull slowed on the way there if its creep is longer than the usual time.
 // `earlier` is the stops that this has returned so far.
 pub fn Rehearsal.paced(edit self, earlier: [Stop], take stop: Stop, has_rock: Bool) -> Stop {
-  previous = earlier.last()?.place else @rope.outset()
+  previous = earlier.last()?.place else @rope.route.outset()
   usual = stop.place.after(previous, creep: 0)
   is_slower = stop.creep > 0 and @takes_under(earlier, usual, stop.creep)
 

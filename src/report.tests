@@ -1,6 +1,6 @@
 import ./film { Frame }
 import ./geometry { point }
-import ./rope { Waypoint }
+import ./route { Waypoint }
 import ./story { Story, Timing }
 
 // A film in which the character moves 10 to the right with each of 20 steps, and stops at step 5

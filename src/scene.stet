@@ -6,7 +6,7 @@ import ./mesh { Mesh }
 import ./path_data { Line, max_number }
 import ./pins { Pin, PinnedLine }
 import ./rehearsal { Rehearsal }
-import ./rope { Rope, Waypoint }
+import ./route { Route, Waypoint }
 import ./springs { Flesh }
 import ./story { Halt, Timing, frames_per_second }
 
@@ -31,6 +31,8 @@ pub data Scene {
   stops: List<Stop>,
   rope: Color,
 }
+
+pub fn Scene.measured_route(self) -> Route { Route(center_of(@body), @route, @body.radius()) }
 
 pub data Stop { name: Text, place: Waypoint, timing: Timing, creep: Size = 0 }
 
@@ -216,7 +218,7 @@ fn read_route(text: Str, body: Mesh) -> List<Point> {
 }
 
 fn read_stops(files: [StopFile], body: Mesh, route: [Point], has_rock: Bool) -> List<Stop> {
-  way = Rope(center_of(body), route, body.radius())
+  way = Route(center_of(body), route, body.radius())
   var stops = List<Stop>(), names = Set<Text>(), schedule = Schedule {}
   var rehearsal = Rehearsal(body, way)
   for index, file in files {
