@@ -4,7 +4,10 @@ import ./rock { Rock }
 import ./rope { Rope }
 import ./scene { Mood, Scene }
 import ./soft_body { SoftBody, holds_area, is_uncrossed }
-import ./story { Beat, Percent, Story, follows_stall, patience, swinging_patience, utmost_patience }
+import ./stops { Stop }
+import ./story {
+  Beat, Halt, Percent, Story, follows_stall, patience, swinging_patience, utmost_patience,
+}
 
 // A short hesitation shows on the face, well before it counts as a stall.
 const frames_before_straining = 5
@@ -47,7 +50,7 @@ pub fn shoot(cave: Scene, limit: Percent) -> Film {
 
   // The story's stops are the scene's. One lends its name to the mood for just its wait, and only
   // if a feature lists it.
-  claim result.story.stops == cave.stops.map(stop => stop.halt())
+  claim are_halts_for(result.story.stops, cave.stops)
   claim every frame in result.frames { has_right_face(cave, frame.beat, frame.mood) }
 
   // It's the body that stalls before a breath, and not just the rope.
@@ -79,9 +82,9 @@ pub fn shoot(cave: Scene, limit: Percent) -> Film {
 
   // The same goes for each stop.
   claim every number in 1..result.frames.size {
-    every stop in cave.stops {
+    every index, stop in cave.stops {
       if result.frames[number - 1].beat.progress
-          < stop.place.progress
+          < result.story.stops[index].progress
           <= result.frames[number].beat.progress {
         not is_walled_off(cave, stop.place.spot, result.frames[number - 1].center)
       }
@@ -119,8 +122,8 @@ pub fn shoot(cave: Scene, limit: Percent) -> Film {
   radius = cave.body.radius()
   walls = Rock(cave.walls.flat_map(wall => wall.border()), radius)
   var body = SoftBody(cave.body, limit)
-  var rope = Rope(cave.measured_route(), cave.stops.map(stop => stop.place))
-  var story = Story(limit, rope.goal, cave.stops.map(stop => stop.halt()))
+  var (rope, halts) = lay_rope(cave)
+  var story = Story(limit, rope.goal, halts)
   var frames: List<Frame> = [snapshot(cave, body, rope, story.now())]
   while not story.is_over() or (story.may_play_on() and not may_end(cave, frames, story, body)) {
     decreases (story.stops.size - story.reached.size, story.most_frames_left())
@@ -171,9 +174,8 @@ pub fn shoot(cave: Scene, limit: Percent) -> Film {
       is_clear: not is_at_rock(cave, frames[frames.size - 1]),
     )
     beat = story.now()
-    rope.next_stop = cave.stops.get(beat.stops_passed)?.place.along
     body.advance(
-      rope.pull(center) * effort(beat),
+      rope.pull(center, beat.stops_passed) * effort(beat),
       beat.bulk,
       walls,
       has_arrived: beat.action == :arrived,
@@ -185,6 +187,7 @@ pub fn shoot(cave: Scene, limit: Percent) -> Film {
     // This is move_hand's claim, in terms of the frames.
     prove reaches_nothing_through_rock(
       cave,
+      story.stops,
       story.goal,
       frames[earlier.size - 1].center,
       frames[earlier.size - 1].beat.progress,
@@ -207,20 +210,49 @@ pub fn shoot(cave: Scene, limit: Percent) -> Film {
   Film { frames, story, ends_in_shape }
 }
 
+fn lay_rope(cave: Scene) -> (Rope, List<Halt>) {
+  claim result.0.progress() == 0 and result.1.size == cave.stops.size
+  claim are_halts_for(result.1, cave.stops)
+
+  var rope = Rope(cave.measured_route()), halts = List<Halt>()
+  for index, stop in cave.stops {
+    invariant rope.goal == rope.route.paces + slowed_frames_in(cave.stops[..index])
+
+    halts.push(rope.add_stop(stop))
+  }
+
+  (rope, halts)
+}
+
+spec fn slowed_frames_in(stops: [Stop]) -> Int { stops.sum(stop => stop.creep.slowed_frames()) }
+
+spec fn are_halts_for(halts: [Halt], stops: [Stop]) -> Bool {
+  halts.size == stops.size and every index, stop in stops {
+    halts[index].progress == stop.place.paces + slowed_frames_in(stops[..index + 1])
+      and halts[index].timing == stop.timing
+      and halts[index].least_frames == stop.creep.least_frames()
+  }
+}
+
 // Moves the hand on for one frame, toward a halt that it mustn't reach from behind rock.
 fn move_hand(cave: Scene, story: Story, edit rope: Rope, center: Point, is_against_rock: Bool) {
-  proved require story.stops == cave.stops.map(stop => stop.halt())
+  proved require story.stops.size == cave.stops.size
   proved require story.goal == rope.goal and story.now().progress == rope.progress()
 
   claim rope.goal == old rope.goal and old rope.progress() <= rope.progress() <= story.furthest()
-  claim reaches_nothing_through_rock(cave, story.goal, center, old rope.progress(), rope.progress())
+  claim reaches_nothing_through_rock(
+    cave,
+    story.stops,
+    story.goal,
+    center,
+    old rope.progress(),
+    rope.progress(),
+  )
 
   halt = story.furthest()
-  is_kept_short = rope.is_about_to_reach(halt) and is_barred(cave, halt, rope.goal, center)
+  is_kept_short = rope.is_about_to_reach(halt) and is_barred(cave, story, halt, center)
   furthest = if is_kept_short { halt - 1 } else { halt }
-  rope.feel(center, is_against_rock)
-  rope.creep(story.reached.size, furthest)
-  rope.walk(center, furthest)
+  rope.advance(center, furthest, story.reached.size, is_against_rock)
 }
 
 // Whether the outline is where it was in the first frame, once the two centers are put together.
@@ -306,15 +338,19 @@ fn is_walled_off(cave: Scene, spot: Point, center: Point) -> Bool {
 }
 
 // Whether this much progress would reach a stop or the route's end from behind rock.
-fn is_barred(cave: Scene, progress: Size, goal: Size, center: Point) -> Bool {
-  (progress == goal and is_walled_off(cave, route_end(cave), center))
-    or cave.stops.any(
-      stop => stop.place.progress == progress and is_walled_off(cave, stop.place.spot, center)
-    )
+fn is_barred(cave: Scene, story: Story, progress: Size, center: Point) -> Bool {
+  for index, stop in cave.stops {
+    if story.stops[index].progress == progress and is_walled_off(cave, stop.place.spot, center) {
+      return true
+    }
+  }
+
+  progress == story.goal and is_walled_off(cave, route_end(cave), center)
 }
 
 spec fn reaches_nothing_through_rock(
   cave: Scene,
+  halts: [Halt],
   goal: Size,
   center: Point,
   from: Size,
@@ -322,8 +358,9 @@ spec fn reaches_nothing_through_rock(
 ) -> Bool {
   opaque
   (if from < goal and to == goal { not is_walled_off(cave, route_end(cave), center) })
-    and every stop in cave.stops {
-      if from < stop.place.progress <= to { not is_walled_off(cave, stop.place.spot, center) }
+    and halts.size == cave.stops.size
+    and every index, stop in cave.stops {
+      if from < halts[index].progress <= to { not is_walled_off(cave, stop.place.spot, center) }
     }
 }
 
@@ -368,12 +405,12 @@ fn snapshot(cave: Scene, body: SoftBody, rope: Rope, beat: Beat) -> Frame {
 
   mood = mood_in(cave, beat, body.is_pinched())
   center = body.center()
-  forward = rope.pull(center).normalize_or_zero()
+  forward = rope.pull(center, beat.stops_passed).normalize_or_zero()
   Frame {
     pose: body.pose,
     center,
     forward,
-    rope: rope.path_ahead(),
+    rope: rope.path_ahead(beat.stops_passed),
     route_percent: rope.route_percent(),
     beat,
     mood,

@@ -3,7 +3,8 @@ import ./geometry { distance, heading, point }
 import ./mesh
 import ./path_data
 import ./pins
-import ./rehearsal { Rehearsal }
+import ./rehearsal { judge_creeps }
+import ./stops { Creep }
 
 // A ball 100 across, made of few triangles so that the tests are quick.
 fn ball_in(walls: Str, route: Str) -> Scene {
@@ -319,9 +320,9 @@ test "a bobble stays on the tip of a fine whisker that's dragged through a gap" 
 fn with_stop(cave: Scene, x: F64, y: F64, wait: Size, creep: Size = 0) -> Scene {
   way = cave.measured_route()
   place = way.nearest(point(x, y), cave.stops.last()?.place.along else 0.0)
-  stop = scene.Stop { name: "rest", place, timing: :wait(wait), creep }
-  var rehearsal = Rehearsal(cave.body, way)
-  Scene { ..cave, stops: cave.stops + [rehearsal.paced(cave.stops, stop, has_rock: true)] }
+  asked: Creep = if creep > 0 { :slowed(creep) } else { :left_alone }
+  stop = Stop { name: "rest", place, timing: :wait(wait), creep: asked }
+  judge_creeps(Scene { ..cave, stops: cave.stops + [stop] })
 }
 
 fn Film.waiting(self) -> List<Frame> { @frames.filter(frame => frame.beat.action == :waiting) }
@@ -429,11 +430,11 @@ test "a run-up doesn't get it there sooner than its creep, whether the pull slow
   [first, second] =
     shoot(with_stop(running, 200.0, 0.0, wait: 1), 100).story.reached else panic("both are reached")
   slowing = with_stop(running, 200.0, 0.0, wait: 1, creep: second - first + 1)
-  expect slowing.stops[1].place.progress > slowing.stops[1].place.paces
+  expect slowing.stops[1].creep == :slowed(second - first + 1)
 
   // This is how it goes if rock hurries a stretch whose creep is no longer than the usual time.
   var pausing = with_stop(running, 200.0, 0.0, wait: 1)
-  pausing.stops[1].creep = slowing.stops[1].creep
+  pausing.stops[1].creep = :paused(second - first + 1)
   expect play(each(slowing, pausing), 100).story.reached == [first, second + 1]
 }
 
@@ -479,12 +480,12 @@ fn laps_with(laps: Laps, creeps: [Int]) -> Scene {
     "\{\"name\": \"{at}\", \"at\": [{ends[at]}, 0], {time}, \"creep\": {creep}}"
   })
 
-  scene.read("""
+  judge_creeps(scene.read("""
     \{
       "width": 400, "height": 200, "body": \{"path": "M-40-40h80v80h-80Z"}, "mouth": [0, 0], "walls": [],
       "route": "M0 0{ends.map(x => "H{x}").join("")}", "stops": [{stops.join(", ")}]
     }
-    """)
+    """))
 }
 
 // Gives each stop in turn a creep that's within two frames of the time that its stretch takes.

@@ -6,6 +6,7 @@ import io
 import system
 import ./film { Film }
 import ./picture { Painter }
+import ./rehearsal
 import ./report { Report }
 import ./scene
 import ./story { Percent }
@@ -36,8 +37,13 @@ fn run(options: Options) {
     }
   }
 
+  // No scene is shot until its creeps have been judged.
+  claim before film.shoot(cave, _) {
+    any rehearsal.judge_creeps(_) returned judged { identical(judged, cave) }
+  }
+
   source = io.read(options.scene.path()) catch e { fail Failure.bad_input("{e}") }
-  cave = scene.read(source) catch e { fail Failure.bad_input(e.message) }
+  written = scene.read(source) catch e { fail Failure.bad_input(e.message) }
   is_in_the_way = would_replace(options.folder.path(), options.scene.path()) catch e {
     fail Failure.write_failed("{e}")
   }
@@ -46,6 +52,7 @@ fn run(options: Options) {
     fail Failure.bad_input("the output would replace the scene's own file")
   }
 
+  cave = rehearsal.judge_creeps(written)
   reel = film.shoot(cave, options.min_bulk)
   publish(options.folder.path(), Painter(cave, options.mesh), reel) catch e {
     fail Failure.write_failed("{e}")

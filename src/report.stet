@@ -1,7 +1,7 @@
 // Notes where each breath was needed, when each stop was reached, and how the scene ended.
 import json { Json }
 import ./film { Film }
-import ./scene { Stop }
+import ./stops { Stop }
 import ./story { Percent, Timing, breath_frames, frames_per_second }
 
 pub data Report is Json {

@@ -1,12 +1,13 @@
 import ./film { Frame }
 import ./geometry { point }
 import ./route { Waypoint }
-import ./story { Story, Timing }
+import ./story { Halt, Story, Timing }
 
 // A film in which the character moves 10 to the right with each of 20 steps, and stops at step 5
 // until its bulk is at most 80.
 fn film_with(limit: Percent, stops: [Stop]) -> Film {
-  var told = Story(limit, 20, stops.map(stop => stop.halt()))
+  var told =
+    Story(limit, 20, stops.map(stop => Halt { progress: stop.place.paces, timing: stop.timing }))
   while not told.is_over() {
     now = told.now()
     is_free = now.progress < told.furthest() and (now.progress != 5 or now.bulk <= 80)
@@ -50,11 +51,7 @@ test "a scene that ends stuck says where" {
 }
 
 fn stop_at(paces: Size, name: Str, timing: Timing) -> Stop {
-  Stop {
-    name,
-    place: Waypoint { spot: point(0.0, 0.0), along: 0.0, paces, progress: paces },
-    timing,
-  }
+  Stop { name, place: Waypoint { spot: point(0.0, 0.0), along: 0.0, paces }, timing }
 }
 
 test "stops are printed among the breaths, and those that aren't reached come last" {

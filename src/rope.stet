@@ -3,7 +3,9 @@
 // mark, which moves evenly along the stretch. The scene's progress is the hand's paces plus the
 // mark's moves, so a creep makes progress even in the frames between two paces.
 import ./geometry { Point, distance }
-import ./route { Route, Waypoint, pace, paces_in }
+import ./route { Route, pace, paces_in }
+import ./stops { Stop }
+import ./story { Halt }
 
 // These lengths are in the character's radii.
 const taut = 0.35          // The rope pulls its hardest from this length on.
@@ -12,23 +14,36 @@ const longest_reach = 1.2  // Walls may hold the character this far to one side 
 const paces_per_frame = 2
 const strength = 4.5  // the hardest pull, in radii a second squared
 
+// The way to a stop, which is `end` along the route. By there, the mark has moved `crept` times.
+data Stretch { end: F64, crept: Size }
+
 pub type Rope {
   pub readonly route: Route,
-  stops: List<Waypoint>,
+  stretches: List<Stretch> = [],
   pub readonly goal: Size,  // the progress at the end of the route
   paces: Size = 0,
   crept: Size = 0,  // the frames in which the mark has moved
   is_creeping: Bool = false,
   is_snagged: Bool = false,  // from when the character meets rock until it's clear, on a slack rope
-  pub next_stop: F64? = none,  // how far along the route it is
 }
   claim @paces + @crept <= @goal
 
-pub fn Rope.new(take route: Route, take stops: List<Waypoint> = []) -> Rope {
+pub fn Rope.new(take route: Route) -> Rope {
   claim result.progress() == 0
 
-  goal = route.paces + (stops.last()?.crept() else 0)
-  Rope { route, stops, goal }
+  Rope { goal: route.paces, route }
+}
+
+// Tells the rope of the next stop along its route. Returns what the story needs to know of it.
+pub fn Rope.add_stop(edit self, stop: Stop) -> Halt {
+  @goal += stop.creep.slowed_frames()
+  crept = @goal - @route.paces
+  @stretches.push(Stretch { end: stop.place.along, crept })
+  Halt {
+    progress: stop.place.paces + crept,
+    timing: stop.timing,
+    least_frames: stop.creep.least_frames(),
+  }
 }
 
 pub fn Rope.progress(self) -> Size { @paces + @crept }
@@ -37,36 +52,32 @@ pub fn Rope.route_percent(self) -> Int {
   if @route.paces == 0 { 100 } else { 100 * @paces / @route.paces }
 }
 
-// Makes this the next stop, for a rope that's told of its stops one at a time.
-pub fn Rope.head_for(edit self, stop: Waypoint) {
-  @stops.push(stop)
-  @goal = max(@goal, @route.paces + stop.crept())
-  @next_stop = stop.along
-}
-
 fn Rope.walked(self) -> F64 { F64(@paces) * pace * @route.radius }
 
 // How far along the route the mark is. Between creeps, it stands where the next one begins.
 fn Rope.mark(self) -> F64? {
-  index = @stops.partition_point(stop => stop.crept() <= @crept)
-  to = try @stops.get(index)
-  from = @stops.get(index - 1) else @route.outset()
-  from.along + (to.along - from.along) * F64(@crept - from.crept()) / F64(to.crept() - from.crept())
+  index = @stretches.partition_point(stretch => stretch.crept <= @crept)
+  to = try @stretches.get(index)
+  from = @stretches.get(index - 1) else Stretch { end: 0.0, crept: 0 }
+  from.end + (to.end - from.end) * F64(@crept - from.crept) / F64(to.crept - from.crept)
 }
 
 fn Rope.is_at_mark(self) -> Bool {
   @mark() is some(mark) and @paces >= paces_in(mark, @route.radius)
 }
 
-// How far along the route the hand is. A pace is cut short at a stop or at the mark.
-fn Rope.along(self) -> F64 {
-  min(@walked(), min(@next_stop else F64.infinity(), @mark() else F64.infinity()))
+// How far along the route the hand is. A pace is cut short at the mark, or at the first stop that's
+// yet to be passed.
+fn Rope.along(self, stops_passed: Size) -> F64 {
+  stop = @stretches.get(stops_passed)?.end else F64.infinity()
+  min(@walked(), min(stop, @mark() else F64.infinity()))
 }
 
-fn Rope.hand(self) -> Point { @route.spot_at(@along()) }
-
 // The hand, and the corners of the route that it has yet to reach.
-pub fn Rope.path_ahead(self) -> List<Point> { [@hand()] + @route.corners_after(@along()) }
+pub fn Rope.path_ahead(self, stops_passed: Size) -> List<Point> {
+  along = @along(stops_passed)
+  [@route.spot_at(along)] + @route.corners_after(along)
+}
 
 fn Rope.is_stretched(self, center: Point, radii: F64) -> Bool {
   forward = @route.direction_at(@walked()) else return false
@@ -91,9 +102,26 @@ pub fn Rope.is_creeping_hard(self, center: Point) -> Bool {
   @is_creeping and @is_stretched(center, taut / 2.0)
 }
 
+// Moves the mark and the hand on for one frame, to no more progress than `furthest`.
+pub fn Rope.advance(
+  edit self,
+  center: Point,
+  furthest: Size,
+  stops_reached: Size,
+  is_against_rock: Bool,
+) {
+  require @progress() <= furthest <= @goal
+
+  claim @goal == old @goal and old @progress() <= @progress() <= furthest
+
+  @is_snagged = is_against_rock or (@is_snagged and @is_taut(center))
+  @creep(stops_reached, furthest)
+  @walk(center, furthest)
+}
+
 // Moves the mark on for one frame, if there's a creep on the way to the first stop that's yet to be
 // reached. It waits for a hand that has fallen behind, so lost time isn't made up.
-pub fn Rope.creep(edit self, stops_reached: Size, furthest: Size) {
+fn Rope.creep(edit self, stops_reached: Size, furthest: Size) {
   require @progress() <= furthest <= @goal
 
   claim @goal == old @goal and old @progress() <= @progress() <= min(old @progress() + 1, furthest)
@@ -102,13 +130,9 @@ pub fn Rope.creep(edit self, stops_reached: Size, furthest: Size) {
   claim (@progress() > old @progress())
     == (@is_creeping and old @progress() < furthest and (old self).is_at_mark())
 
-  is_creeping = @stops.get(stops_reached) is some(stop) and @crept < stop.crept()
+  is_creeping = @stretches.get(stops_reached) is some(stretch) and @crept < stretch.crept
   if is_creeping and @is_at_mark() and @progress() < furthest { @crept += 1 }
   @is_creeping = is_creeping
-}
-
-pub fn Rope.feel(edit self, center: Point, is_against_rock: Bool) {
-  @is_snagged = is_against_rock or (@is_snagged and @is_taut(center))
 }
 
 // In a creep, the character's own weight doesn't hold the hand back, or it would be late.
@@ -117,7 +141,7 @@ fn Rope.is_held_back(self, center: Point) -> Bool {
 }
 
 // Walks on for one frame, as far as a character whose center is here allows.
-pub fn Rope.walk(edit self, center: Point, furthest: Size) {
+fn Rope.walk(edit self, center: Point, furthest: Size) {
   require @progress() <= furthest <= @goal
 
   claim @goal == old @goal and old @progress() <= @progress() <= furthest
@@ -141,7 +165,7 @@ pub fn Rope.is_about_to_reach(self, halt: Size) -> Bool {
   @progress() < halt <= @progress() + 1 + paces_per_frame
 }
 
-pub fn Rope.pull(self, center: Point) -> Point {
-  rope = @hand() - center
+pub fn Rope.pull(self, center: Point, stops_passed: Size) -> Point {
+  rope = @route.spot_at(@along(stops_passed)) - center
   rope * (strength / max(rope.length(), taut * @route.radius))
 }

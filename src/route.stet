@@ -11,15 +11,7 @@ data Leg { segment: Segment, end: F64 }
 fn Leg.at(self, along: F64) -> Point { @segment.at(1.0 - (@end - along) / @segment.length()) }
 
 // A spot on the route, with how far along that is, and how many paces it takes to get there.
-pub data Waypoint { spot: Point, along: F64, paces: Size, progress: Size }
-
-// The frames of creeping from the start to here.
-pub fn Waypoint.crept(self) -> Int { @progress - @paces }
-
-// This place, with a creep of this many frames on the stretch from `previous`.
-pub fn Waypoint.after(self, previous: Waypoint, creep: Size) -> Waypoint {
-  Waypoint { ..self, progress: @paces + previous.crept() + creep }
-}
+pub data Waypoint { spot: Point, along: F64, paces: Size }
 
 pub type Route {
   legs: List<Leg>,
@@ -49,9 +41,7 @@ pub fn paces_in(length: F64, radius: F64) -> Size {
   (length / (pace * radius)).ceil().to_int() else panic("a route has a finite length")
 }
 
-pub fn Route.outset(self) -> Waypoint {
-  Waypoint { spot: @start, along: 0.0, paces: 0, progress: 0 }
-}
+pub fn Route.outset(self) -> Waypoint { Waypoint { spot: @start, along: 0.0, paces: 0 } }
 
 // The spot that's nearest to `target`, from `from` along the route onward. The earliest wins a tie,
 // even one that rounding has broken, as it may where a route doubles back.
@@ -65,8 +55,7 @@ pub fn Route.nearest(self, target: Point, from: F64) -> Waypoint {
     }
   }
 
-  paces = paces_in(along, @radius)
-  Waypoint { spot, along, paces, progress: paces }
+  Waypoint { spot, along, paces: paces_in(along, @radius) }
 }
 
 // Nobody can draw a route from the body's exact center, so a lead-in within a pace doesn't count.

@@ -5,10 +5,10 @@ import ./geometry { Point, Segment, point }
 import ./mesh { Mesh }
 import ./path_data { Line, max_number }
 import ./pins { Pin, PinnedLine }
-import ./rehearsal { Rehearsal }
-import ./route { Route, Waypoint }
+import ./route { Route }
 import ./springs { Flesh }
-import ./story { Halt, Timing, frames_per_second }
+import ./stops { Creep, Stop }
+import ./story { Timing, frames_per_second }
 
 // In radii. This takes 10,000 frames, or some seven minutes, and a film is held in memory.
 const longest_route = 500.0
@@ -33,12 +33,6 @@ pub data Scene {
 }
 
 pub fn Scene.measured_route(self) -> Route { Route(center_of(@body), @route, @body.radius()) }
-
-pub data Stop { name: Text, place: Waypoint, timing: Timing, creep: Size = 0 }
-
-pub fn Stop.halt(self) -> Halt {
-  Halt { progress: @place.progress, timing: @timing, creep: @creep }
-}
 
 pub data Shape { lines: List<Line>, paint: Paint }
 pub data Feature { lines: List<PinnedLine>, paint: Paint, moods: List<Mood>? }
@@ -136,7 +130,7 @@ pub fn read(source: [u8]) -> Scene {
 
   mouth = pins.pin(body, point(file.mouth[0], file.mouth[1])) catch e { fail off_body("mouth", e) }
   route = read_route(file.route, body)
-  stops = read_stops(file.stops, body, route, has_rock: not walls.is_empty())
+  stops = read_stops(file.stops, body, route)
   Scene {
     width: file.width,
     height: file.height,
@@ -217,10 +211,9 @@ fn read_route(text: Str, body: Mesh) -> List<Point> {
   route.points
 }
 
-fn read_stops(files: [StopFile], body: Mesh, route: [Point], has_rock: Bool) -> List<Stop> {
+fn read_stops(files: [StopFile], body: Mesh, route: [Point]) -> List<Stop> {
   way = Route(center_of(body), route, body.radius())
   var stops = List<Stop>(), names = Set<Text>(), schedule = Schedule {}
-  var rehearsal = Rehearsal(body, way)
   for index, file in files {
     part = "stops[{index}]"
     name = file.name
@@ -237,8 +230,9 @@ fn read_stops(files: [StopFile], body: Mesh, route: [Point], has_rock: Bool) -> 
       fail mistake(part, "the point {describe(at)} is over one radius from {stretch}")
     }
 
-    creep = if way.has_length(previous, place) { in_frames(file.creep else 0.0) } else { 0 }
-    stops.push(rehearsal.paced(stops, Stop { name, place, timing, creep }, has_rock))
+    frames = if way.has_length(previous, place) { in_frames(file.creep else 0.0) } else { 0 }
+    creep: Creep = if frames > 0 { :slowed(frames) } else { :left_alone }
+    stops.push(Stop { name, place, timing, creep })
   }
 
   stops

@@ -197,7 +197,7 @@ fn creeping(seconds: Str, name: Str = "a", at: Str = "200, 100") -> Text {
 
 test "a creep is rounded as a wait is" {
   (seconds, frames) = each(("null", 0), ("0.02", 0), ("0.03", 1), ("0.1875", 5), ("14.5", 348))
-  expect stops_read([creeping(seconds)])[0].creep == frames
+  expect stops_read([creeping(seconds)])[0].creep.slowed_frames() == frames
 }
 
 test "a creep isn't negative, and doesn't stand in for a wait" {
@@ -219,8 +219,9 @@ test "a creep needs a stretch with a length, which a hair's way to the route's s
   )
 
   files = List.filled_by(creeps_at.size, index => creeping("2", "{index}", creeps_at[index].0))
-  expect stops_read(files).map(stop => stop.creep) == creeps_at.map(((_, frames)) => frames)
-  expect stops_read([creeping("2", at: "102, 100")], "M102 100H300")[0].creep == 48
+  expect stops_read(files).map(stop => stop.creep.slowed_frames())
+    == creeps_at.map(((_, frames)) => frames)
+  expect stops_read([creeping("2", at: "102, 100")], "M102 100H300")[0].creep.slowed_frames() == 48
 }
 
 test "an open line is closed just if its fill is a color, whatever its capitals" (

@@ -25,9 +25,9 @@ pub type Percent = Int where 1 <= it <= 100, "must be a percentage from 1 to 100
 // In frames. `until` counts from the film's start.
 pub type Timing = wait(Size) | until(Size)
 
-// A stop, as the story sees it: the pull halts at this progress, and takes at least `creep` frames
+// A stop, as the story sees it: the pull halts at this progress, and takes at least `least_frames`
 // over the stretch that leads there.
-pub data Halt { progress: Size, timing: Timing, creep: Size = 0 }
+pub data Halt { progress: Size, timing: Timing, least_frames: Size = 0 }
 
 // The frame in which the character goes on, if it reaches the stop in frame `reached`.
 pub fn Halt.departure(self, reached: Size) -> Int {
@@ -36,6 +36,9 @@ pub fn Halt.departure(self, reached: Size) -> Int {
     :until(frame) => max(frame, reached)
   }
 }
+
+// Its last frame at the stop, from which the next stretch is timed.
+pub fn Halt.last_frame(self, reached: Size) -> Int { max(reached, @departure(reached) - 1) }
 
 pub type Action = pulling | exhaling | waiting | arrived | stuck
 
@@ -148,11 +151,11 @@ pub type Story {
   // No stretch takes less time than its creep.
   claim has_room_to_creep(@stops)
   claim every index, frame in @reached {
-    frame - last_frame_before(@stops, @reached, index) >= @stops[index].creep
+    frame - last_frame_before(@stops, @reached, index) >= @stops[index].least_frames
   }
-  claim if @stops.get(@reached.size) is some(stop) and stop.creep > 0 {
+  claim if @stops.get(@reached.size) is some(stop) and stop.least_frames > 0 {
     @beats[@beats.size - 1].progress < stop.progress
-      or @beats.size - 1 - last_frame_before(@stops, @reached, @reached.size) >= stop.creep
+      or @beats.size - 1 - last_frame_before(@stops, @reached, @reached.size) >= stop.least_frames
   }
 
   // It has passed a stop just when its time has come, and till then it gets no further.
@@ -181,7 +184,9 @@ spec fn is_in_order(stops: [Halt]) -> Bool {
 // Whether every stretch with a creep takes some progress.
 fn has_room_to_creep(stops: [Halt]) -> Bool {
   for index, stop in stops {
-    if stop.creep > 0 and stop.progress == (stops.get(index - 1)?.progress else 0) { return false }
+    if stop.least_frames > 0 and stop.progress == (stops.get(index - 1)?.progress else 0) {
+      return false
+    }
   }
 
   true
@@ -190,7 +195,7 @@ fn has_room_to_creep(stops: [Halt]) -> Bool {
 // The character's last frame at the stop before this one, or else at the start.
 fn last_frame_before(stops: [Halt], reached: [Size], index: Size) -> Int {
   if index == 0 { return 0 }
-  max(reached[index - 1], stops[index - 1].departure(reached[index - 1]) - 1)
+  stops[index - 1].last_frame(reached[index - 1])
 }
 
 // Whether the character got nowhere in the `frames` frames before frame `at`, and passed no stop.
@@ -274,7 +279,7 @@ pub proof fn no_creep_is_cut_short(story: Story, index: Size, at: Size) {
   claim if at == 0
       or story.reached.get(index - 1) == at
       or (story.beats[at].action == :waiting and story.beats[at].stops_passed == index - 1) {
-    story.reached[index] - at >= story.stops[index].creep
+    story.reached[index] - at >= story.stops[index].least_frames
   }
 }
 
@@ -293,7 +298,7 @@ fn Story.is_too_soon_for(self, index: Size) -> Bool {
     last_frame_before(@stops, @reached, index)
   }
 
-  @stops[index].creep > 0 and @beats.size - set_off < @stops[index].creep
+  @stops[index].least_frames > 0 and @beats.size - set_off < @stops[index].least_frames
 }
 
 // Whether it's only a creep's time that keeps the next frame from getting further than this.
@@ -323,7 +328,7 @@ fn Story.is_held_by(self, index: Size, progress: Size) -> Bool {
 
 spec fn Story.creep_left(self) -> Int {
   stop = @stops.get(@reached.size) else return 0
-  max(last_frame_before(@stops, @reached, @reached.size) + stop.creep - @beats.size, 0)
+  max(last_frame_before(@stops, @reached, @reached.size) + stop.least_frames - @beats.size, 0)
 }
 
 // A bound on the frames to come before the end or the next stop, which shows that every story ends.

@@ -182,12 +182,12 @@ test "a creep is counted from the last frame at the previous stop" {
     ([halt(2, :until(50)), halt(2, :until(9))], 50),
   )
 
-  story = tell_gap(50, 100, earlier + [Halt { progress: 5, timing: :wait(3), creep: 8 }])
+  story = tell_gap(50, 100, earlier + [Halt { progress: 5, timing: :wait(3), least_frames: 8 }])
   expect story.reached.last() == last_frame + 8
 }
 
 test "being early for a stop isn't a stall" {
-  story = tell_gap(each(50, 100), 100, [Halt { progress: 5, timing: :wait(3), creep: 200 }])
+  story = tell_gap(each(50, 100), 100, [Halt { progress: 5, timing: :wait(3), least_frames: 200 }])
   expect story.reached == [200]
   expect story.beats[..200].all(beat => beat.action == :pulling and beat.age == 0)
 }
