@@ -1,5 +1,5 @@
 // The cartoon marks around the character: its rope, its breath and the signs that it's stuck.
-import ./film { Frame }
+import ./frame { Frame }
 import ./geometry { Point, heading, point }
 import ./path_data { Line }
 import ./scene { Color, Paint, Scene, Shape }

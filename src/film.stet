@@ -1,38 +1,17 @@
 // Plays a scene: the rope pulls, the body squeezes and the story decides when it breathes.
-import ./geometry { Point, distance }
+import ./ending { has_settled, is_in_shape, may_end, was_in_shape }
+import ./frame { Frame, snapshot }
+import ./geometry { distance }
+import ./hand { are_halts_for, lay_rope, move_hand, reaches_nothing_through_rock, route_end }
+import ./moods { has_right_face }
 import ./rock { Rock }
-import ./rope { Rope }
-import ./scene { Mood, Scene }
+import ./rock_search { is_at_rock, is_out_of_rock, is_walled_off }
+import ./scene { Scene }
 import ./soft_body { SoftBody, holds_area, is_uncrossed }
-import ./stops { Stop }
-import ./story {
-  Beat, Halt, Percent, Story, follows_stall, patience, swinging_patience, utmost_patience,
-}
-
-// A short hesitation shows on the face, well before it counts as a stall.
-const frames_before_straining = 5
+import ./story { Beat, Percent, Story, follows_stall, patience, swinging_patience, utmost_patience }
 
 // In radii. A body that's at rest may still creep or quiver this far.
 const most_stir = 0.15
-
-// In radii. A character that's in shape may have a point this far from where it was drawn.
-const most_misshape = 0.15
-
-// In radii. Rock holds the outline off by a little less than this.
-const touch = 0.03
-
-// A film that plays on ends once the character has been in shape for this many frames running.
-const settling_frames = 24
-
-pub data Frame {
-  pose: List<Point>,
-  center: Point,
-  forward: Point,  // the direction of the pull
-  rope: List<Point>,
-  route_percent: Int,
-  beat: Beat,
-  mood: Mood,
-}
 
 pub data Film { frames: List<Frame>, story: Story, ends_in_shape: Bool }
 
@@ -171,7 +150,7 @@ pub fn shoot(cave: Scene, limit: Percent) -> Film {
       rope.progress(),
       has_room: not (body.is_pinched() or is_blocked),
       is_at_rest: is_resting,
-      is_clear: not is_at_rock(cave, frames[frames.size - 1]),
+      is_clear: not is_at_rock(cave, frames[frames.size - 1].pose),
     )
     beat = story.now()
     body.advance(
@@ -210,84 +189,6 @@ pub fn shoot(cave: Scene, limit: Percent) -> Film {
   Film { frames, story, ends_in_shape }
 }
 
-fn lay_rope(cave: Scene) -> (Rope, List<Halt>) {
-  claim result.0.progress() == 0 and result.1.size == cave.stops.size
-  claim are_halts_for(result.1, cave.stops)
-
-  var rope = Rope(cave.measured_route()), halts = List<Halt>()
-  for index, stop in cave.stops {
-    invariant rope.goal == rope.route.paces + slowed_frames_in(cave.stops[..index])
-
-    halts.push(rope.add_stop(stop))
-  }
-
-  (rope, halts)
-}
-
-spec fn slowed_frames_in(stops: [Stop]) -> Int { stops.sum(stop => stop.creep.slowed_frames()) }
-
-spec fn are_halts_for(halts: [Halt], stops: [Stop]) -> Bool {
-  halts.size == stops.size and every index, stop in stops {
-    halts[index].progress == stop.place.paces + slowed_frames_in(stops[..index + 1])
-      and halts[index].timing == stop.timing
-      and halts[index].least_frames == stop.creep.least_frames()
-  }
-}
-
-// Moves the hand on for one frame, toward a halt that it mustn't reach from behind rock.
-fn move_hand(cave: Scene, story: Story, edit rope: Rope, center: Point, is_against_rock: Bool) {
-  proved require story.stops.size == cave.stops.size
-  proved require story.goal == rope.goal and story.now().progress == rope.progress()
-
-  claim rope.goal == old rope.goal and old rope.progress() <= rope.progress() <= story.furthest()
-  claim reaches_nothing_through_rock(
-    cave,
-    story.stops,
-    story.goal,
-    center,
-    old rope.progress(),
-    rope.progress(),
-  )
-
-  halt = story.furthest()
-  is_kept_short = rope.is_about_to_reach(halt) and is_barred(cave, story, halt, center)
-  furthest = if is_kept_short { halt - 1 } else { halt }
-  rope.advance(center, furthest, story.reached.size, is_against_rock)
-}
-
-// Whether the outline is where it was in the first frame, once the two centers are put together.
-fn is_in_shape(cave: Scene, first: Frame, frame: Frame) -> Bool {
-  travel = frame.center - first.center
-  for node, drawn in cave.body.outline(first.pose) {
-    if not (distance(frame.pose[node] - travel, drawn) <= most_misshape * cave.body.radius()) {
-      return false
-    }
-  }
-
-  true
-}
-
-// Whether the character is in shape in each of the `count` frames before frame `end`.
-spec fn was_in_shape(cave: Scene, frames: [Frame], end: Int, count: Int) -> Bool {
-  0 < count <= end <= frames.size
-    and every at in end - count..end { is_in_shape(cave, frames[0], frames[at]) }
-}
-
-// One frame in shape will do for a film that ends on time.
-fn has_settled(cave: Scene, frames: [Frame], story: Story) -> Bool {
-  count = if story.overtime() == 0 { 1 } else { settling_frames }
-  frames.last_items(count).all(frame => is_in_shape(cave, frames[0], frame))
-}
-
-// A character that has slipped free may still brush the rock, so that has to be pushing it back.
-fn may_end(cave: Scene, frames: [Frame], story: Story, body: SoftBody) -> Bool {
-  if story.now().action == :stuck {
-    body.is_resisted and is_at_rock(cave, frames[frames.size - 1])
-  } else {
-    has_settled(cave, frames, story)
-  }
-}
-
 // Whether the center stayed near one spot for all of a stall, which ends as frame `number` begins.
 spec fn has_come_to_rest(frames: [Frame], number: Int, radius: F64) -> Bool {
   patience <= number <= frames.size and every at in number - patience..number {
@@ -309,110 +210,8 @@ fn effort(beat: Beat) -> F64 {
   if beat.action == :stuck { 0.8 + 0.15 * (F64(beat.age) * 0.42).cos() } else { 1.0 }
 }
 
-// This looks at the walls that are drawn, and not at the ones that the physics found nearby.
-fn is_in_the_open(cave: Scene, polygon: [Point]) -> Bool {
-  cave.walls.all(wall => geometry.is_clear_of(polygon, wall.border(), 0.0))
-}
-
-fn is_out_of_rock(cave: Scene, pose: [Point]) -> Bool {
-  is_in_the_open(cave, cave.body.outline(pose))
-}
-
-fn is_at_rock(cave: Scene, frame: Frame) -> Bool {
-  (outline, margin) = (cave.body.outline(frame.pose), touch * cave.body.radius())
-  cave.walls.any(wall => not geometry.is_clear_of(outline, wall.border(), margin))
-}
-
 // Whether the character is at the rock in this frame, or else has got nowhere for a minute.
 spec fn is_held(cave: Scene, frames: [Frame], beats: [Beat], number: Int) -> Bool {
   0 <= number < frames.size
-    and (is_at_rock(cave, frames[number]) or follows_stall(beats, number, utmost_patience))
-}
-
-fn route_end(cave: Scene) -> Point { cave.route.last() else panic("a route has points") }
-
-// Whether a spot is beyond some rock, as seen from `center`. One that's on or in the rock, as it is
-// if the route is drawn along the floor, has no gap left to pass.
-fn is_walled_off(cave: Scene, spot: Point, center: Point) -> Bool {
-  is_in_the_open(cave, [spot]) and not is_in_the_open(cave, [spot, center])
-}
-
-// Whether this much progress would reach a stop or the route's end from behind rock.
-fn is_barred(cave: Scene, story: Story, progress: Size, center: Point) -> Bool {
-  for index, stop in cave.stops {
-    if story.stops[index].progress == progress and is_walled_off(cave, stop.place.spot, center) {
-      return true
-    }
-  }
-
-  progress == story.goal and is_walled_off(cave, route_end(cave), center)
-}
-
-spec fn reaches_nothing_through_rock(
-  cave: Scene,
-  halts: [Halt],
-  goal: Size,
-  center: Point,
-  from: Size,
-  to: Size,
-) -> Bool {
-  opaque
-  (if from < goal and to == goal { not is_walled_off(cave, route_end(cave), center) })
-    and halts.size == cave.stops.size
-    and every index, stop in cave.stops {
-      if from < halts[index].progress <= to { not is_walled_off(cave, stop.place.spot, center) }
-    }
-}
-
-spec fn has_right_face(cave: Scene, beat: Beat, mood: Mood) -> Bool {
-  if beat.action == :waiting
-      and cave.stops.get(beat.stops_passed) is some(stop)
-      and cave.features.any(feature => feature.lists(:at_stop(stop.name))) {
-    mood == :at_stop(stop.name)
-  } else {
-    mood is not :at_stop(_)
-  }
-}
-
-fn mood_in(cave: Scene, beat: Beat, is_pinched: Bool) -> Mood {
-  claim has_right_face(cave, beat, result)
-
-  if beat.action == :waiting {
-    own = Mood.at_stop(cave.stops[beat.stops_passed].name)
-    if cave.features.any(feature => feature.lists(own)) { return own }
-  }
-
-  match beat.action {
-    :pulling | :waiting if is_pinched => :straining
-    :pulling if beat.age >= frames_before_straining => :straining
-    :pulling | :waiting | :arrived => :happy
-    :exhaling => :exhaling
-    :stuck => :stuck
-  }
-}
-
-fn snapshot(cave: Scene, body: SoftBody, rope: Rope, beat: Beat) -> Frame {
-  claim is_uncrossed(result.pose, body.outline_size) and is_out_of_rock(cave, result.pose)
-  claim result.beat == beat and has_right_face(cave, beat, result.mood)
-  claim (result.mood == :stuck) == (beat.action == :stuck)
-  claim (result.mood == :exhaling) == (beat.action == :exhaling)
-
-  if not is_uncrossed(body.pose, body.outline_size) {
-    panic("the skin keeps the outline uncrossed")
-  }
-
-  if not is_out_of_rock(cave, body.pose) { panic("the rock keeps the outline out") }
-
-  mood = mood_in(cave, beat, body.is_pinched())
-  center = body.center()
-  forward = rope.pull(center, beat.stops_passed).normalize_or_zero()
-  Frame {
-    pose: body.pose,
-    center,
-    forward,
-    rope: rope.path_ahead(beat.stops_passed),
-    route_percent: rope.route_percent(),
-    beat,
-    mood,
-  }
+    and (is_at_rock(cave, frames[number].pose) or follows_stall(beats, number, utmost_patience))
 }

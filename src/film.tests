@@ -1,10 +1,14 @@
 import math { tau }
-import ./geometry { distance, heading, point }
+import ./geometry { Point, distance, heading, point }
 import ./mesh
 import ./path_data
 import ./pins
 import ./rehearsal { judge_creeps }
-import ./stops { Creep }
+import ./stops { Creep, Stop }
+import ./rock_search
+import ./frame
+import ./ending
+import ./rope
 
 // A ball 100 across, made of few triangles so that the tests are quick.
 fn ball_in(walls: Str, route: Str) -> Scene {
@@ -24,7 +28,7 @@ fn ball_at_gap(width: Int) -> Scene {
   ball_in("M40-90L100-{width / 2}L140-90ZM40 90L100 {width / 2}L140 90Z", "M0 0H200")
 }
 
-fn Film.last(self) -> Frame { @frames[@frames.size - 1] }
+fn Film.last(self) -> frame.Frame { @frames[@frames.size - 1] }
 
 // Plays the scene, and holds its frames to the rules. These look at where the body really is, and
 // not at what the story believes.
@@ -52,7 +56,7 @@ fn play(cave: Scene, limit: Percent) -> Film {
   reel
 }
 
-fn expect_held_by_rock(cave: Scene, frame: Frame) {
+fn expect_held_by_rock(cave: Scene, frame: frame.Frame) {
   radius = cave.body.radius()
   expect distance(frame.center, frame.rope[0]) > 0.3 * radius
   expect cave.walls.any(
@@ -62,7 +66,7 @@ fn expect_held_by_rock(cave: Scene, frame: Frame) {
 
 // Before a breath, the body has all but stopped for three quarters of a second. Failing that, it
 // has swung about for five seconds and not gained on the rope's hand.
-fn expect_stall(cave: Scene, before: [Frame]) {
+fn expect_stall(cave: Scene, before: [frame.Frame]) {
   now = before[before.size - 1]
   radius = cave.body.radius()
   expect before.size >= 18
@@ -74,7 +78,7 @@ fn expect_stall(cave: Scene, before: [Frame]) {
   }
 }
 
-fn expect_drawn_shape(cave: Scene, frame: Frame) {
+fn expect_drawn_shape(cave: Scene, frame: frame.Frame) {
   travel = frame.center - SoftBody(cave.body, 100).center()
   for node, drawn in cave.body.nodes { expect distance(frame.pose[node] - travel, drawn) < 2.0 }
 }
@@ -92,14 +96,20 @@ test "the check on each frame sees rock that the body cuts, touches, holds or is
     (-90.0, 0.0, false),
   )
 
-  expect is_out_of_rock(two_walls, cave.body.nodes.map(node => node + point(x, y))) == is_out
+  expect rock_search.is_out_of_rock(two_walls, cave.body.nodes.map(node => node + point(x, y)))
+    == is_out
 }
 
 test "it's in shape if each point of its outline is within 0.15 radii, wherever its center is" {
   cave = ball_in("M900 0h1v1Z", "M0 0H9")
-  first = snapshot(cave, SoftBody(cave.body, 100), Rope(cave.measured_route()), Story(100, 0).now())
+  first = frame.snapshot(
+    cave,
+    SoftBody(cave.body, 100),
+    rope.Rope(cave.measured_route()),
+    Story(100, 0).now(),
+  )
   travel = point(300.0, -70.0)
-  var frame = Frame {
+  var frame = frame.Frame {
     ..first,
     center: first.center + travel,
     pose: first.pose.map(node => node + travel),
@@ -107,7 +117,7 @@ test "it's in shape if each point of its outline is within 0.15 radii, wherever 
 
   (node, radii) = (each(0..first.pose.size), each(0.149, 0.151))
   frame.pose[node] += heading(F64(node)) * (radii * cave.body.radius())
-  expect is_in_shape(cave, first, frame) == (radii < 0.15 or node >= cave.body.outline_size)
+  expect ending.is_in_shape(cave, first, frame) == (radii < 0.15 or node >= cave.body.outline_size)
 }
 
 test "it squeezes through an easy gap without a breath, and gets its shape back" {
@@ -325,7 +335,9 @@ fn with_stop(cave: Scene, x: F64, y: F64, wait: Size, creep: Size = 0) -> Scene 
   judge_creeps(Scene { ..cave, stops: cave.stops + [stop] })
 }
 
-fn Film.waiting(self) -> List<Frame> { @frames.filter(frame => frame.beat.action == :waiting) }
+fn Film.waiting(self) -> List<frame.Frame> {
+  @frames.filter(frame => frame.beat.action == :waiting)
+}
 
 test "the rope holds it at a stop, where it fills out and settles" {
   set_time_limit(120s)

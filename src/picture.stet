@@ -1,7 +1,7 @@
 // Draws the cave and the character as SVG.
 import markup
 import ./effects
-import ./film { Frame }
+import ./frame { Frame }
 import ./geometry { Point }
 import ./path_data { Line }
 import ./scene { Feature, Paint, Scene, Shape }

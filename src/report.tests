@@ -1,4 +1,4 @@
-import ./film { Frame }
+import ./frame { Frame }
 import ./geometry { point }
 import ./route { Waypoint }
 import ./story { Halt, Story, Timing }
