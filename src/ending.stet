@@ -2,7 +2,7 @@
 // shape, or for a stuck character that may be slipping free.
 import ./frame { Frame }
 import ./geometry { distance }
-import ./rock_search { is_at_rock }
+import ./rock_search { is_near_rock }
 import ./scene { Scene }
 import ./soft_body { SoftBody }
 import ./story { Story }
@@ -40,7 +40,7 @@ pub fn has_settled(cave: Scene, frames: [Frame], story: Story) -> Bool {
 // A character that has slipped free may still brush the rock, so that has to be pushing it back.
 pub fn may_end(cave: Scene, frames: [Frame], story: Story, body: SoftBody) -> Bool {
   if story.now().action == :stuck {
-    body.is_resisted and is_at_rock(cave, frames[frames.size - 1].pose)
+    body.is_pushed_back and is_near_rock(cave, frames[frames.size - 1].pose)
   } else {
     has_settled(cave, frames, story)
   }

@@ -5,7 +5,7 @@ import ./geometry { distance }
 import ./hand { are_halts_for, lay_rope, move_hand, reaches_nothing_through_rock, route_end }
 import ./moods { has_right_face }
 import ./rock { Rock }
-import ./rock_search { is_at_rock, is_out_of_rock, is_walled_off }
+import ./rock_search { is_near_rock, is_out_of_rock, is_walled_off }
 import ./scene { Scene }
 import ./soft_body { SoftBody, holds_area, is_uncrossed }
 import ./story { Beat, Percent, Story, follows_stall, patience, swinging_patience, utmost_patience }
@@ -40,7 +40,7 @@ pub fn shoot(cave: Scene, limit: Percent) -> Film {
     }
   }
 
-  // It doesn't breathe out, look stuck or end stuck in the open.
+  // It doesn't breathe out, look stuck or end stuck with no rock near it.
   claim every number in 1..result.frames.size {
     if result.frames[number].beat.begins_breath() or result.frames[number].beat.action == :stuck {
       is_held(cave, result.frames, result.story.beats, number - 1)
@@ -77,7 +77,7 @@ pub fn shoot(cave: Scene, limit: Percent) -> Film {
     holds_area(frame.pose, cave.body.outline_size, cave.body.area * (F64(limit) / 100.0))
   }
 
-  claim every frame in result.frames { is_out_of_rock(cave, frame.pose) }
+  claim every frame in result.frames { is_out_of_rock(cave, cave.body.outline(frame.pose)) }
 
   claim result.ends_in_shape == was_in_shape(cave, result.frames, result.frames.size, 1)
 
@@ -138,7 +138,7 @@ pub fn shoot(cave: Scene, limit: Percent) -> Film {
     }
 
     center = frames[frames.size - 1].center
-    move_hand(cave, story, edit rope, center, body.is_against_rock)
+    move_hand(cave, story, edit rope, center, body.is_pushed)
 
     // A creep is slow to take up the slack from a breath. That's progress, but if the character
     // breathed in without having moved, it would only have to breathe out again.
@@ -148,9 +148,9 @@ pub fn shoot(cave: Scene, limit: Percent) -> Film {
     // allow(slow-guard): it looks no further than the first stop that holds the character.
     story.advance(
       rope.progress(),
-      has_room: not (body.is_pinched() or is_blocked),
+      may_breathe_in: not (body.is_pinched() or is_blocked),
       is_at_rest: is_resting,
-      is_clear: not is_at_rock(cave, frames[frames.size - 1].pose),
+      is_near_rock: is_near_rock(cave, frames[frames.size - 1].pose),
     )
     beat = story.now()
     body.advance(
@@ -210,8 +210,8 @@ fn effort(beat: Beat) -> F64 {
   if beat.action == :stuck { 0.8 + 0.15 * (F64(beat.age) * 0.42).cos() } else { 1.0 }
 }
 
-// Whether the character is at the rock in this frame, or else has got nowhere for a minute.
+// Whether the character is near rock in this frame, or else has got nowhere for a minute.
 spec fn is_held(cave: Scene, frames: [Frame], beats: [Beat], number: Int) -> Bool {
   0 <= number < frames.size
-    and (is_at_rock(cave, frames[number].pose) or follows_stall(beats, number, utmost_patience))
+    and (is_near_rock(cave, frames[number].pose) or follows_stall(beats, number, utmost_patience))
 }

@@ -96,8 +96,10 @@ test "the check on each frame sees rock that the body cuts, touches, holds or is
     (-90.0, 0.0, false),
   )
 
-  expect rock_search.is_out_of_rock(two_walls, cave.body.nodes.map(node => node + point(x, y)))
-    == is_out
+  expect rock_search.is_out_of_rock(
+    two_walls,
+    cave.body.outline(cave.body.nodes).map(node => node + point(x, y)),
+  ) == is_out
 }
 
 test "it's in shape if each point of its outline is within 0.15 radii, wherever its center is" {

@@ -18,7 +18,8 @@ pub data Frame {
 }
 
 pub fn snapshot(cave: Scene, body: SoftBody, rope: Rope, beat: Beat) -> Frame {
-  claim is_uncrossed(result.pose, body.outline_size) and is_out_of_rock(cave, result.pose)
+  claim is_uncrossed(result.pose, body.outline_size)
+    and is_out_of_rock(cave, cave.body.outline(result.pose))
   claim result.beat == beat and has_right_face(cave, beat, result.mood)
   claim (result.mood == :stuck) == (beat.action == :stuck)
   claim (result.mood == :exhaling) == (beat.action == :exhaling)
@@ -27,7 +28,9 @@ pub fn snapshot(cave: Scene, body: SoftBody, rope: Rope, beat: Beat) -> Frame {
     panic("the skin keeps the outline uncrossed")
   }
 
-  if not is_out_of_rock(cave, body.pose) { panic("the rock keeps the outline out") }
+  if not is_out_of_rock(cave, cave.body.outline(body.pose)) {
+    panic("the rock keeps the outline out")
+  }
 
   mood = mood_in(cave, beat, body.is_pinched())
   center = body.center()

@@ -32,7 +32,7 @@ pub spec fn are_halts_for(halts: [Halt], stops: [Stop]) -> Bool {
 }
 
 // Moves the hand on for one frame, toward a halt that it mustn't reach from behind rock.
-pub fn move_hand(cave: Scene, story: Story, edit rope: Rope, center: Point, is_against_rock: Bool) {
+pub fn move_hand(cave: Scene, story: Story, edit rope: Rope, center: Point, is_pushed: Bool) {
   proved require story.stops.size == cave.stops.size
   proved require story.goal == rope.goal and story.now().progress == rope.progress()
 
@@ -49,7 +49,7 @@ pub fn move_hand(cave: Scene, story: Story, edit rope: Rope, center: Point, is_a
   halt = story.furthest()
   is_kept_short = rope.is_about_to_reach(halt) and is_barred(cave, story, halt, center)
   furthest = if is_kept_short { halt - 1 } else { halt }
-  rope.advance(center, furthest, story.reached.size, is_against_rock)
+  rope.advance(center, furthest, story.reached.size, is_pushed)
 }
 
 pub fn route_end(cave: Scene) -> Point { cave.route.last() else panic("a route has points") }

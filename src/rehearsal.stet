@@ -74,7 +74,7 @@ fn Rehearsal.go_to(edit self, halt: Halt, deadline: Int) {
     if @has_hand_moved { @end_frame(is_waiting: false) }
 
     before = @rope.progress()
-    @rope.advance(@stand_in.center(), halt.progress, @reached_earlier, is_against_rock: false)
+    @rope.advance(@stand_in.center(), halt.progress, @reached_earlier, is_pushed: false)
     @has_hand_moved = true
     @idle = if @rope.progress() > before { 0 } else { @idle + 1 }
   }

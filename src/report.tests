@@ -11,7 +11,11 @@ fn film_with(limit: Percent, stops: [Stop]) -> Film {
   while not told.is_over() {
     now = told.now()
     is_free = now.progress < told.furthest() and (now.progress != 5 or now.bulk <= 80)
-    told.advance(now.progress + if is_free { 1 } else { 0 }, has_room: false, is_at_rest: true)
+    told.advance(
+      now.progress + if is_free { 1 } else { 0 },
+      may_breathe_in: false,
+      is_at_rest: true,
+    )
   }
 
   frames = told.beats.map(beat => Frame {

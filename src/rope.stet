@@ -24,7 +24,7 @@ pub type Rope {
   paces: Size = 0,
   crept: Size = 0,  // the frames in which the mark has moved
   is_creeping: Bool = false,
-  is_snagged: Bool = false,  // from when the character meets rock until it's clear, on a slack rope
+  is_snagged: Bool = false,  // from when rock pushes the character until it's free, on a slack rope
 }
   claim @paces + @crept <= @goal
 
@@ -108,13 +108,13 @@ pub fn Rope.advance(
   center: Point,
   furthest: Size,
   stops_reached: Size,
-  is_against_rock: Bool,
+  is_pushed: Bool,
 ) {
   require @progress() <= furthest <= @goal
 
   claim @goal == old @goal and old @progress() <= @progress() <= furthest
 
-  @is_snagged = is_against_rock or (@is_snagged and @is_taut(center))
+  @is_snagged = is_pushed or (@is_snagged and @is_taut(center))
   @creep(stops_reached, furthest)
   @walk(center, furthest)
 }

@@ -1,4 +1,4 @@
-// The character in motion.
+// The character in motion. The top of rock_search.stet compares its ways of meeting rock.
 import ./geometry { Point, point }
 import ./mesh { Mesh }
 import ./rock { Pushes, Rock, Survey, steps_per_survey }
@@ -19,7 +19,7 @@ const righting = 25.0  // turns it upright again, for each radian that it leans
 
 // A free body is drawn back to its drawn shape this hard, for each unit that a node is out of
 // place. Triangles alone would take far too long to straighten a long ear or a worm. A node
-// that's at the rock is spared, or it could hold a whisker hooked behind a corner.
+// in contact with rock is spared, or it could hold a whisker hooked behind a corner.
 const shape_memory = 14.0
 
 // How much harder a node is pulled for each radius that it's ahead of the center. Without a cap, a
@@ -27,8 +27,8 @@ const shape_memory = 14.0
 const lead = 1.5
 const most_lead = 1.0
 
-// In the units of a pull. A lighter pinch than this is only a brush against the walls.
-const least_pinch = 0.3
+// In the units of a pull. A lighter push or pinch than this is only a brush against the walls.
+const least_push = 0.3
 
 // The share of the pull that rock has to undo, to be holding the body back.
 const least_resistance = 0.5
@@ -44,8 +44,8 @@ pub type SoftBody {
   pub readonly pose: List<Point>,
   pub readonly outline_size: Size,
   pub readonly least_area: F64,
-  pub readonly is_against_rock: Bool = false,  // whether any pushed on it during the last frame
-  pub readonly is_resisted: Bool = false,      // whether that undid much of the pull
+  pub readonly is_pushed: Bool = false,       // by more than a brush with rock, in the last frame
+  pub readonly is_pushed_back: Bool = false,  // so that much of the pull was undone
   velocities: List<Point>,
   drawn: List<Point>,
   flesh: Flesh,
@@ -54,7 +54,7 @@ pub type SoftBody {
   radius: F64,
   fullness: F64 = 1.0,
   pinch: F64 = 0.0,
-  is_at_rock: List<Bool>,                   // for each node, as of the last step
+  has_contact: List<Bool>,                  // with rock, for each node, as of the last step
   deepest_squash: Point = point(0.0, 0.0),  // during the present pinch
 }
   claim holds_area(@pose, @outline_size, @least_area)
@@ -80,7 +80,7 @@ pub fn SoftBody.new(body: Mesh, limit: Percent) -> SoftBody {
     outline_size: body.outline_size,
     least_area,
     velocities: List.filled(body.nodes.size, point(0.0, 0.0)),
-    is_at_rock: List.filled(body.nodes.size, false),
+    has_contact: List.filled(body.nodes.size, false),
     drawn: body.nodes,
     skin: Skin(body, flesh.masses),
     trail: Trail(body, body.nodes.map(place => place - center)),
@@ -97,7 +97,7 @@ fn SoftBody.figure(self) -> Figure {
 }
 
 // Whether walls pressed on it from opposite sides during the last frame.
-pub fn SoftBody.is_pinched(self) -> Bool { @pinch > least_pinch }
+pub fn SoftBody.is_pinched(self) -> Bool { @pinch > least_push }
 
 // Moves on by one frame, during which the body's bulk changes smoothly to `bulk`. The pull is an
 // acceleration, in radii and seconds.
@@ -131,11 +131,10 @@ pub fn SoftBody.advance(
 
   unit_push = @flesh.masses.sum() * @radius * F64(steps_per_frame) * step_seconds * step_seconds
   @pinch = pushes.pinch() / unit_push
-  has_room = pushes.total / unit_push <= least_pinch
-  @is_against_rock = not has_room
+  @is_pushed = pushes.total / unit_push > least_push
   tug = pull * @fullness.sqrt()
-  @is_resisted = -(pushes.net / unit_push).dot(tug) >= least_resistance * tug.length_squared()
-  @trail.end_frame(@figure(), has_room, has_arrived, is_waiting)
+  @is_pushed_back = -(pushes.net / unit_push).dot(tug) >= least_resistance * tug.length_squared()
+  @trail.end_frame(@figure(), @is_pushed, has_arrived, is_waiting)
   @rebound()
 }
 
@@ -171,9 +170,9 @@ fn SoftBody.move_toward(edit self, take next: List<Point>, survey: Survey, edit 
 fn SoftBody.collide(edit self, edit to: [Point], survey: Survey, edit pushes: Pushes) {
   from = @pose[..@outline_size]
   contacts = survey.contacts(from)
-  @is_at_rock.fill(false)
+  @has_contact.fill(false)
   for contact in contacts {
-    for node in contact.ends { @is_at_rock[node] = true }
+    for node in contact.ends { @has_contact[node] = true }
   }
 
   survey.deflect(contacts, from, edit to, @flesh.masses, edit pushes)
@@ -213,7 +212,7 @@ fn SoftBody.coast(self, pull: Point) -> List<Point> {
   drawn_center = @flesh.mean(@drawn)
   stretches = List.filled_by(@pose.size, node => {
     offset = @pose[node] - center
-    memory = if @is_pinched() or @is_at_rock[node] { 0.0 } else { shape_memory }
+    memory = if @is_pinched() or @has_contact[node] { 0.0 } else { shape_memory }
     tug * offset.dot(ahead).clamp(-most_lead, most_lead)
       + ((@drawn[node] - drawn_center) * size - offset) * memory
   })

@@ -1,6 +1,6 @@
 // Decides, frame by frame, when the character breathes out, breathes in, waits, arrives or gives
-// up. It knows no physics: it's only told how far the character has got, and whether it has room,
-// is at rest and is clear of the rock.
+// up. It knows no physics: it's only told how far the character has got, and whether it may
+// breathe in, is at rest and is near rock.
 
 pub const frames_per_second = 24
 
@@ -15,7 +15,7 @@ const inhale_rate = 4   // percentage points a frame
 // An ending may play on for this many frames.
 const most_overtime = 240
 
-// A character that's clear of the rock is on its way. So that every story ends, that's only
+// A character with no rock near it is on its way. So that every story ends, that's only
 // believed for this many frames without progress.
 pub const utmost_patience = 1440
 
@@ -350,9 +350,9 @@ pub spec fn Story.most_frames_left(self) -> Int {
 pub fn Story.advance(
   edit self,
   progress: Size,
-  has_room: Bool,
+  may_breathe_in: Bool,
   is_at_rest: Bool,
-  is_clear: Bool = false,
+  is_near_rock: Bool = true,
 ) {
   require not @is_over() or @may_play_on(), @now().progress <= progress <= @furthest()
 
@@ -365,7 +365,7 @@ pub fn Story.advance(
     is_at_rest or follows_stall(@beats, @beats.size - 1, swinging_patience)
   }
 
-  claim if is_clear and (@now().begins_breath() or @now().action == :stuck) {
+  claim if not is_near_rock and (@now().begins_breath() or @now().action == :stuck) {
     follows_stall(@beats, @beats.size - 2, utmost_patience)
   }
 
@@ -382,7 +382,7 @@ pub fn Story.advance(
       or (old self).now().action == :stuck
   }
 
-  beat = @next_beat(progress, has_room, is_at_rest, is_clear)
+  beat = @next_beat(progress, may_breathe_in, is_at_rest, is_near_rock)
   @reached.grow_to(beat.stops_reached(), @beats.size)
   @beats.push(beat)
 }
@@ -401,7 +401,13 @@ fn Story.carried_over(self, progress: Size) -> Beat {
   }
 }
 
-fn Story.next_beat(self, progress: Size, has_room: Bool, is_at_rest: Bool, is_clear: Bool) -> Beat {
+fn Story.next_beat(
+  self,
+  progress: Size,
+  may_breathe_in: Bool,
+  is_at_rest: Bool,
+  is_near_rock: Bool,
+) -> Beat {
   claim if result.begins_breath() {
     result.progress == @now().progress
       and result.stops_passed == @now().stops_passed
@@ -409,16 +415,16 @@ fn Story.next_beat(self, progress: Size, has_room: Bool, is_at_rest: Bool, is_cl
       and (is_at_rest or follows_stall(@beats, @beats.size - 1, swinging_patience - 1))
   }
 
-  claim if is_clear and (result.begins_breath() or result.action == :stuck) {
+  claim if not is_near_rock and (result.begins_breath() or result.action == :stuck) {
     follows_stall(@beats, @beats.size - 1, utmost_patience)
   }
 
   now = @carried_over(progress)
   age = now.age
-  refilled = if has_room { min(now.bulk + inhale_rate, 100) } else { now.bulk }
+  refilled = if may_breathe_in { min(now.bulk + inhale_rate, 100) } else { now.bulk }
   deflated = max(now.bulk - 1, @limit)
   is_stalled = age >= if is_at_rest { patience } else { swinging_patience }
-  is_on_its_way = is_clear and @now().idle < utmost_patience
+  is_on_its_way = not is_near_rock and @now().idle < utmost_patience
   match now.action {
     :pulling if progress == @goal => Beat { ..now, action: :arrived, age: 0, progress }
     :pulling | :stuck if progress > now.progress => {

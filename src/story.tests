@@ -7,7 +7,7 @@ fn tell_gap(limit: Percent, fits: Int, stops: [Halt]) -> Story {
       progress += 1
     }
 
-    story.advance(progress, has_room: not (10 <= progress <= 15), is_at_rest: true)
+    story.advance(progress, may_breathe_in: not (10 <= progress <= 15), is_at_rest: true)
   }
 
   story
@@ -47,7 +47,7 @@ test "it doesn't breathe in while it's pinched" {
 test "slow progress isn't a stall" {
   var story = Story(50, 9)
   while not story.is_over() {
-    story.advance(min(story.beats.size / patience, 9), has_room: false, is_at_rest: true)
+    story.advance(min(story.beats.size / patience, 9), may_breathe_in: false, is_at_rest: true)
   }
 
   expect breaths_in(story.beats) == 0
@@ -57,7 +57,7 @@ test "a breath waits for the character to come to rest, but for no more than fiv
   (rests_from, first_breath) = each((0, 18), (50, 50), (999, 120))
   var story = Story(90, 9)
   while not story.is_over() {
-    story.advance(0, has_room: false, is_at_rest: story.beats.size >= rests_from)
+    story.advance(0, may_breathe_in: false, is_at_rest: story.beats.size >= rests_from)
   }
 
   expect story.breath_starts() == [first_breath] and story.now().action == :stuck
@@ -67,7 +67,7 @@ test "a character that a last heave frees isn't left stuck" {
   var story = Story(100, 9)
   while not story.is_over() {
     progress = (story.beats.size - 95).clamp(0, 9)
-    story.advance(progress, has_room: false, is_at_rest: true)
+    story.advance(progress, may_breathe_in: false, is_at_rest: true)
   }
 
   expect story.beats[95].action == :stuck and story.now().action == :arrived
@@ -77,7 +77,12 @@ test "it neither breathes out nor is stuck while it's clear of the rock, for up 
   (limit, meets_rock) = (each(90, 100), each(200, 9999))
   var story = Story(limit, 9)
   while not story.is_over() {
-    story.advance(0, has_room: true, is_at_rest: true, is_clear: story.beats.size < meets_rock)
+    story.advance(
+      0,
+      may_breathe_in: true,
+      is_at_rest: true,
+      is_near_rock: story.beats.size >= meets_rock,
+    )
   }
 
   expect story.beats.find_where(beat => beat.action != :pulling) == min(meets_rock, 1441)
@@ -88,7 +93,12 @@ test "it stops looking stuck in whichever frame it comes clear" {
   frame = each(37, 60, 96, 97)
   var story = Story(100, 9)
   while story.beats.size <= frame {
-    story.advance(0, has_room: false, is_at_rest: true, is_clear: story.beats.size == frame)
+    story.advance(
+      0,
+      may_breathe_in: false,
+      is_at_rest: true,
+      is_near_rock: story.beats.size != frame,
+    )
   }
 
   expect story.beats[frame - 1].action == :stuck and story.now().action == :pulling
@@ -97,10 +107,15 @@ test "it stops looking stuck in whichever frame it comes clear" {
 test "either ending may play on for 240 frames, which can be dropped again" {
   (progress, most_added) = (each(9, 0), 240)
   var story = Story(100, 9)
-  while not story.is_over() { story.advance(progress, has_room: true, is_at_rest: true) }
+  while not story.is_over() {
+    story.advance(progress, may_breathe_in: true, is_at_rest: true)
+  }
 
   on_time = story.beats
-  while story.may_play_on() { story.advance(progress, has_room: true, is_at_rest: true) }
+  while story.may_play_on() {
+    story.advance(progress, may_breathe_in: true, is_at_rest: true)
+  }
+
   expect story.overtime() == most_added and story.beats.size == on_time.size + most_added
 
   story.drop_overtime()
@@ -125,7 +140,7 @@ test "a stall is counted from the end of a wait" {
   (limit, is_at_rest, stall) = each((90, true, 18), (90, false, 120), (100, true, 36))
   wait: Size = each(0, 1, 500)
   var story = Story(limit, 9, [halt(0, :wait(wait))])
-  while not story.is_over() { story.advance(0, has_room: false, is_at_rest) }
+  while not story.is_over() { story.advance(0, may_breathe_in: false, is_at_rest) }
   expect story.beats.find_where(beat => beat.action is :exhaling | :stuck) == 1 + wait + stall
 }
 
@@ -140,7 +155,7 @@ test "a stop that the pull gets to during a breath is reached once that's over" 
   var story = Story(90, 9, [halt(1, :wait(each(0, 5)))])
   while not story.is_over() {
     progress = if story.beats.size < gets_there { 0 } else { story.furthest() }
-    story.advance(progress, has_room: false, is_at_rest: true)
+    story.advance(progress, may_breathe_in: false, is_at_rest: true)
   }
 
   expect story.beats[18..38].all(beat => beat.action == :exhaling) and story.reached == [38]
@@ -149,7 +164,11 @@ test "a stop that the pull gets to during a breath is reached once that's over" 
 test "a last heave reaches a stop in the frame in which it would arrive" {
   var story = Story(100, 1, each([], [halt(1, :wait(5))]))
   while not story.is_over() {
-    story.advance(if story.beats.size < 50 { 0 } else { 1 }, has_room: false, is_at_rest: true)
+    story.advance(
+      if story.beats.size < 50 { 0 } else { 1 },
+      may_breathe_in: false,
+      is_at_rest: true,
+    )
   }
 
   expect story.beats[49].action == :stuck

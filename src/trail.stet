@@ -13,7 +13,7 @@ const near_enough = 0.03     // to have reached one
 const wriggle_speed = 0.008  // in a step
 const least_headway = 0.005  // in a frame, or something is in the way
 
-// How many frames with room the springs get, each time that they bring it a stride nearer.
+// How many frames free of rock the springs get, each time that they bring it a stride nearer.
 const patience = 10
 const wobble_frames = 30  // of an ending or a wait, before what's still bent counts as a kink
 
@@ -80,7 +80,7 @@ pub fn Trail.wriggle(edit self, now: Figure) -> Figure {
 pub fn Trail.end_frame(
   edit self,
   now: Figure,
-  has_room: Bool,
+  is_pushed: Bool,
   has_arrived: Bool,
   is_waiting: Bool,
 ) {
@@ -88,7 +88,7 @@ pub fn Trail.end_frame(
   match @activity {
     :waiting(frames, before) => {
       left = @distance_to(0, now)
-      if not has_room {
+      if is_pushed {
         @activity = waiting_afresh
       } else if left < before - stride {
         @activity = :waiting(0, left)
@@ -103,7 +103,7 @@ pub fn Trail.end_frame(
       }
     }
     // Wriggling against rock shoves the body back, which on the way could cost it a breath.
-    :wriggling(_, _) if not has_room and (not has_arrived or @figures.size == 1) =>
+    :wriggling(_, _) if is_pushed and (not has_arrived or @figures.size == 1) =>
       @activity = waiting_afresh
     :wriggling(goal, before) => {
       left = @distance_to(goal, now)
