@@ -1,11 +1,12 @@
 // Plays a scene: the rope pulls, the body squeezes and the story decides when it breathes.
 import ./ending { has_settled, is_in_shape, may_end, was_in_shape }
 import ./frame { Frame, snapshot }
-import ./geometry { distance }
+import ./geometry { Point, distance }
 import ./hand { are_halts_for, lay_rope, move_hand, reaches_nothing_through_rock, route_end }
 import ./moods { has_right_face }
 import ./rock { Rock }
 import ./rock_search { is_near_rock, is_out_of_rock, is_walled_off }
+import ./rope { Rope }
 import ./scene { Scene }
 import ./soft_body { SoftBody, holds_area, is_uncrossed }
 import ./story { Beat, Percent, Story, follows_stall, patience, swinging_patience, utmost_patience }
@@ -73,10 +74,7 @@ pub fn shoot(cave: Scene, limit: Percent) -> Film {
   // These are about the outline that's drawn, and not just the bulk that it's aiming for. The first
   // makes its area the area that it covers, with each spot counted once.
   claim every frame in result.frames { is_uncrossed(frame.pose, cave.body.outline_size) }
-  claim every frame in result.frames {
-    holds_area(frame.pose, cave.body.outline_size, cave.body.area * (F64(limit) / 100.0))
-  }
-
+  claim every frame in result.frames { keeps_bulk(cave, limit, frame.pose) }
   claim every frame in result.frames { is_out_of_rock(cave, cave.body.outline(frame.pose)) }
 
   claim result.ends_in_shape == was_in_shape(cave, result.frames, result.frames.size, 1)
@@ -118,9 +116,7 @@ pub fn shoot(cave: Scene, limit: Percent) -> Film {
         and has_right_face(cave, frame.beat, frame.mood)
     }
 
-    invariant every frame in frames {
-      holds_area(frame.pose, cave.body.outline_size, cave.body.area * (F64(limit) / 100.0))
-    }
+    invariant every frame in frames { keeps_bulk(cave, limit, frame.pose) }
 
     invariant if story.now().action == :arrived and story.overtime() > 0 {
       not was_in_shape(cave, frames, frames.size - story.overtime(), 1)
@@ -137,31 +133,8 @@ pub fn shoot(cave: Scene, limit: Percent) -> Film {
       }
     }
 
-    center = frames[frames.size - 1].center
-    move_hand(cave, story, edit rope, center, body.is_pushed)
-
-    // A creep is slow to take up the slack from a breath. That's progress, but if the character
-    // breathed in without having moved, it would only have to breathe out again.
-    is_resting = is_at_rest(frames, radius)
-    is_blocked = is_resting and rope.is_creeping_hard(center)
-
-    // allow(slow-guard): it looks no further than the first stop that holds the character.
-    story.advance(
-      rope.progress(),
-      may_breathe_in: not (body.is_pinched() or is_blocked),
-      is_at_rest: is_resting,
-      is_near_rock: is_near_rock(cave, frames[frames.size - 1].pose),
-    )
-    beat = story.now()
-    body.advance(
-      rope.pull(center, beat.stops_passed) * effort(beat),
-      beat.bulk,
-      walls,
-      has_arrived: beat.action == :arrived,
-      is_waiting: beat.action == :waiting,
-    )
     spec earlier = frames
-    frames.push(snapshot(cave, body, rope, beat))
+    frames.push(next_frame(cave, walls, frames, edit rope, edit story, edit body))
 
     // This is move_hand's claim, in terms of the frames.
     prove reaches_nothing_through_rock(
@@ -187,6 +160,57 @@ pub fn shoot(cave: Scene, limit: Percent) -> Film {
 
   ends_in_shape = is_in_shape(cave, frames[0], frames[frames.size - 1])
   Film { frames, story, ends_in_shape }
+}
+
+// The hand moves, the story decides what the character does, and the body follows.
+fn next_frame(
+  cave: Scene,
+  walls: Rock,
+  frames: [Frame],
+  edit rope: Rope,
+  edit story: Story,
+  edit body: SoftBody,
+) -> Frame {
+  proved require story.stops.size == cave.stops.size
+  proved require story.goal == rope.goal and story.now().progress == rope.progress()
+  proved require body.outline_size == cave.body.outline_size
+  proved require identical(body.least_area, cave.body.area * (F64(story.limit) / 100.0))
+
+  claim body.outline_size == old body.outline_size
+    and identical(body.least_area, old body.least_area)
+  claim keeps_bulk(cave, story.limit, result.pose)
+
+  last = frames[frames.size - 1]
+  move_hand(cave, story, edit rope, last.center, body.is_pushed)
+
+  // A creep is slow to take up the slack from a breath. That's progress, but if the character
+  // breathed in without having moved, it would only have to breathe out again.
+  is_resting = is_at_rest(frames, cave.body.radius())
+  is_blocked = is_resting and rope.is_creeping_hard(last.center)
+
+  // allow(slow-guard): it looks no further than the first stop that holds the character.
+  story.advance(
+    rope.progress(),
+    may_breathe_in: not (body.is_pinched() or is_blocked),
+    is_at_rest: is_resting,
+    is_near_rock: is_near_rock(cave, last.pose),
+  )
+
+  beat = story.now()
+  body.advance(
+    rope.pull(last.center, beat.stops_passed) * effort(beat),
+    beat.bulk,
+    walls,
+    has_arrived: beat.action == :arrived,
+    is_waiting: beat.action == :waiting,
+  )
+
+  snapshot(cave, body, rope, beat)
+}
+
+spec fn keeps_bulk(cave: Scene, limit: Percent, pose: [Point]) -> Bool {
+  opaque
+  holds_area(pose, cave.body.outline_size, cave.body.area * (F64(limit) / 100.0))
 }
 
 // Whether the center stayed near one spot for all of a stall, which ends as frame `number` begins.

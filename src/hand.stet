@@ -24,6 +24,7 @@ pub fn lay_rope(cave: Scene) -> (Rope, List<Halt>) {
 spec fn slowed_frames_in(stops: [Stop]) -> Int { stops.sum(stop => stop.creep.slowed_frames()) }
 
 pub spec fn are_halts_for(halts: [Halt], stops: [Stop]) -> Bool {
+  opaque
   halts.size == stops.size and every index, stop in stops {
     halts[index].progress == stop.place.paces + slowed_frames_in(stops[..index + 1])
       and halts[index].timing == stop.timing
@@ -56,6 +57,15 @@ pub fn route_end(cave: Scene) -> Point { cave.route.last() else panic("a route h
 
 // Whether this much progress would reach a stop or the route's end from behind rock.
 fn is_barred(cave: Scene, story: Story, progress: Size, center: Point) -> Bool {
+  proved require story.stops.size == cave.stops.size
+
+  claim if progress == story.goal and is_walled_off(cave, route_end(cave), center) { result }
+  claim every index, stop in cave.stops {
+    if story.stops[index].progress == progress and is_walled_off(cave, stop.place.spot, center) {
+      result
+    }
+  }
+
   for index, stop in cave.stops {
     if story.stops[index].progress == progress and is_walled_off(cave, stop.place.spot, center) {
       return true
