@@ -22,6 +22,9 @@ const usual_spacing = 0.14
 const outline_tolerance = 0.002
 pub const touching_distance = 0.0001
 const usual_clearance = 0.0005
+
+// README.md promises a sixth of a radius. Widths are measured from a side to a node, which needn't
+// be straight across from it, so a part that's just under a sixth may measure a little over.
 const thin_width = 0.2
 
 // The way round a thin part is this many times the way across it. A blunt tip's is less.

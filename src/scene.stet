@@ -150,6 +150,9 @@ pub fn read(source: [u8]) -> Scene {
 // The sides of the solid that a shape fills. As in SVG, an open line is filled as if it were
 // closed. If only its stroke shows, it's traced there and back, and so encloses nothing.
 pub fn Shape.border(self) -> List<Segment> {
+  // A fill and a stroke are read differently on purpose. Any stroke but "none" counts, even one
+  // that can't be seen, since that's how to draw an unseen thin wall. With no stroke it would be
+  // closed.
   is_line_art = @paint.fill.lower_ascii() is "none" | "transparent" and @paint.stroke != "none"
   @lines.flat_map(line => {
     if is_line_art and not line.is_closed {

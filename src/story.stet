@@ -331,19 +331,33 @@ spec fn Story.creep_left(self) -> Int {
   max(last_frame_before(@stops, @reached, @reached.size) + stop.least_frames - @beats.size, 0)
 }
 
-// A bound on the frames to come before the end or the next stop, which shows that every story ends.
+// Every story ends, because the count below falls with each frame until the next stop is reached.
+// It isn't a real length. Each action counts down from just above the one that it may turn into,
+// and each of the last two numbers is enough to pay for all that may then begin afresh.
+const ending_count = ending_frames + most_overtime
+const pulling_count = ending_count + 1 + swinging_patience
+const exhaling_count = pulling_count + 1 + breath_frames
+
+// A point of bulk, or a frame of creep or of patience, pays for any action to begin.
+const restart_count = exhaling_count + 1
+
+// A step of progress pays for that too, and for getting back all the bulk and all the patience.
+const progress_count = (1 + 100 + utmost_patience) * restart_count
+
 pub spec fn Story.most_frames_left(self) -> Int {
   now = @beats[@beats.size - 1]
   patience_left = max(utmost_patience - if now.action == :waiting { 0 } else { now.idle }, 0)
+
+  // A wait is counted at full bulk, so that breathing in doesn't add to the count.
+  bulk = if now.action == :waiting { 100 } else { now.bulk }
   in_later_actions =
-    (@goal - now.progress) * 1_000_000 + (now.bulk + @creep_left() + patience_left) * 600
+    (@goal - now.progress) * progress_count + (bulk + @creep_left() + patience_left) * restart_count
   match now.action {
-    :waiting =>
-      in_later_actions + 501 + @departure(now.stops_passed) - @beats.size + (100 - now.bulk) * 600
-    :exhaling => in_later_actions + max(550 - now.age, 501)
-    :pulling => in_later_actions + max(500 - now.age, 301)
-    :stuck => in_later_actions + max(ending_frames + most_overtime - now.age, 0)
-    :arrived => ending_frames + most_overtime - now.age
+    :waiting => in_later_actions + pulling_count + 1 + @departure(now.stops_passed) - @beats.size
+    :exhaling => in_later_actions + max(exhaling_count - now.age, pulling_count + 1)
+    :pulling => in_later_actions + max(pulling_count - now.age, ending_count + 1)
+    :stuck => in_later_actions + max(ending_count - now.age, 0)
+    :arrived => ending_count - now.age
   }
 }
 
