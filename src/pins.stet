@@ -10,26 +10,26 @@ const most_overhang = 0.5
 const longest_piece = 0.1
 
 // In radii. A point that stretched with a narrower triangle from outside it would magnify its least
-// change, and fly off. It's held out on a stalk instead.
+// change, and fly off. It's held out on a strut instead.
 const least_width = 0.03
 
 // A place in one triangle, as the fractions of its first two edges that lead there from its first
-// corner, and a stalk from there, which for most has no length. Nothing changes a pin once it's
+// corner, and a strut from there, which for most has no length. Nothing changes a pin once it's
 // made.
-pub type Pin { triangle: Triangle, along_first: F64, along_second: F64, stalk: Stalk }
+pub type Pin { triangle: Triangle, along_first: F64, along_second: F64, strut: Strut }
 
 // An offset that turns with a triangle, but keeps its length. Each of the first two edges has a say
 // in its direction, through a complex number that turns the edge as it was drawn to point that way.
-data Stalk { length: F64, turns: [Point; 2] }
+data Strut { length: F64, turns: [Point; 2] }
 
-fn Stalk.new(offset: Point, first: Point, second: Point) -> Stalk {
-  Stalk {
+fn Strut.new(offset: Point, first: Point, second: Point) -> Strut {
+  Strut {
     length: offset.length(),
     turns: [offset.rotate(point(first.x, -first.y)), offset.rotate(point(second.x, -second.y))],
   }
 }
 
-fn Stalk.offset(self, first: Point, second: Point) -> Point {
+fn Strut.offset(self, first: Point, second: Point) -> Point {
   (first.rotate(@turns[0]) + second.rotate(@turns[1])).normalize_or_zero() * @length
 }
 
@@ -46,7 +46,7 @@ pub spec fn Pin.is_at(self, spot: Point, pose: [Point]) -> Bool {
       pose[a]
         + (pose[b] - pose[a]) * @along_first
         + (pose[c] - pose[a]) * @along_second
-        + @stalk.offset(pose[b] - pose[a], pose[c] - pose[a]),
+        + @strut.offset(pose[b] - pose[a], pose[c] - pose[a]),
     )
 }
 
@@ -61,7 +61,7 @@ pub fn Pin.position(self, pose: [Point]) -> Point {
 
   [a, b, c] = @triangle
   (first, second) = (pose[b] - pose[a], pose[c] - pose[a])
-  pose[a] + first * @along_first + second * @along_second + @stalk.offset(first, second)
+  pose[a] + first * @along_first + second * @along_second + @strut.offset(first, second)
 }
 
 // A pin goes where its own triangle takes it, whatever the rest of the body does.
@@ -89,7 +89,7 @@ pub fn pin(body: Mesh, spot: Point) -> Pin {
     triangle,
     along_first: turn(a, foot, c) / whole,
     along_second: turn(a, b, foot) / whole,
-    stalk: Stalk(spot - foot, b - a, c - a),
+    strut: Strut(spot - foot, b - a, c - a),
   }
 }
 

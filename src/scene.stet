@@ -13,9 +13,10 @@ import ./story { Timing, frames_per_second }
 // In radii. This takes 10,000 frames, or some seven minutes, and a film is held in memory.
 const longest_route = 500.0
 
-// In seconds, for all of a scene's stops. Times such as 0.1 aren't exact, so their sum gets leeway.
-const longest_waiting = 300.0
-const waiting_leeway = 1e-9
+// In seconds, for the waits, the creeps and the largest until together. Times such as 0.1 aren't
+// exact, so their sum gets leeway.
+const longest_schedule = 300.0
+const schedule_leeway = 1e-9
 
 pub data Scene {
   width: F64,
@@ -253,9 +254,9 @@ fn Schedule.add(edit self, file: StopFile, part: Str) -> Timing {
   is_wait = file.wait is not none
   if is_wait { @all_waits += seconds } else { @largest_until = max(@largest_until, seconds) }
   @all_creeps += file.creep else 0.0
-  if @all_waits + @all_creeps + @largest_until > longest_waiting + waiting_leeway {
+  if @all_waits + @all_creeps + @largest_until > longest_schedule + schedule_leeway {
     times = if @all_creeps > 0.0 { "the waits, the creeps" } else { "the waits" }
-    fail mistake(part, "{times} and the largest until add up to over {longest_waiting} seconds")
+    fail mistake(part, "{times} and the largest until add up to over {longest_schedule} seconds")
   }
 
   if is_wait { :wait(in_frames(seconds)) } else { :until(in_frames(seconds)) }

@@ -29,17 +29,17 @@ fn difference(from: Figure, to: Figure) -> F64 {
 
 // Each distance is the one to beat.
 type Activity =
-  | waiting(frames: Size, distance_to_drawn: F64)
+  | springing_back(frames: Size, distance_to_drawn: F64)
   | wriggling(goal: Size, distance_to_goal: F64)
 
-const waiting_afresh = Activity.waiting(0, F64.infinity())
+const springing_afresh = Activity.springing_back(0, F64.infinity())
 
 pub type Trail {
   figures: List<Figure>,  // from the drawn one on
   rim: List<Triangle>,    // the triangles that touch the outline
   outline_size: Size,
   radius: F64,
-  activity: Activity = waiting_afresh,
+  activity: Activity = springing_afresh,
   frames_halted: Size = 0,
 }
 
@@ -86,25 +86,25 @@ pub fn Trail.end_frame(
 ) {
   @frames_halted = if has_arrived or is_waiting { @frames_halted + 1 } else { 0 }
   match @activity {
-    :waiting(frames, before) => {
+    :springing_back(frames, before) => {
       left = @distance_to(0, now)
       if is_pushed {
-        @activity = waiting_afresh
+        @activity = springing_afresh
       } else if left < before - stride {
-        @activity = :waiting(0, left)
+        @activity = :springing_back(0, left)
       } else if frames + 1 < patience {
-        @activity = :waiting(frames + 1, before)
+        @activity = :springing_back(frames + 1, before)
       } else if @is_kinked(now) or not @is_way_clear(now, @figures[0]) {
         @turn_back(now)
       } else {
         @figures.truncate(1)
         @figures.push(now)
-        @activity = :waiting(0, left)
+        @activity = :springing_back(0, left)
       }
     }
     // Wriggling against rock shoves the body back, which on the way could cost it a breath.
     :wriggling(_, _) if is_pushed and (not has_arrived or @figures.size == 1) =>
-      @activity = waiting_afresh
+      @activity = springing_afresh
     :wriggling(goal, before) => {
       left = @distance_to(goal, now)
       @activity = if left < near_enough or left < before - least_headway {
@@ -113,7 +113,7 @@ pub fn Trail.end_frame(
         // The shortcut is blocked after all, so try a shorter one.
         :wriggling((goal + @figures.size) / 2, F64.infinity())
       } else {
-        waiting_afresh
+        springing_afresh
       }
     }
   }
@@ -139,9 +139,10 @@ fn Trail.turn_back(edit self, now: Figure) {
 // Whether one figure can turn straight into another. Parts may graze, since they'd slide, but none
 // may get as deep as the middle of a triangle. A spot that's covered twice isn't enclosed.
 fn Trail.is_way_clear(self, from: Figure, to: Figure) -> Bool {
-  stops = (difference(from, to) / (stride * @radius)).ceil().to_int() else panic("a body is finite")
-  for stop in 1..stops {
-    between = List.filled_by(from.size, node => from[node].mix(to[node], F64(stop) / F64(stops)))
+  strides =
+    (difference(from, to) / (stride * @radius)).ceil().to_int() else panic("a body is finite")
+  for done in 1..strides {
+    between = List.filled_by(from.size, node => from[node].mix(to[node], F64(done) / F64(strides)))
     border = geometry.sides(between[..@outline_size])
     for [a, b, c] in @rim {
       middle = (between[a] + between[b] + between[c]) / 3.0

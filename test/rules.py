@@ -449,7 +449,7 @@ def homes_of(points, triangles, radius):
 
 
 def feet_on(corners, point, nearest, radius):
-    """A point stretches with its triangle, unless that's narrow. Then it stands on a stalk at the nearest spot."""
+    """A point stretches with its triangle, unless that's narrow. Then it stands on a strut at the nearest spot."""
     width = 2 * area(corners) / max(abs(b - a) for a, b in sides(corners)) / radius
     return [point] * (width > 0.0298) + [nearest] * (width < 0.0302)  # Rounding may hide which it is.
 
@@ -466,11 +466,11 @@ def check_face(scene, frames, meshes, radius):
     drawn = features_as_drawn(scene, radius) if features else []
     homes = [list(homes_of(points, meshes[0], radius)) for points in drawn]
 
-    def is_carried(point, triangles, home, shares, stalk):
+    def is_carried(point, triangles, home, shares, strut):
         # Rounding is magnified for a point that's far outside a small triangle.
         rounding = max(0.003, 0.0003 * sum(map(abs, shares))) * radius
         foot = sum(share * corner for share, corner in zip(shares, triangles[home]))
-        return abs(point - foot - stalk * turning(meshes[0][home], triangles[home])) < rounding
+        return abs(point - foot - strut * turning(meshes[0][home], triangles[home])) < rounding
 
     for number, (frame, triangles) in enumerate(zip(frames, meshes)):
         shown = [at for at, feature in enumerate(features) if "when" not in feature or mood_of(frame) in feature["when"]]
