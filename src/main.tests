@@ -21,6 +21,15 @@ pub fn stroll() -> Sketch {
   }
 }
 
+// What's printed for the usual ball, if the walls are `funnel(360)`.
+const through_the_funnel = """
+  breath 1 in frame 78 at (221.2, 199.92), 36% of the way: bulk 100% to 90%
+  breath 2 in frame 116 at (227.21, 199.97), 36% of the way: bulk 90% to 80%
+  breath 3 in frame 156 at (235.42, 199.91), 38% of the way: bulk 80% to 70%
+  arrived at (500.97, 200), 100% of the way, after 3 breaths and 411 frames
+
+  """
+
 // Runs a test's commands on a machine that starts with these files.
 pub fn with_tool(commands: fn()) {
   scenarios.run(
@@ -71,6 +80,16 @@ test "the first frame shows the scene as it was drawn" {
   })
 }
 
+test "--mesh draws the triangles in every frame, and changes no note" {
+  set_time_limit(120s)
+  with_tool(() => {
+    expect run_scene(Sketch { walls: funnel(360) }, "--mesh") == printing(through_the_funnel)
+    for number in 0..411 {
+      expect saved_frame(number).contains(`class="mesh"><path d="M`)
+    }
+  })
+}
+
 test "a ball with nowhere to go arrives at once" {
   set_time_limit(120s)
   with_tool(() => {
@@ -95,13 +114,7 @@ test "the preview shows each frame's body in its turn" {
 test "the preview shows the puffs just while the character breathes out" {
   set_time_limit(120s)
   with_tool(() => {
-    expect run_scene(Sketch { walls: funnel(360) }).stdout == """
-      breath 1 in frame 78 at (221.2, 199.92), 36% of the way: bulk 100% to 90%
-      breath 2 in frame 116 at (227.21, 199.97), 36% of the way: bulk 90% to 80%
-      breath 3 in frame 156 at (235.42, 199.91), 38% of the way: bulk 80% to 70%
-      arrived at (500.97, 200), 100% of the way, after 3 breaths and 411 frames
-
-      """
+    expect run_scene(Sketch { walls: funnel(360) }).stdout == through_the_funnel
 
     expect saved("breaths.json").contains(`"in_shape": true`)
 
@@ -183,11 +196,14 @@ test "a save that fails leaves no preview of the earlier film" {
 }
 
 test "the scene's file is never overwritten" {
+  (file, folder) = each(("breaths.json", "."), ("out/breaths.json", "out"))
   with_tool(() => {
-    write_file("breaths.json", stroll().text())
-    expect run_command("breaths.json .") == refusal("the output would replace the scene's own file")
+    write_file(file, stroll().text())
+    expect run_command("{file} {folder}")
+      == refusal("the output would replace the scene's own file")
 
-    expect read_file("breaths.json") == stroll().text()
+    expect read_file(file) == stroll().text()
+    expect read_file("{folder}/frame-00000.svg") is none
   })
 }
 
@@ -222,8 +238,27 @@ test "a route that's too long is refused" {
   })
 }
 
+test "a bad wall or feature is refused by its number, and nothing is saved" {
+  (sketch, message) = each(
+    (
+      Sketch { walls: [shape("M140 0h20V400h-20Z", fill: "gray")] },
+      "walls[0]: overlaps or touches the body, which must start clear",
+    ),
+    (
+      Sketch { features: [shape("M100 160V110", stroke: "red")] },
+      "features[0]: the point (100.0, 110.0) isn't on the body",
+    ),
+  )
+
+  with_tool(() => {
+    expect run_scene(sketch) == refusal(message)
+    expect_nothing_saved()
+  })
+}
+
 test "a bad stop is refused by its number, and nothing is saved" {
   (stops, message) = each(
+    (`{"name": "stuck", "at": [200, 200], "wait": 1}`, "stops[0]: stuck is a mood's name"),
     (
       `{"name": "far", "at": [400, 200], "wait": 1}, {"name": "near", "at": [200, 200], "wait": 1}`,
       "stops[1]: the point (200.0, 200.0) is over one radius from the rest of the route",

@@ -43,11 +43,21 @@ test "a wall that's drawn as a line doesn't stop a character between the line's 
 
 test "a ball rolls into a room whose doorway has no fill" {
   set_time_limit(120s)
-  fill = each("transparent", "None")
+  (fill, stroke): (Str?, Str) =
+    each(("transparent", "gray"), ("None", "gray"), (none, "transparent"))
   with_tool(() => {
-    room = shape("M250 50H500V350H250", fill, stroke: "gray")
+    room = shape("M250 50H500V350H250", fill, stroke)
     sketch = Sketch { walls: [room], route: "M100 200H400" }
     expect run_scene(sketch)
+      == printing("arrived at (400.99, 200), 100% of the way, after 0 breaths and 183 frames\n")
+  })
+}
+
+test "a ball moves freely in a hollow" {
+  set_time_limit(120s)
+  with_tool(() => {
+    hollow = shape("M0 0H600V400H0ZM20 20H580V380H20Z", fill: "gray")
+    expect run_scene(Sketch { walls: [hollow], route: "M100 200H400" })
       == printing("arrived at (400.99, 200), 100% of the way, after 0 breaths and 183 frames\n")
   })
 }

@@ -6,9 +6,9 @@ import ./sketches { Sketch, funnel, shape }
 with scenarios
 
 // Runs a scene with each list of stops, and expects the same film. Returns what's printed.
-fn run_alike(creeping: [Text], plain: [Text]) -> Text {
-  outcome = run_scene(Sketch { stops: creeping })
-  expect run_scene(Sketch { stops: plain }, folder: "plain") == outcome
+fn run_alike(creeping: [Text], plain: [Text], walls: [Text] = []) -> Text {
+  outcome = run_scene(Sketch { walls, stops: creeping })
+  expect run_scene(Sketch { walls, stops: plain }, folder: "plain") == outcome
   for number in 0..saved_notes().frames {
     expect saved_frame(number) == saved_frame(number, "plain")
   }
@@ -199,10 +199,11 @@ test "a creep through a neck or a wait in it costs no breath beyond it" {
 
 test "a creep never speeds the pull up" {
   set_time_limit(120s)
+  walls: List<Text> = each([], [shape("M0 380H600V400H0Z", fill: "gray")])
   with_tool(() => {
     peek = `{"name": "peek", "at": [300, 200], "creep": 1, "wait": 1}`
     plain = `{"name": "peek", "at": [300, 200], "wait": 1}`
-    expect run_alike([peek], [plain]) == """
+    expect run_alike([peek], [plain], walls) == """
       stop peek in frame 82 at (293.43, 200), 50% of the way: waits 24 frames
       arrived at (501.01, 200), 100% of the way, after 0 breaths and 249 frames
 
