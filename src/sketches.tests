@@ -30,6 +30,11 @@ fn optional_field(name: Str, items: [Text]) -> Text {
   if items.is_empty() { "" } else { "\"{name}\": [{items.join(", ")}]," }
 }
 
+// A character with no face, which is drawn around (0, 0).
+pub fn at_origin(body: Str, route: Str, walls: [Text] = []) -> Sketch {
+  Sketch { body, features: [], mouth: "0, 0", walls, route }
+}
+
 pub fn shape(path: Str, fill: Str? = none, stroke: Str? = none) -> Text {
   var fields = "\"path\": \"{path}\""
   if fill is some(color) { fields.add(", \"fill\": \"{color}\"") }
