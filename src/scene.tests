@@ -1,22 +1,46 @@
-const sample = """
-  \{
-    "width": 400, "height": 200,
-    "body": \{"path": "M50 50h99v99h-99z", "fill": "#fa0"},
-    "features": [\{"ellipse": [90, 90, 5, 5], "fill": "black", "when": ["happy"]}],
-    "mouth": [100, 120],
-    "walls": [\{"path": "M200 0h50v60z", "fill": "gray"}],
-    "route": "M100 100H300"
-  }
-  """
+import ./sketches { Sketch, shape }
 
-fn complaint(original: Str, replacement: Str) -> Text {
-  expect sample.contains(original)
-  _ = read(sample.replace(original, replacement)) catch e { return e.message }
+const sample = Sketch {
+  body: shape("M50 50h99v99h-99z", fill: "#fa0"),
+  features: [eye(`["happy"]`)],
+  mouth: "100, 120",
+  walls: [shape("M200 0h50v60z", fill: "gray")],
+  route: "M100 100H300",
+}
+
+fn eye(when: Str) -> Text {
+  "\{\"ellipse\": [90, 90, 5, 5], \"fill\": \"black\", \"when\": {when}}"
+}
+
+const one_second = `"wait": 1`
+
+fn stop_text(name: Str, time: Str, at: Str = "200, 100") -> Text {
+  "\{\"name\": \"{name}\", \"at\": [{at}], {time}}"
+}
+
+fn creeping(seconds: Str, name: Str = "a", at: Str = "200, 100") -> Text {
+  stop_text(name, "\"creep\": {seconds}, \"wait\": 1", at)
+}
+
+fn stops_read(stops: [Text], route: Str = "M100 100H300") -> List<Stop> {
+  read(Sketch { ..sample, route, stops }.text()).stops
+}
+
+fn complaint(sketch: Sketch) -> Text {
+  _ = read(sketch.text()) catch e { return e.message }
   "accepted"
 }
 
+fn body_complaint(path: Str) -> Text { complaint(Sketch { ..sample, body: shape(path) }) }
+fn feature_complaint(feature: Str) -> Text { complaint(Sketch { ..sample, features: [feature] }) }
+fn wall_complaint(wall: Str) -> Text { complaint(Sketch { ..sample, walls: [wall] }) }
+fn route_complaint(route: Str) -> Text { complaint(Sketch { ..sample, route }) }
+fn stops_complaint(stops: [Text]) -> Text { complaint(Sketch { ..sample, stops }) }
+
+// The file as a whole
+
 test "a scene is read, with defaults for what it leaves out" {
-  scene = read(sample)
+  scene = read(sample.text())
   expect scene.body.area == 99.0 * 99.0
   expect scene.body_paint == Paint { fill: "#fa0" }
   expect scene.features.map(feature => feature.moods) == [some([:happy])]
@@ -25,52 +49,90 @@ test "a scene is read, with defaults for what it leaves out" {
   expect scene.background == "white"
 }
 
-test complaint {
-  "h-99z", "h-99"                               => "body: must be one outline, closed with Z"
-  "v99h-99z", "z"                               => "body: the outline encloses next to no area"
-  "M50 50h99v99h-99z", "M0 0h9000v0.001h-9000Z" => "body: the outline is too thin for its length"
-  "v99h-99z", "l-99 99h20z"                     => "body: the outline crosses or touches itself near (149.0, 50.0)"
-  "[90, 90,", "[390, 90,"                       => "features[0]: the point (395.0, 90.0) isn't on the body"
-  "5, 5]", "5, 0]"                              => "features[0]: an ellipse's radii must be above 0"
-  `"ellipse": [90, 90, 5, 5],`, ""              => "features[0]: needs either a path or an ellipse"
-  "[100, 120]", "[0, 0]"                        => "mouth: the point (0.0, 0.0) isn't on the body"
-  "H300", "H300m1 1h1"                          => "route: must be one unbroken line"
-  "H300", "H"                                   => "route: expected a number from -1000000 to 1000000 at character 10 of the path"
-}
-
-test "a wall may surround the body, but not cut it, hold it or lie inside it" {
-  wall = "M200 0h50v60z"
-  expect complaint(wall, "M0 0H400V200H0zM9 9H390V190H9z") == "accepted"
-  expect complaint(
-    wall,
-    each("M0 99H400v1H0z", "M0 0H400V200H0z", "M90 90h5v5z", "M0 149H400v9H0z"),
-  ) == "walls[0]: overlaps or touches the body, which must start clear"
-}
-
-test "an open line is closed if it's filled or unpainted" {
-  expect complaint(`M200 0h50v60z", "fill": "gray"`, `M0 0H250V250"` + each(`, "fill": "gray"`, ""))
-    == "walls[0]: overlaps or touches the body, which must start clear"
-}
-
 test "bad colors, numbers and names are refused" {
-  expect complaint("gray", each("url(x)", "#12", "#ggg", "")).contains("must be a color's name")
-  expect complaint("400", each("0", "1e7")).contains("must be above 0")
-  expect complaint("happy", "sad").contains("when")
-  expect complaint(`"fill": "gray"`, `"fil": "gray"`).contains("fil")
+  fill = each("url(x)", "#12", "#ggg", "")
+  expect wall_complaint(shape("M200 0h50v60z", fill)).contains("must be a color's name")
+  expect complaint(Sketch { ..sample, width: each(0.0, 1e7) }).contains("must be above 0")
+  expect feature_complaint(eye(`["sad"]`)).contains("when")
+  expect wall_complaint(`{"path": "M200 0h50v60z", "fil": "gray"}`).contains("fil")
 }
 
-// The sample's radius is 55.85, and its center is at (99.5, 99.5).
-test "a route that's over 500 radii long is refused" {
-  expect complaint("H300", "H28020") == "accepted"
-  expect complaint(
-    "M100 100H300",
-    each("M100 100H28030", "M100 100H15000H100", "M28030 100h1", "M0 0A1e-9 1e6 0 0 0 9 0"),
-  ) == "route: is over 500 times as long as the body's radius"
+// The body and its face
+
+test body_complaint {
+  "M50 50h99v99h-99"       => "body: must be one outline, closed with Z"
+  "M50 50h99z"             => "body: the outline encloses next to no area"
+  "M0 0h9000v0.001h-9000Z" => "body: the outline is too thin for its length"
+  "M50 50h99l-99 99h20z"   => "body: the outline crosses or touches itself near (149.0, 50.0)"
 }
 
 test "a body that relative commands make huge is refused" {
   huge = "h1e6".repeat(45) + "v1e6".repeat(45) + "h-1e6".repeat(45)
-  expect complaint("h99v99h-99", huge) == "body: its radius must be at most 1000000"
+  expect body_complaint("M50 50{huge}z") == "body: its radius must be at most 1000000"
+}
+
+test feature_complaint {
+  `{"ellipse": [390, 90, 5, 5]}`              => "features[0]: the point (395.0, 90.0) isn't on the body"
+  `{"ellipse": [90, 90, 5, 0]}`               => "features[0]: an ellipse's radii must be above 0"
+  `{"fill": "black"}`                         => "features[0]: needs either a path or an ellipse"
+  `{"ellipse": [90, 90, 5, 5], "path": null}` => "accepted"
+}
+
+test "a feature's when lists moods and stops, and nothing else" {
+  narrated = Sketch {
+    ..sample,
+    features: [eye(`["stuck", "hello"]`)],
+    stops: [stop_text("hello", one_second)],
+  }
+
+  expect read(narrated.text()).features[0].moods == some([:stuck, :at_stop("hello")])
+
+  misspelled = eye(each(`["hello", "hullo"]`, `["hello", "at_stop"]`))
+  expect complaint(Sketch { ..narrated, features: [misspelled] })
+    == "features[0].when[1]: must be happy, straining, exhaling, stuck or a stop's name"
+  expect feature_complaint(eye("null")) == `"features[0].when": is null`
+}
+
+test "a mouth that's off the body is refused" {
+  expect complaint(Sketch { ..sample, mouth: "0, 0" })
+    == "mouth: the point (0.0, 0.0) isn't on the body"
+}
+
+// Walls
+
+test "a wall may surround the body, but not cut it, hold it or lie inside it" {
+  expect wall_complaint(shape("M0 0H400V200H0zM9 9H390V190H9z", fill: "gray")) == "accepted"
+  path = each("M0 99H400v1H0z", "M0 0H400V200H0z", "M90 90h5v5z", "M0 149H400v9H0z")
+  expect wall_complaint(shape(path, fill: "gray"))
+    == "walls[0]: overlaps or touches the body, which must start clear"
+}
+
+test "an open line is closed if it's filled or unpainted" {
+  fill: Str? = each("gray", none)
+  expect wall_complaint(shape("M0 0H250V250", fill))
+    == "walls[0]: overlaps or touches the body, which must start clear"
+}
+
+test "an open line is closed just if its fill is a color, whatever its capitals" (
+  capitals: [Bool; 11],
+) {
+  (color, is_fill) = each(
+    ("none", false),
+    ("transparent", false),
+    ("white", true),
+    ("nonesuch", true),
+    ("#fff0", true),
+    ("#00000000", true),
+  )
+
+  var fill = ""
+  for at, letter in color.bytes {
+    fill.push(if capitals[at] { letter.upper_ascii() } else { letter })
+  }
+
+  // If it's closed, this corner holds the body.
+  corner = shape("M0 0H250V250", fill, stroke: "gray")
+  expect (wall_complaint(corner) != "accepted") == is_fill
 }
 
 type Scribble = List<(u8, u8)> where 2 <= it.size <= 6
@@ -94,29 +156,35 @@ test "a wall that's only a line is solid just where it's drawn" (scribble: Scrib
   expect not touches
 }
 
-fn stop_text(name: Str, time: Str, at: Str = "200, 100") -> Text {
-  "\{\"name\": \"{name}\", \"at\": [{at}], {time}}"
+// The route
+
+test route_complaint {
+  "M100 100H300m1 1h1" => "route: must be one unbroken line"
+  "M100 100H"          => "route: expected a number from -1000000 to 1000000 at character 10 of the path"
 }
 
-const sample_route = "M100 100H300"
-
-fn route_with(stops: [Text], route: Str = sample_route) -> Text {
-  "{route}\", \"stops\": [{stops.join(", ")}]"
+// The sample's radius is 55.85, and its center is at (99.5, 99.5).
+test "a route that's over 500 radii long is refused" {
+  expect route_complaint("M100 100H28020") == "accepted"
+  route = each("M100 100H28030", "M100 100H15000H100", "M28030 100h1", "M0 0A1e-9 1e6 0 0 0 9 0")
+  expect route_complaint(route) == "route: is over 500 times as long as the body's radius"
 }
 
-fn stops_read(stops: [Text], route: Str = sample_route) -> List<Stop> {
-  read(sample.replace(sample_route + `"`, route_with(stops, route))).stops
-}
+// A stop's name and place
 
-fn complaint_about(stops: [Text]) -> Text { complaint(sample_route + `"`, route_with(stops)) }
+test "a stop's name is its own, and is plainly spelled" {
+  expect stops_complaint([stop_text(each("a", "line-1", "z9".repeat(15)), one_second)])
+    == "accepted"
+  expect stops_complaint([stop_text("a", one_second), stop_text("a", one_second)])
+    == "stops[1]: a is an earlier stop's name"
+  for mood in ["happy", "straining", "exhaling", "stuck"] {
+    expect stops_complaint([stop_text(mood, one_second)]) == "stops[0]: {mood} is a mood's name"
+  }
 
-const one_second = `"wait": 1`
-
-test "a time is rounded to the nearest frame, halves up" {
-  (seconds, frames) = each((0.0, 0), (0.02, 0), (0.03, 1), (0.0625, 2), (0.1875, 5), (14.5, 348))
-  stops =
-    stops_read([stop_text("a", "\"wait\": {seconds}"), stop_text("b", "\"until\": {seconds}")])
-  expect stops.map(stop => stop.timing) == [:wait(frames), :until(frames)]
+  for name in ["", "Hello", "a b", "a_b", "é", "a".repeat(31)] {
+    expect stops_complaint([stop_text(name, one_second)])
+      == `"stops[0].name": must be 1 to 30 of a-z, 0-9 and -`
+  }
 }
 
 test "a stop's place is the nearest from the previous stop's onward" {
@@ -129,87 +197,40 @@ test "a stop's place is the nearest from the previous stop's onward" {
     == [400.0, 380.0, 300.0, 300.0, 50.0, 50.0, 0.0]
 }
 
-test "a stop's name is its own, and is plainly spelled" {
-  expect complaint_about([stop_text(each("a", "line-1", "z9".repeat(15)), one_second)])
-    == "accepted"
-  expect complaint_about([stop_text("a", one_second), stop_text("a", one_second)])
-    == "stops[1]: a is an earlier stop's name"
-  for mood in ["happy", "straining", "exhaling", "stuck"] {
-    expect complaint_about([stop_text(mood, one_second)]) == "stops[0]: {mood} is a mood's name"
-  }
-
-  for name in ["", "Hello", "a b", "a_b", "é", "a".repeat(31)] {
-    expect complaint_about([stop_text(name, one_second)])
-      == `"stops[0].name": must be 1 to 30 of a-z, 0-9 and -`
-  }
-}
-
-test "a stop has one time, which isn't negative" {
-  expect complaint_about([stop_text("a", each(`"wait": 1, "until": 5`, `"wait": null`))])
-    == "stops[0]: needs either a wait or an until, and not both"
-  field = each("wait", "until")
-  expect complaint_about([stop_text("a", "\"{field}\": -0.001")])
-    == "\"stops[0].{field}\": can't be negative"
-}
-
 test "a stop that's over one radius from its place is refused" {
-  expect complaint_about([stop_text("a", one_second, "200, 155.8")]) == "accepted"
-  expect complaint_about([stop_text("a", one_second, "200, 155.9")])
+  expect stops_complaint([stop_text("a", one_second, "200, 155.8")]) == "accepted"
+  expect stops_complaint([stop_text("a", one_second, "200, 155.9")])
     == "stops[0]: the point (200.0, 155.9) is over one radius from the route"
-  expect complaint_about([stop_text("a", one_second), stop_text("b", one_second, "144, 100")])
+  expect stops_complaint([stop_text("a", one_second), stop_text("b", one_second, "144, 100")])
     == "stops[1]: the point (144.0, 100.0) is over one radius from the rest of the route"
 }
 
-test "the waits and the largest until may add up to 300 seconds" {
-  (times, refused): (Str, Int?) = each(
-    (`"wait": 299.8, "wait": 0.1, "wait": 0.1`, none),
-    (`"until": 200, "until": 290, "until": 9, "wait": 10`, none),
-    (`"until": 290, "until": 9, "wait": 10.001, "wait": 0`, 2),
-    (`"wait": 101, "until": 200`, 1),
-    (`"wait": 1e300`, 0),
-  )
+// A stop's times
 
-  parts = times.split(',').list()
-  expect complaint_about(List.filled_by(parts.size, at => stop_text("{at}", parts[at])))
-    == match refused {
-      some(at) => "stops[{at}]: the waits and the largest until add up to over 300 seconds"
-      none => "accepted"
-    }
+test "a stop has one time, which isn't negative" {
+  expect stops_complaint([stop_text("a", each(`"wait": 1, "until": 5`, `"wait": null`))])
+    == "stops[0]: needs either a wait or an until, and not both"
+  field = each("wait", "until")
+  expect stops_complaint([stop_text("a", "\"{field}\": -0.001")])
+    == "\"stops[0].{field}\": can't be negative"
 }
 
-test "a feature's when lists moods and stops, and nothing else" {
-  narrated = sample.replace(sample_route + `"`, route_with([stop_text("hello", one_second)]))
-  expect read(narrated.replace(`"happy"`, `"stuck", "hello"`)).features[0].moods
-    == some([:stuck, :at_stop("hello")])
-  expect read(
-    narrated.replace(`"happy"`, `"hello", ` + each(`"hullo"`, `"at_stop"`))
-  ) fails BadScene {
-    message: "features[0].when[1]: must be happy, straining, exhaling, stuck or a stop's name",
-  }
-
-  expect complaint(`["happy"]`, "null") == `"features[0].when": is null`
-  expect complaint(`"when"`, `"path": null, "when"`) == "accepted"
+test "a creep isn't negative, and doesn't stand in for a wait" {
+  expect stops_complaint([creeping("-0.001")]) == `"stops[0].creep": can't be negative`
+  expect stops_complaint([stop_text("a", `"creep": 8`)])
+    == "stops[0]: needs either a wait or an until, and not both"
 }
 
-fn creeping(seconds: Str, name: Str = "a", at: Str = "200, 100") -> Text {
-  stop_text(name, "\"creep\": {seconds}, \"wait\": 1", at)
+test "a time is rounded to the nearest frame, halves up" {
+  (seconds, frames) = each((0.0, 0), (0.02, 0), (0.03, 1), (0.0625, 2), (0.1875, 5), (14.5, 348))
+  stops =
+    stops_read([stop_text("a", "\"wait\": {seconds}"), stop_text("b", "\"until\": {seconds}")])
+  expect stops.map(stop => stop.timing) == [:wait(frames), :until(frames)]
 }
 
 test "a creep is rounded as a wait is" {
   (seconds, frames) = each(("null", 0), ("0.02", 0), ("0.03", 1), ("0.1875", 5), ("14.5", 348))
   expect stops_read([creeping(seconds)])[0].creep.slowed_frames() == frames
-}
-
-test "a creep isn't negative, and doesn't stand in for a wait" {
-  expect complaint_about([creeping("-0.001")]) == `"stops[0].creep": can't be negative`
-  expect complaint_about([stop_text("a", `"creep": 8`)])
-    == "stops[0]: needs either a wait or an until, and not both"
-}
-
-test "each creep counts toward the 300 seconds, even one that changes nothing" {
-  expect complaint_about([creeping("297.9"), creeping("0.1", "b")]) == "accepted"
-  expect complaint_about([creeping("297.9"), creeping(each("0.101", "1e300"), "b")])
-    == "stops[1]: the waits, the creeps and the largest until add up to over 300 seconds"
 }
 
 test "a creep needs a stretch with a length, which a hair's way to the route's start isn't" {
@@ -224,24 +245,25 @@ test "a creep needs a stretch with a length, which a hair's way to the route's s
   expect stops_read([creeping("2", at: "102, 100")], "M102 100H300")[0].creep.slowed_frames() == 48
 }
 
-test "an open line is closed just if its fill is a color, whatever its capitals" (
-  capitals: [Bool; 11],
-) {
-  (color, is_fill) = each(
-    ("none", false),
-    ("transparent", false),
-    ("white", true),
-    ("nonesuch", true),
-    ("#fff0", true),
-    ("#00000000", true),
+test "the waits and the largest until may add up to 300 seconds" {
+  (times, refused): (Str, Int?) = each(
+    (`"wait": 299.8, "wait": 0.1, "wait": 0.1`, none),
+    (`"until": 200, "until": 290, "until": 9, "wait": 10`, none),
+    (`"until": 290, "until": 9, "wait": 10.001, "wait": 0`, 2),
+    (`"wait": 101, "until": 200`, 1),
+    (`"wait": 1e300`, 0),
   )
 
-  var fill = ""
-  for at, letter in color.bytes {
-    fill.push(if capitals[at] { letter.upper_ascii() } else { letter })
-  }
+  parts = times.split(',').list()
+  expect stops_complaint(List.filled_by(parts.size, at => stop_text("{at}", parts[at])))
+    == match refused {
+      some(at) => "stops[{at}]: the waits and the largest until add up to over 300 seconds"
+      none => "accepted"
+    }
+}
 
-  // If it's closed, this corner holds the body.
-  corner = "M0 0H250V250\", \"stroke\": \"gray\", \"fill\": \"{fill}\""
-  expect (complaint(`M200 0h50v60z", "fill": "gray"`, corner) != "accepted") == is_fill
+test "each creep counts toward the 300 seconds, even one that changes nothing" {
+  expect stops_complaint([creeping("297.9"), creeping("0.1", "b")]) == "accepted"
+  expect stops_complaint([creeping("297.9"), creeping(each("0.101", "1e300"), "b")])
+    == "stops[1]: the waits, the creeps and the largest until add up to over 300 seconds"
 }

@@ -19,6 +19,10 @@ fn breaths_in(beats: [Beat]) -> Int {
   beats.count(beat => beat.action == :exhaling and beat.age == 0)
 }
 
+fn halt(progress: Size, timing: Timing) -> Halt { Halt { progress, timing } }
+
+// Breaths
+
 test "an easy gap takes no breath" {
   beats = play_gap(50, 100)
   expect beats.all(beat => beat.bulk == 100)
@@ -37,11 +41,6 @@ test "it takes just the breaths that the gap needs, and is stuck if they're too 
   last = beats[beats.size - 1]
   expect breaths_in(beats) == (100 - max(limit, fits)).ceil_div(10)
   expect (last.action, last.bulk) == if fits >= limit { (:arrived, 100) } else { (:stuck, limit) }
-}
-
-test "it doesn't breathe in while it's pinched" {
-  beats = play_gap(50, 80)
-  expect beats.filter(beat => 11 <= beat.progress <= 15).all(beat => beat.bulk <= 80)
 }
 
 test "slow progress isn't a stall" {
@@ -63,14 +62,9 @@ test "a breath waits for the character to come to rest, but for no more than fiv
   expect story.breath_starts() == [first_breath] and story.now().action == :stuck
 }
 
-test "a character that a last heave frees isn't left stuck" {
-  var story = Story(100, 9)
-  while not story.is_over() {
-    progress = (story.beats.size - 95).clamp(0, 9)
-    story.advance(progress, may_breathe_in: false, is_at_rest: true)
-  }
-
-  expect story.beats[95].action == :stuck and story.now().action == :arrived
+test "it doesn't breathe in while it's pinched" {
+  beats = play_gap(50, 80)
+  expect beats.filter(beat => 11 <= beat.progress <= 15).all(beat => beat.bulk <= 80)
 }
 
 test "it neither breathes out nor is stuck while it's clear of the rock, for up to a minute" {
@@ -87,6 +81,18 @@ test "it neither breathes out nor is stuck while it's clear of the rock, for up 
 
   expect story.beats.find_where(beat => beat.action != :pulling) == min(meets_rock, 1441)
   expect story.now().action == :stuck
+}
+
+// Endings
+
+test "a character that a last heave frees isn't left stuck" {
+  var story = Story(100, 9)
+  while not story.is_over() {
+    progress = (story.beats.size - 95).clamp(0, 9)
+    story.advance(progress, may_breathe_in: false, is_at_rest: true)
+  }
+
+  expect story.beats[95].action == :stuck and story.now().action == :arrived
 }
 
 test "it stops looking stuck in whichever frame it comes clear" {
@@ -122,7 +128,7 @@ test "either ending may play on for 240 frames, which can be dropped again" {
   expect story.beats == on_time
 }
 
-fn halt(progress: Size, timing: Timing) -> Halt { Halt { progress, timing } }
+// Stops
 
 test "a stop holds the character for just its wait" {
   story = tell_gap(50, 100, [halt(5, each(:wait(200), :until(205)))])
@@ -190,6 +196,8 @@ test "stops change neither the breaths that a gap takes nor the ending" (
   expect story.now().action == plain.now().action
   expect story.reached.size == stops.count(stop => stop.progress <= plain.now().progress)
 }
+
+// Creeps
 
 test "a creep is counted from the last frame at the previous stop" {
   (earlier, last_frame): (List<Halt>, Int) = each(
