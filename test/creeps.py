@@ -1,12 +1,12 @@
 #!/usr/bin/env python3
-"""Holds generated scenes with creeps to the rules, as test/rules.py measures them.
+"""Holds generated scenes with creeps to the rules.
 
 For a longer search, set PROGRAM and run `test/creeps.py FIRST_SEED END_SEED`.
 """
 import random
 import sys
 
-from rules import check
+from support.rules import check
 from stops import narrated_scene
 
 outcomes = set()

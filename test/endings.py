@@ -1,5 +1,5 @@
 #!/usr/bin/env python3
-"""Holds routes that end near rock to the rules, as test/rules.py measures them.
+"""Holds routes that end near rock to the rules.
 
 For a longer search, set PROGRAM and run `test/endings.py FIRST_SEED END_SEED`.
 """
@@ -9,7 +9,8 @@ import sys
 from math import tau
 
 from random_scenes import blob, coil, funnel, slit, starfish
-from rules import check, path_through
+from support.rules import check
+from support.scenes import path_through
 
 
 def cramped_scene(seed):

@@ -2,7 +2,8 @@
 """Pulls a ball through the gaps that README.md says it passes, and ones that are a little narrower."""
 import cmath
 
-from rules import check, path_through
+from support.rules import check
+from support.scenes import path_through
 
 
 def funnel(gap, is_curved):

@@ -1,6 +1,6 @@
 #!/usr/bin/env python3
-"""Holds characters with ears, limbs and slots to the rules, as test/rules.py measures them."""
-from rules import check
+"""Holds characters with ears, limbs and slots to the rules."""
+from support.rules import check
 
 RABBIT = (
     "M60 180C50 140 50 80 65 75C80 80 82 130 85 158Q100 152 115 158C118 130 120 80 135 75"

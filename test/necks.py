@@ -6,7 +6,8 @@ For a longer search, set PROGRAM and run `test/necks.py FIRST_SEED END_SEED`.
 import random
 import sys
 
-from rules import check, path_through
+from support.rules import check
+from support.scenes import path_through
 
 for seed in range(*map(int, sys.argv[1:] or [4])):
     print("seed", seed, flush=True)

@@ -1,5 +1,5 @@
 #!/usr/bin/env python3
-"""Holds generated scenes to the rules, as test/rules.py measures them.
+"""Holds generated scenes to the rules.
 
 For a longer search, set PROGRAM and run `test/random_scenes.py FIRST_SEED END_SEED`.
 """
@@ -8,7 +8,8 @@ import random
 import sys
 from math import cos, sin, tau
 
-from rules import MOODS, check, path_through
+from support.rules import check
+from support.scenes import MOODS, path_through
 
 # Each body is an outline around 0, about 100 across.
 

@@ -1,5 +1,5 @@
 #!/usr/bin/env python3
-"""Catches generated thin parts on rock, and holds them to the rules, as test/rules.py measures them.
+"""Catches generated thin parts on rock, and holds them to the rules.
 
 For a longer search, set PROGRAM and run `test/stalks.py FIRST_SEED END_SEED`.
 """
@@ -8,7 +8,8 @@ import random
 import sys
 from math import sin, tau
 
-from rules import check, path_through
+from support.rules import check
+from support.scenes import path_through
 
 
 def scene_with(body, walls):

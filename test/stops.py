@@ -1,5 +1,5 @@
 #!/usr/bin/env python3
-"""Holds generated scenes with stops to the rules, as test/rules.py measures them.
+"""Holds generated scenes with stops to the rules.
 
 For a longer search, set PROGRAM and run `test/stops.py FIRST_SEED END_SEED`.
 """
@@ -9,7 +9,9 @@ import random
 import sys
 
 from random_scenes import scene_for
-from rules import animate, area, check, lines_in, lines_of, mean
+from support.film import animate, lines_of
+from support.geometry import area, radius_of
+from support.rules import check, check_film
 
 
 def narrated_scene(seed):
@@ -18,7 +20,7 @@ def narrated_scene(seed):
     rng = random.Random(seed)
     [route] = lines_of({"d": scene["route"]})
     [outline] = lines_of({"d": scene["body"]["path"]})
-    aside = cmath.rect(0.3 * math.sqrt(abs(area(outline)) / math.pi), rng.uniform(0, math.tau))
+    aside = cmath.rect(0.3 * radius_of(outline), rng.uniform(0, math.tau))
     spots = [a + (b - a) * step / 200 for a, b in zip(route, route[1:]) for step in range(201)]
     shares = rng.choices([0, 1, rng.random()] + [rng.uniform(0.15, 0.4) for _ in range(4)], k=rng.randint(1, 6))
 
@@ -35,13 +37,11 @@ def narrated_scene(seed):
 
 
 def check_settled(scene, number):
-    """In this frame the character is in shape, and at full bulk."""
-    _, frames = animate(scene, 60)
-    [drawn], [now] = lines_in(frames[0], "body"), lines_in(frames[number], "body")
-    travel = mean(now) - mean(drawn)
-    worst = max(abs(b - a - travel) for a, b in zip(drawn, now)) / math.sqrt(area(drawn) / math.pi)
-    assert worst < 0.06, f"it waits {worst:.2f} radii out of shape"
-    assert abs(area(now) / area(drawn) - 1) < 0.005
+    """It keeps the rules, and in this frame the character is in shape, and at full bulk."""
+    film = animate(scene, 60)
+    check_film(film)
+    assert film.misshape(number) < 0.06, f"it waits {film.misshape(number):.2f} radii out of shape"
+    assert abs(area(film.outlines[number]) / area(film.outlines[0]) - 1) < 0.005
 
 
 def main():
@@ -63,7 +63,6 @@ def main():
         "route": "M100 200H500",
         "stops": [{"name": "wedged", "at": [238, 200], "wait": 6}, {"name": "proud", "at": [430, 200], "until": 30}],
     }
-    check(ball, 60)
     check_settled(ball, 719)
 
     # A whisker that's too fine to straighten itself is put straight during a wait, as it is at the end.
@@ -75,7 +74,6 @@ def main():
         "route": "M0 0H600",
         "stops": [{"name": "out", "at": [420, 0], "until": 14}],
     }
-    check(whiskered, 60)
     check_settled(whiskered, 335)
 
 

@@ -7,7 +7,7 @@ import signal
 import subprocess
 import time
 
-from rules import EXAMPLES
+from support.film import EXAMPLES
 
 
 def start(folder, *options):
