@@ -1,36 +1,29 @@
 #!/usr/bin/env python3
-"""Holds routes that end near rock to the rules.
-
-For a longer search, set PROGRAM and run `test/endings.py FIRST_SEED END_SEED`.
-"""
+"""Holds routes that end near rock to the rules."""
 import cmath
 import random
-import sys
 from math import tau
 
-from random_scenes import blob, coil, funnel, slit, starfish
+from support.generated import blob, coil, gate, seeds, starfish, wedges
 from support.rules import check
-from support.scenes import path_through
+from support.scenes import origin_scene, path_through, shape_through
 
 
 def cramped_scene(seed):
     rng = random.Random(seed)
     tilt = cmath.rect(1, rng.uniform(0, tau))
     outline = [corner * tilt for corner in [coil, starfish, coil, blob][seed % 4](rng)]
-    walls = [funnel, slit][seed // 4 % 2](0, rng.uniform(22, 40))
-    return {
-        "width": 999,
-        "height": 999,
-        "body": {"path": path_through(outline) + "Z"},
-        "mouth": [outline[0].real, outline[0].imag],
-        "walls": [{"path": path_through(wall) + "Z"} for wall in walls],
-        "route": path_through([0, rng.uniform(220, 380)]),
-    }
+    walls = [wedges, gate][seed // 4 % 2](0, rng.uniform(22, 40))
+    return origin_scene(
+        body=shape_through(outline),
+        mouth=[outline[0].real, outline[0].imag],
+        walls=[shape_through(wall) for wall in walls],
+        route=path_through([0, rng.uniform(220, 380)]),
+    )
 
 
 outcomes = set()
-for seed in range(*map(int, sys.argv[1:] or [12])):
-    print("seed", seed, flush=True)
+for seed in seeds(range(12)):
     notes = check(cramped_scene(seed), 40, has_room=False)
     outcomes.add((notes["ending"], notes["in_shape"]))
 

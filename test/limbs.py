@@ -1,6 +1,8 @@
 #!/usr/bin/env python3
 """Holds characters with ears, limbs and slots to the rules."""
+from support.generated import gate
 from support.rules import check
+from support.scenes import ball_scene, funnel, shape_through, slit
 
 RABBIT = (
     "M60 180C50 140 50 80 65 75C80 80 82 130 85 158Q100 152 115 158C118 130 120 80 135 75"
@@ -20,24 +22,22 @@ COIL = (
     "L138.042 187.639L122.336 169.257L100.000 164.000L80.015 172.493L69.566 190.111L71.468 209.271"
     "L83.542 222.652L100.000 226.000Z"
 )
+SMILE = {"path": "M88 185v8M112 185v8M85 212q15 12 30 0", "stroke": "black", "stroke_width": 4}
 
 
 def scene(body, walls, route="M100 200L520 200"):
-    return {
-        "width": 600,
-        "height": 400,
-        "body": {"path": body, "fill": "orange", "stroke": "black"},
-        "features": [{"path": "M88 185v8M112 185v8M85 212q15 12 30 0", "stroke": "black", "stroke_width": 4}],
-        "mouth": [100, 215],
-        "walls": [{"path": wall, "fill": "gray", "stroke": "black"} for wall in walls],
-        "route": route,
-    }
+    return ball_scene(
+        body={"path": body, "fill": "orange", "stroke": "black"},
+        features=[SMILE],
+        walls=[{**wall, "fill": "gray", "stroke": "black"} for wall in walls],
+        route=route,
+    )
 
 
 # These three may end either way.
-check(scene(RABBIT, ["M180 0Q280 320 380 0Z", "M180 400Q280 80 380 400Z"]), 100)
-check(scene(CHILD, ["M180 0Q280 345 380 0Z", "M180 400Q280 55 380 400Z"]), 60)
-check(scene(RABBIT, ["M250 0h20V172.5h-20Z", "M250 400h20V227.5h-20Z"]), 60)
+check(scene(RABBIT, funnel(320)), 100)
+check(scene(CHILD, funnel(345)), 60)
+check(scene(RABBIT, slit(55)), 60)
 
 # A hairline slot doesn't hinder a character in the open. Nor do the sides of one that's as narrow as
 # is allowed meet when they're rounded for the picture.
@@ -47,16 +47,16 @@ for body in ["M50 150H99.8V200H100.2V150H150V250H50Z", "M50 150H99.996V200H100.0
 
 # The gap pulls this one's hands apart, and its springs alone would leave one on top of the other.
 clasped = "M50 250V150H150V199H135V184H140V170H118V184H123V199L75 180V220L124 200V183H119V171H139V183H134V200H150V250Z"
-assert check(scene(clasped, ["M180 0Q280 340 380 0Z", "M180 400Q280 60 380 400Z"]), 60)["ending"] == "arrived"
+assert check(scene(clasped, funnel(340)), 60)["ending"] == "arrived"
 
 # A whisker slips off the square edge of a slit, and keeps its bobble.
-whiskered = scene("M55 245V155H98.5L120 80L101.5 155H145V245Z", ["M250 0h20V158h-20Z", "M250 400h20V242h-20Z"])
+whiskered = scene("M55 245V155H98.5L120 80L101.5 155H145V245Z", slit(84))
 whiskered["features"].append({"ellipse": [120, 80, 10, 10], "fill": "red"})
 assert check(whiskered, 60)["ending"] == "arrived"
 
 # This one looks stuck in a slit for a while, and then a last heave frees it.
 starfish = {
-    **scene("", ["M180 300V39h20V300Z", "M180-300V-39h20V-300Z"], "M0 0H200H520"),
+    **scene("", map(shape_through, gate(0, 39)), "M0 0H200H520"),
     "body": {
         "path": "M12 25 39 73 9 82-12 25-20 19-43 31-52 13-28-3-25-13-23-41-6-47-5-27 5-28 34-48 49-32"
         " 25-14 28-4 58-6 56 16 20 19Z"
@@ -67,6 +67,6 @@ starfish = {
 assert check(starfish, 85)["ending"] == "arrived"
 
 # This one is still wriggling out of a tangle two and a half seconds after it arrives, in frame 209.
-coil = scene(COIL, ["M180 0Q280 348 380 0Z", "M180 400Q280 52 380 400Z"], "M100 200L450 200")
+coil = scene(COIL, funnel(348), "M100 200L450 200")
 notes = check({**coil, "width": 900, "features": [], "mouth": [100, 200]}, 40)
 assert notes["ending"] == "arrived" and notes["in_shape"] and notes["frames"] > 210

@@ -1,20 +1,16 @@
 #!/usr/bin/env python3
-"""Catches generated thin parts on rock, and holds them to the rules.
-
-For a longer search, set PROGRAM and run `test/stalks.py FIRST_SEED END_SEED`.
-"""
+"""Catches generated thin parts on rock, and holds them to the rules."""
 import cmath
 import random
-import sys
 from math import sin, tau
 
+from support.generated import seeds
 from support.rules import check
-from support.scenes import path_through
+from support.scenes import ball_scene, path_through, slit
 
 
 def scene_with(body, walls):
-    scene = {"width": 800, "height": 400, "body": {"path": body}, "mouth": [100, 155], "route": "M100 200H700"}
-    return {**scene, "walls": [{"path": wall} for wall in walls]}
+    return ball_scene(body={"path": body}, mouth=[100, 155], walls=walls, route="M100 200H700")
 
 
 def antenna_scene(seed):
@@ -40,17 +36,16 @@ def antenna_scene(seed):
     way_down = path_through(right[::-1])[1:].replace(" ", "L", 1)
     body = f"{path_through([55 + 245j, 55 + 155j] + left)}A{knob} {knob} 0 1 1 {way_down}H145V245Z"
     half, thickness = rng.choice([40, 47, 54]), rng.choice([5, 40])
-    slit = f"M250 0h{thickness}V{200 - half}H250ZM250 400h{thickness}V{200 + half}H250Z"
-    return scene_with(body, [slit]), rng.choice([100, 60, 60, 20])
+    return scene_with(body, slit(2 * half, thickness=thickness)), rng.choice([100, 60, 60, 20])
 
 
 # The last two get tangled, and wriggle out of it: 16 as it breathes in, and 237 by turning right round.
-for seed in range(*map(int, sys.argv[1:])) if sys.argv[1:] else [*range(6), 16, 237]:
-    print("seed", seed, flush=True)
+for seed in seeds([*range(6), 16, 237]):
     check(*antenna_scene(seed), has_room=False)
 
 # A thin open ring is hooked on a pebble.
 turns = [cmath.rect(1, 0.5 + (tau - 1) * step / 60) for step in range(61)]
 ring = [100 + 200j + 60 * turn for turn in turns] + [100 + 200j + 58 * turn for turn in turns[::-1]]
-hooked = {**scene_with(path_through(ring) + "Z", ["M244 200a6 6 0 0 1 12 0a6 6 0 0 1-12 0Z"]), "mouth": [41, 200]}
+pebble = {"path": "M244 200a6 6 0 0 1 12 0a6 6 0 0 1-12 0Z"}
+hooked = {**scene_with(path_through(ring) + "Z", [pebble]), "mouth": [41, 200]}
 assert check(hooked, 60)["ending"] == "stuck"
