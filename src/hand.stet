@@ -7,6 +7,7 @@ import ./scene { Scene }
 import ./stops { Stop }
 import ./story { Halt, Story }
 
+// The scene's rope, and the halt that each of its stops makes in the story.
 pub fn lay_rope(cave: Scene) -> (Rope, List<Halt>) {
   claim result.0.progress() == 0 and result.1.size == cave.stops.size
   claim are_halts_for(result.1, cave.stops)

@@ -39,7 +39,7 @@ check(scene(RABBIT, funnel(320)), 100)
 check(scene(CHILD, funnel(345)), 60)
 check(scene(RABBIT, slit(55)), 60)
 
-# A hairline slot doesn't hinder a character in the open. Nor do the sides of one that's as narrow as
+# A hairline slot doesn't hinder a character with no rock. Nor do the sides of one that's as narrow as
 # is allowed meet when they're rounded for the picture.
 for body in ["M50 150H99.8V200H100.2V150H150V250H50Z", "M50 150H99.996V200H100.004V150H150V250H50Z"]:
     notes = check(scene(body, [], "M100 200H400"), 100)
